@@ -1,4 +1,5 @@
-// A short way to write wishes in tests, with a character for each night.
+// A short way to write wishes and divisions in tests, with a character for each night.
+import ./division { Division, Lengths, Stay, StayLength, Terms }
 import ./wishes { Wish }
 
 // "L" is longed for, "w" is welcome, "x" is impossible and "." is blank.
@@ -9,4 +10,34 @@ pub fn painted(sketch: Str) -> List<Wish> {
     'x' => Wish.impossible
     else => Wish.blank
   })
+}
+
+pub fn terms_of(sketches: [Str], shortest: StayLength = 2, longest: StayLength = 4) -> Terms {
+  Terms {
+    nights: sketches[0].size,
+    lengths: Lengths { shortest, longest },
+    wishes: sketches.map(painted),
+  }
+}
+
+// Each run of a letter is a stay, where "A" is the first household, and "." is a free night.
+pub fn divided(terms: Terms, sketch: Str) -> Division {
+  var made = Division(terms), from = 0
+  for to in 1..=sketch.size {
+    if to < sketch.size and sketch[to] == sketch[from] { continue }
+    stay = Stay { household: Int(sketch[from]) - 'A', from, to }
+    if sketch[from] != '.' and not made.add(stay) { panic("the sketch breaks a rule") }
+    from = to
+  }
+
+  made
+}
+
+pub fn sketch_of(made: Division) -> Text {
+  var sketch = ""
+  for night in 0..made.terms.nights {
+    sketch.push(made.stay_on(night).map(stay => u8('A' + stay.household)) else '.')
+  }
+
+  sketch
 }

@@ -1,0 +1,110 @@
+// A division of the year into stays. Its claims are the cabin's rules, and no other file can write
+// its fields, so nothing that the page shows can break them.
+import ./wishes { Wish }
+
+pub type StayLength = Int where 1 <= it <= 28
+
+// What the family has agreed about the length of a stay.
+pub data Lengths { shortest: StayLength, longest: StayLength } where shortest <= longest
+
+// All that a division depends on. Households and nights are both numbered from 0.
+pub data Terms { nights: Size, lengths: Lengths, wishes: List<List<Wish>> }
+  where wishes.all(painted => painted.size == nights)
+
+// A household sleeps at the cabin from the night `from`, and leaves on the morning of `to`.
+pub data Stay { household: Int, from: Int, to: Int }
+
+pub fn Stay.nights(self) -> Int { @to - @from }
+
+pub fn Stay.covers(self, night: Int) -> Bool { @from <= night < @to }
+
+pub fn Stay.overlaps(self, other: Stay) -> Bool { @from < other.to and other.from < @to }
+
+// One household's stays can't even touch, since they would then be one longer stay.
+pub fn Stay.clashes_with(self, other: Stay) -> Bool {
+  if @household == other.household {
+    @from <= other.to and other.from <= @to
+  } else {
+    @overlaps(other)
+  }
+}
+
+pub fn Terms.allows(self, stay: Stay) -> Bool {
+  0 <= stay.household < @wishes.size
+    and 0 <= stay.from < stay.to <= @nights
+    and @lengths.shortest <= stay.nights() <= @lengths.longest
+    and not @wishes[stay.household][stay.from..stay.to].has(:impossible)
+}
+
+pub type Division { pub readonly terms: Terms, pub readonly stays: List<Stay> }
+  claim every stay in @stays { @terms.allows(stay) }
+  claim every i, a in @stays {
+    every j, b in @stays { i == j or not a.clashes_with(b) }
+  }
+
+pub fn Division.new(take terms: Terms) -> Division { Division { terms, stays: [] } }
+
+// Returns false, and changes nothing, if the stay would break a rule.
+pub fn Division.add(edit self, stay: Stay) -> Bool {
+  claim result
+    == (@terms.allows(stay) and every other in old @stays { not stay.clashes_with(other) })
+  claim @stays == if result { old @stays + [stay] } else { old @stays }
+  claim @terms == old @terms
+
+  if not @terms.allows(stay) or @stays.any(other => stay.clashes_with(other)) { return false }
+  @stays.push(stay)
+  true
+}
+
+// Returns false if there's no such stay.
+pub fn Division.remove(edit self, stay: Stay) -> Bool {
+  claim result == (old @stays).has(stay)
+  claim @terms == old @terms
+
+  at = @stays.find(stay) else return false
+  _ = @stays.swap_remove(at)
+  true
+}
+
+// The stay that a night is part of, or none if the cabin is free.
+pub fn Division.stay_on(self, night: Int) -> Stay? {
+  claim every stay in @stays { stay.covers(night) == (result == stay) }
+  claim if result is some(stay) { @stays.has(stay) }
+
+  @stays.first_where(stay => stay.covers(night))
+}
+
+// A household's stays, in the order of the year.
+pub fn Division.stays_of(self, household: Int) -> List<Stay> {
+  claim is_permutation(result, @stays.filter(stay => stay.household == household))
+  claim every i in 1..result.size { result[i - 1].from <= result[i].from }
+
+  @stays.filter(stay => stay.household == household).sorted_by(stay => stay.from)
+}
+
+// What must never happen to a cousin, said without the helpers that the code uses.
+pub proof fn nobody_is_let_down(division: Division, night: Int) {
+  // Two stays never share a night.
+  claim every i, a in division.stays {
+    every j, b in division.stays {
+      if a.from <= night < a.to and b.from <= night < b.to { i == j }
+    }
+  }
+
+  // Nobody is sent on a night that they can't come.
+  claim every stay in division.stays {
+    if stay.from <= night < stay.to { division.terms.wishes[stay.household][night] != :impossible }
+  }
+
+  // Nobody drives all that way for less than was agreed, or stays for more.
+  claim every stay in division.stays {
+    division.terms.lengths.shortest <= stay.to - stay.from <= division.terms.lengths.longest
+  }
+
+  // Nobody gets round the longest stay by having two in a row.
+  claim every a in division.stays {
+    every b in division.stays {
+      if a.to == b.from { a.household != b.household }
+    }
+  }
+}
