@@ -12,7 +12,7 @@ pub table Wish | label: Str   | weight: Int {
 pub const full_points = 1000
 
 pub fn total_weight(wishes: [Wish]) -> Int {
-  claim result >= 0
+  claim result == 5 * wishes.count(it => it == :longed_for) + wishes.count(it => it == :welcome)
 
   wishes.sum(wish => wish.weight)
 }
