@@ -1,5 +1,6 @@
 // A short way to write wishes and divisions in tests, with a character for each night.
 import ./division { Division, Lengths, Stay, StayLength, Terms }
+import ./trading { Trading }
 import ./wishes { Wish }
 
 // "L" is longed for, "w" is welcome, "x" is impossible and "." is blank.
@@ -40,4 +41,10 @@ pub fn sketch_of(made: Division) -> Text {
   }
 
   sketch
+}
+
+pub fn settled(terms: Terms) -> Trading {
+  var search = Trading(terms)
+  while search.step() {}
+  search
 }

@@ -1,0 +1,50 @@
+// The search for a fair division. Households pick free stays, the worst off first, and when there's
+// nothing left to pick they trade. Nothing here is random, so the same wishes always give the same
+// calendar. It's a local search, which may stop short of the fairest division that there is.
+import ./division { Division, Stay, Terms }
+import ./envy { valuations }
+import ./fairness { Move, full_lot, is_fairer, lots, traded }
+import ./offers { Market, Offer }
+import ./bargains { best_bargain }
+
+// The stays and each household's points are as they stood after the moves.
+pub data Step { moves: List<Move>, stays: List<Stay>, points: List<Int> }
+
+pub type Trading { pub readonly made: Division, pub readonly steps: List<Step> }
+
+pub fn Trading.new(take terms: Terms) -> Trading { Trading { made: Division(terms), steps: [] } }
+
+// Makes one pick or trade, and returns false if there's none that helps. That has to happen in the
+// end, since each division is fairer than all of those before it.
+pub fn Trading.step(edit self) -> Bool {
+  claim @made.terms == old @made.terms
+  claim if result { is_fairer(lots(@made), lots(old @made)) } else { identical(self, old self) }
+
+  moves = next_moves(@made) else return false
+  @made = traded(@made, moves) else panic("the search proposed a trade that isn't allowed")
+  @steps.push(Step { moves, stays: @made.stays, points: valuations(@made).map(seen => seen.own) })
+  true
+}
+
+fn next_moves(made: Division) -> List<Move>? {
+  market = Market(made)
+  var offered = List<Offer>()
+  for household in worst_off_first(made) {
+    own = market.offers_to(household)
+    if best_pick(own) is some(pick) { return [pick.move] }
+    offered.append(own)
+  }
+
+  best_bargain(made, offered)
+}
+
+fn worst_off_first(made: Division) -> List<Int> {
+  standing = lots(made)
+  List.filled_by(standing.size, household => Int(household)).sorted_by(it => standing[it])
+}
+
+fn best_pick(offered: [Offer]) -> Offer? {
+  offered
+    .filter(offer => offer.is_harmless())
+    .min_by(offer => (-offer.gain(), offer.move.taken.nights()))
+}
