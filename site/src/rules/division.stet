@@ -1,11 +1,13 @@
 // A division of the year into stays. Its claims are the cabin's rules, and no other file can write
 // its fields, so nothing that the page shows can break them.
+import json { Json }
 import ./wishes { Wish }
 
 pub type StayLength = Int where 1 <= it <= 28
 
 // What the family has agreed about the length of a stay.
 pub data Lengths { shortest: StayLength, longest: StayLength } where shortest <= longest
+pub Lengths is Json
 
 // All that a division depends on. Households and nights are both numbered from 0.
 pub data Terms { nights: Size, lengths: Lengths, wishes: List<List<Wish>> }

@@ -54,7 +54,7 @@ pub fn traded(before: Division, moves: [Move]) -> Division? {
     }
   }
 
-  var after = before
+  var after = copy before
   for move in moves {
     for stay in move.gone {
       if not after.remove(stay) { return none }

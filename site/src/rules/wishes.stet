@@ -1,4 +1,5 @@
 // What a household feels about each night, and how that's scaled so that all count alike.
+import json { Json }
 
 // A night that's left blank is worth nothing, but it may fill out a stay that would be too short.
 pub table Wish | label: Str   | weight: Int {
@@ -7,6 +8,8 @@ pub table Wish | label: Str   | weight: Int {
   impossible   | "Impossible" | 0
   blank        | "Don't mind" | 0
 }
+
+pub Wish is Json
 
 // What the whole year is worth to each household, however much of it they paint.
 pub const full_points = 1000

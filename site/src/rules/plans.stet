@@ -1,0 +1,108 @@
+// All that a family has entered. The calendar isn't part of it, since that follows from the rest.
+import json { Json }
+import unicode
+import ./dates { Span, Year, nights_in }
+import ./division { Lengths, StayLength, Terms }
+import ./wishes { Wish }
+
+pub const longest_name = 30
+
+pub type Name = Text where not it.is_blank() and it.char_count() <= longest_name
+
+// Each household has a color of its own, so this is also the limit on how many there can be.
+pub type Color = lake | pine | clay | plum | teal | ochre | berry | slate
+pub Color is Json
+
+pub data Household { key color: Color, name: Name, wishes: List<Wish> }
+pub Household is Json
+
+pub fn Household.count(self, wish: Wish) -> Int { @wishes.count(it => it == wish) }
+
+pub fn Household.wants_anything(self) -> Bool { @wishes.any(wish => wish.weight > 0) }
+
+pub data Plan { cabin: Name, year: Year, lengths: Lengths, households: List<Household> }
+  where not households.is_empty()
+    and are_distinct(households)
+    and households.all(household => household.wishes.size == nights_in(year))
+
+pub Plan is Json
+
+fn are_distinct(households: [Household]) -> Bool {
+  households.all(
+    a => households.count(b => a.color == b.color or is_same_name(a.name, b.name)) == 1
+  )
+}
+
+fn is_same_name(a: Str, b: Str) -> Bool { unicode.name_key(a) == unicode.name_key(b) }
+
+pub table Refusal | message: Str {
+  bad_name        | "A name needs from 1 to 30 characters."
+  name_taken      | "Two households can't have the same name."
+  too_many        | "There's room for eight households."
+  too_few         | "A plan needs at least one household."
+}
+
+pub fn name_from(typed: Str) -> Name { Name.of(unicode.trim(typed)) else fail Refusal.bad_name }
+
+// A plan in which nothing is painted yet.
+pub fn Plan.new(cabin: Str, year: Year, names: [Str]) -> Plan {
+  first = names.first() else fail Refusal.too_few
+  var plan = Plan {
+    cabin: name_from(cabin),
+    year,
+    lengths: Lengths { shortest: 2, longest: 10 },
+    households: [unpainted(name_from(first), :lake, year)],
+  }
+
+  for name in names[1..] { plan.add_household(name) }
+  plan
+}
+
+fn unpainted(name: Name, color: Color, year: Year) -> Household {
+  Household { color, name, wishes: List.filled(nights_in(year), Wish.blank) }
+}
+
+pub fn Plan.terms(self) -> Terms {
+  claim result.lengths == @lengths and result.wishes == @households.map(it => it.wishes)
+
+  Terms { nights: nights_in(@year), lengths: @lengths, wishes: @households.map(it => it.wishes) }
+}
+
+pub fn Plan.find(self, name: Str) -> Size? {
+  @households.find_where(household => is_same_name(household.name, name))
+}
+
+pub fn Plan.spare_color(self) -> Color? {
+  Color.all.first_where(color => @households.all(household => household.color != color))
+}
+
+pub fn Plan.add_household(edit self, typed: Str) {
+  name = name_from(typed)
+  if @find(name) is not none { fail Refusal.name_taken }
+  color = @spare_color() else fail Refusal.too_many
+  @households.push(unpainted(name, color, @year))
+}
+
+pub fn Plan.rename_household(edit self, household: Int, typed: Str) {
+  name = name_from(typed)
+  if @find(name) is some(other) and other != household { fail Refusal.name_taken }
+  @households[household].name = name
+}
+
+pub fn Plan.remove_household(edit self, household: Int) {
+  if @households.size == 1 { fail Refusal.too_few }
+  _ = @households.remove(household)
+}
+
+pub fn Plan.paint(edit self, household: Int, spans: [Span], wish: Wish) {
+  for span in spans { @households[household].wishes[span.from..span.to].fill(wish) }
+}
+
+// Each limit pushes the other along, so that whichever was chosen last is what holds.
+pub fn Plan.set_shortest(edit self, nights: StayLength) {
+  @lengths = Lengths { shortest: nights, longest: max(nights, @lengths.longest) }
+}
+
+pub fn Plan.set_longest(edit self, nights: StayLength) {
+  @lengths = Lengths { shortest: min(nights, @lengths.shortest), longest: nights }
+}
