@@ -1,17 +1,19 @@
 // Choosing the next trade, which is one offer or two that go together, as in a swap.
 import ./division { Division }
 import ./envy { share_weight }
-import ./fairness { Move, is_fairer, lot_from }
+import ./fairness { Move, is_fairer, lot_from, lots }
 import ./offers { Offer }
 import ./wishes { total_weight }
 
 // What each household has, and what it would have with every night, by the weight of its wishes.
-type Standing { held: List<Int>, totals: List<Int> }
+type Standing { held: List<Int>, totals: List<Int>, lots: List<Int>, no_gains: List<Int> }
 
 fn Standing.new(made: Division) -> Standing {
   Standing {
     held: List.filled_by(made.terms.wishes.size, it => share_weight(made, it, it)),
     totals: made.terms.wishes.map(painted => total_weight(painted)),
+    lots: lots(made),
+    no_gains: List.filled(made.terms.wishes.size, 0),
   }
 }
 
@@ -34,61 +36,78 @@ fn Standing.strain_after(self, gains: [Int], more: [Int]) -> F64 {
   strain
 }
 
-// Of the trades that make the division fairer, the one that leaves the least strain.
-pub fn best_bargain(made: Division, offered: [Offer]) -> List<Move>? {
-  standing = Standing(made)
-  no_gains = List.filled(standing.held.size, 0)
-  before = standing.lots_after(no_gains, no_gains)
-  var best: (Int, Int?)? = none, least_strain = F64.infinity()
-  for (first, second) in pairings(offered, standing) {
-    gains = offered[first].gains[..]
-    more = if second is some(at) { offered[at].gains[..] } else { no_gains[..] }
-    strain = standing.strain_after(gains, more)
-    if strain >= least_strain or not is_fairer(standing.lots_after(gains, more), before) {
-      continue
-    }
-
-    if second is some(at) and interferes(offered[first].move, offered[at].move) { continue }
-    (best, least_strain) = ((first, second), strain)
+// A quick test that rules out most trades: among those whom a trade touches, the lowest mustn't
+// fall.
+fn Standing.might_be_fairer(self, gains: [Int], more: [Int]) -> Bool {
+  var lowest_before = 1.0, lowest_after = 1.0
+  for household, total in @totals {
+    gain = gains[household] + more[household]
+    if gain == 0 { continue }
+    lowest_before = min(lowest_before, F64(@held[household]) / F64(total))
+    lowest_after = min(lowest_after, F64(@held[household] + gain) / F64(total))
   }
 
-  (first, second) = try best
-  var moves: List<Move> = [offered[first].move]
-  if second is some(at) { moves.push(offered[at].move) }
-  moves
+  lowest_after >= lowest_before
 }
 
-// Positions in `offered`: each offer alone, and the cheaper ones with each answer that a household
-// which loses by them could make.
-fn pairings(offered: [Offer], standing: Standing) -> List<(Int, Int?)> {
-  var found = List<(Int, Int?)>()
-  for at in 0..offered.size { found.push((at, none)) }
+// The best trade that has been seen so far.
+type Choice { moves: List<Move>? = none, strain: F64 = F64.infinity() }
 
+// The strain that these gains would leave, if they're fairer and beat the choice so far.
+fn Choice.beaten_by(self, standing: Standing, gains: [Int], more: [Int]) -> F64? {
+  if not standing.might_be_fairer(gains, more) { return none }
+  strain = standing.strain_after(gains, more)
+  if strain < @strain and is_fairer(standing.lots_after(gains, more), standing.lots) {
+    strain
+  } else {
+    none
+  }
+}
+
+// The best trade for the first household in `queue` that can make one.
+pub fn best_bargain(made: Division, offered: [Offer], queue: [Int]) -> List<Move>? {
+  standing = Standing(made)
   cheap = cheapest(offered, standing)
-  by_taker =
-    List.filled_by(standing.held.size, taker => cheap.filter(at => offered[at].taker() == taker))
-  for first in cheap {
-    for household, gain in offered[first].gains {
+  by_taker = List.filled_by(queue.size, taker => cheap.filter(offer => offer.taker() == taker))
+  for household in queue {
+    if best_for(household, by_taker, standing) is some(moves) { return moves }
+  }
+
+  none
+}
+
+// Tries each of a household's offers alone, and with each answer from one that would lose by it.
+fn best_for(household: Int, by_taker: [List<Offer>], standing: Standing) -> List<Move>? {
+  var best = Choice {}
+  for offer in by_taker[household] {
+    if best.beaten_by(standing, offer.gains, standing.no_gains) is some(strain) {
+      best = Choice { moves: [offer.move], strain }
+    }
+
+    for loser, gain in offer.gains {
       if gain >= 0 { continue }
-      for second in by_taker[household] { found.push((first, second)) }
+      for answer in by_taker[loser] {
+        strain = best.beaten_by(standing, offer.gains, answer.gains) else continue
+        if interferes(offer.move, answer.move) { continue }
+        best = Choice { moves: [offer.move, answer.move], strain }
+      }
     }
   }
 
-  found
+  best.moves
 }
 
 // There are too many offers to try every pair. So among those in which one household gains the same
-// from the same others, this finds the position of the one that costs them least.
-fn cheapest(offered: [Offer], standing: Standing) -> List<Int> {
-  no_gains = List.filled(standing.held.size, 0)
-  strains = offered.map(offer => standing.strain_after(offer.gains, no_gains))
+// from the same others, this keeps the one that costs them least.
+fn cheapest(offered: [Offer], standing: Standing) -> List<Offer> {
+  strains = offered.map(offer => standing.strain_after(offer.gains, standing.no_gains))
   var found = Map<List<Int>, Int>()
   for at, offer in offered {
     edit best = found.get_or_insert(offer.gains.map(gain => max(gain, -1)), at)
     if strains[at] < strains[best] { best = at }
   }
 
-  found.values()
+  found.values().map(at => offered[at])
 }
 
 // Each offer was priced as if it were the only one, so two can't share a stay or a night.

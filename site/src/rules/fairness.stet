@@ -42,6 +42,9 @@ pub fn is_fairer(after: [Int], before: [Int]) -> Bool {
 // A household takes a stay. The stays in its way are `gone`, and what's left of them is `kept`.
 pub data Move { taken: Stay, gone: List<Stay>, kept: List<Stay> }
 
+// A pick takes nothing from anyone else.
+pub fn Move.is_pick(self) -> Bool { @gone.all(stay => stay.household == @taken.household) }
+
 // The division after all of the moves, or none if that would break a rule or be no fairer.
 pub fn traded(before: Division, moves: [Move]) -> Division? {
   claim if result is some(after) { after.terms == before.terms }

@@ -10,8 +10,6 @@ pub fn Offer.taker(self) -> Int { @move.taken.household }
 
 pub fn Offer.gain(self) -> Int { @gains[@taker()] }
 
-pub fn Offer.is_harmless(self) -> Bool { @move.gone.all(stay => stay.household == @taker()) }
-
 // A division, laid out so that thousands of offers can be priced quickly. `weight_before[h][n]` is
 // the weight of household h's wishes for all the nights before n.
 pub type Market { terms: Terms, stay_on: List<Stay?>, weight_before: List<List<Int>> }

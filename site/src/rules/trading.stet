@@ -3,12 +3,17 @@
 // calendar. It's a local search, which may stop short of the fairest division that there is.
 import ./division { Division, Stay, Terms }
 import ./envy { valuations }
-import ./fairness { Move, full_lot, is_fairer, lots, traded }
+import ./fairness { Move, is_fairer, lots, traded }
 import ./offers { Market, Offer }
 import ./bargains { best_bargain }
 
+// Real wishes settle in a few dozen trades. Contrived ones could go on for minutes, gaining crumbs.
+pub const most_trades = 100
+
 // The stays and each household's points are as they stood after the moves.
 pub data Step { moves: List<Move>, stays: List<Stay>, points: List<Int> }
+
+pub fn Step.is_trade(self) -> Bool { @moves.any(move => not move.is_pick()) }
 
 pub type Trading { pub readonly made: Division, pub readonly steps: List<Step> }
 
@@ -20,22 +25,23 @@ pub fn Trading.step(edit self) -> Bool {
   claim @made.terms == old @made.terms
   claim if result { is_fairer(lots(@made), lots(old @made)) } else { identical(self, old self) }
 
-  moves = next_moves(@made) else return false
+  moves = next_moves(@made, @steps.count(it => it.is_trade()) < most_trades) else return false
   @made = traded(@made, moves) else panic("the search proposed a trade that isn't allowed")
   @steps.push(Step { moves, stays: @made.stays, points: valuations(@made).map(seen => seen.own) })
   true
 }
 
-fn next_moves(made: Division) -> List<Move>? {
+fn next_moves(made: Division, may_trade: Bool) -> List<Move>? {
   market = Market(made)
+  queue = worst_off_first(made)
   var offered = List<Offer>()
-  for household in worst_off_first(made) {
+  for household in queue {
     own = market.offers_to(household)
     if best_pick(own) is some(pick) { return [pick.move] }
     offered.append(own)
   }
 
-  best_bargain(made, offered)
+  if may_trade { best_bargain(made, offered, queue) } else { none }
 }
 
 fn worst_off_first(made: Division) -> List<Int> {
@@ -45,6 +51,6 @@ fn worst_off_first(made: Division) -> List<Int> {
 
 fn best_pick(offered: [Offer]) -> Offer? {
   offered
-    .filter(offer => offer.is_harmless())
+    .filter(offer => offer.move.is_pick())
     .min_by(offer => (-offer.gain(), offer.move.taken.nights()))
 }

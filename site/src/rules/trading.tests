@@ -1,4 +1,5 @@
 import ./division { Lengths }
+import ./example { example_plan }
 import ./sketches { settled, sketch_of, terms_of }
 import ./wishes { Wish }
 
@@ -70,4 +71,10 @@ test "longing for every night that you want changes nobody's stays" (
   modest.wishes[1] = nights.map(it => if it.1 == :longed_for { Wish.welcome } else { it.1 })
   eager.wishes[1] = nights.map(it => if it.1 == :welcome { Wish.longed_for } else { it.1 })
   expect settled(eager).made.stays == settled(modest).made.stays
+}
+
+// Even if nights could be cut into pieces, and stays were of any length, 524 would be the limit.
+test "the example's worst-off household comes within 3% of the most that it could have" {
+  made = settled(example_plan(2027).terms()).made
+  expect valuations(made).all(seen => seen.own >= 509)
 }
