@@ -1,0 +1,53 @@
+import test_tabs { BrowserTab, css }
+import ../families { ann_and_bo, open_with }
+
+with test_tabs
+
+fn open_calendar(plan: Plan) -> BrowserTab {
+  tab = open_with(plan)
+  tab
+}
+
+test "each household's stays are listed, from arrival to departure" {
+  tab = open_calendar(ann_and_bo())
+  expect tab.texts(css(".stay-lists p")) == ["4 nights in 1 stay", "4 nights in 2 stays"]
+  expect tab.texts(css(".stay-lists .color-lake li")) == ["Tue 29 Jun → Sat 3 Jul 4 nights"]
+  expect tab.texts(css(".stay-lists .color-pine li"))
+    == ["Fri 26 Mar → Sun 28 Mar 2 nights", "Thu 30 Dec → Sat 1 Jan 2 nights"]
+}
+
+test "the planner colors just those nights, and names a stay in each month that it's in" {
+  tab = open_calendar(ann_and_bo())
+  expect tab.count(css(".planner-night")) == 365 and tab.count(css(".bar")) == 8
+  for night in [84, 85, 363, 364] {
+    expect tab.count(css("[data-night='{night}'] .color-pine")) == 1
+  }
+
+  for night in 179..183 {
+    expect tab.count(css("[data-night='{night}'] .color-lake")) == 1
+  }
+
+  expect tab.texts(css("[data-night='84'] .date")) == ["26"]
+  expect tab.texts(css(".bar b")) == ["Bo", "Ann", "Ann", "Bo"]
+}
+
+test "a night is under its weekday" {
+  tab = open_calendar(ann_and_bo())
+
+  // 2027 begins on a Friday.
+  heading = tab.bounding_box(css(".planner-weekdays :nth-child(5)"))
+  expect tab.bounding_box(css("[data-night='0']")).x == heading.x
+}
+
+test "the holidays say who has each part of them" {
+  expect open_calendar(ann_and_bo()).texts(css(".holidays dd")) == [
+    "25 Mar: free", "26–27 Mar: Bo", "28 Mar: free", "21–24 Jun: free", "23–26 Dec: free",
+    "30–31 Dec: Bo",
+  ]
+}
+
+test "a leap year with no wishes is an empty calendar" {
+  tab = open_calendar(Plan("The Hut", 2028, ["Ann"]))
+  expect tab.count(css(".planner-night")) == 366 and tab.count(css(".bar")) == 0
+  expect tab.is_visible("No stays this year.")
+}

@@ -1,0 +1,31 @@
+// Dates and outcomes, put into words.
+import ../rules/dates { Span, Year, date_of, written }
+import ../rules/division { Division, Stay }
+import ../rules/plans { Plan }
+
+// The day that a household arrives and the day that it leaves.
+pub fn stay_dates(year: Year, stay: Stay) -> Text {
+  "{written(year, stay.from, "%a %-d %b")} → {written(year, stay.to, "%a %-d %b")}"
+}
+
+// The first and last nights, as in "25–28 Mar".
+pub fn span_dates(year: Year, span: Span) -> Text {
+  last = written(year, span.to - 1, "%-d %b")
+  if span.to == span.from + 1 { return last }
+  is_one_month = date_of(year, span.from).month == date_of(year, span.to - 1).month
+  written(year, span.from, if is_one_month { "%-d–" } else { "%-d %b – " }) + last
+}
+
+// A line for each part of a holiday, which says who has it.
+pub fn holiday_sharing(plan: Plan, made: Division, span: Span) -> List<Text> {
+  var lines = List<Text>(), from = span.from
+  for to in span.from + 1..=span.to {
+    stay = made.stay_on(from)
+    if to < span.to and made.stay_on(to) == stay { continue }
+    holder = if stay is some(held) { "{plan.households[held.household].name}" } else { "free" }
+    lines.push("{span_dates(plan.year, Span { from, to })}: {holder}")
+    from = to
+  }
+
+  lines
+}
