@@ -25,6 +25,14 @@ h1, h2, h3 { font-family: var(--font-heading); letter-spacing: 0; overflow-wrap:
 .color-slate { --household: #5d6874 }
 .dot { display: inline-block; flex: none; width: .7rem; height: .7rem; border-radius: 50%; background: var(--household) }
 
+.wish-longed_for { background: #c93f38; color: white }
+.wish-welcome { background: light-dark(#f8d788, #cfae62); color: #43300a }
+.wish-blank { background: var(--wash); color: var(--muted-foreground) }
+.wish-impossible {
+  background: repeating-linear-gradient(135deg, light-dark(#b9c0c6, #4b535a) 0 2px, light-dark(#e1e4e6, #15181a) 2px 5px);
+  color: var(--foreground);
+}
+
 .app { --margin: max(1rem, 50vw - 44rem) }
 
 .masthead {
@@ -35,6 +43,9 @@ h1, h2, h3 { font-family: var(--font-heading); letter-spacing: 0; overflow-wrap:
 .masthead h1 { font-size: 2rem; color: inherit }
 .masthead h1 span { font-weight: 400; color: #f6dfa4 }
 .masthead p { font-size: .72rem; letter-spacing: .14em; text-transform: uppercase; color: #b9d2c8 }
+
+.workspace { padding: 1rem var(--margin) 3rem }
+.workspace [role="tablist"] { margin-bottom: .75rem }
 
 .sheet {
   container-type: inline-size; display: grid; grid-template-columns: minmax(0, 1fr); gap: 1.25rem;
@@ -54,6 +65,7 @@ h1, h2, h3 { font-family: var(--font-heading); letter-spacing: 0; overflow-wrap:
 
 @media print {
   body { background: none; print-color-adjust: exact }
+  .workspace { display: block; padding: 0 }
   .no-print { display: none !important }
   .sheet { padding: 0; border: 0; background: none; gap: .75rem }
 }

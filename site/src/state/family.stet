@@ -1,9 +1,10 @@
-// The family's plan, which is kept in the browser.
+// The family's plan, which is kept in the browser, and the steps that Undo can take back.
 import locale
 import storage
+import extra/undo
 import ../rules/dates { Year }
 import ../rules/example { example_plan }
-import ../rules/plans { Plan }
+import ../rules/plans { Color, Plan }
 
 // From September on, a family is more likely to be planning next year than this one.
 fn year_to_plan() -> Year {
@@ -13,6 +14,36 @@ fn year_to_plan() -> Year {
 
 pub var usual_year = year_to_plan()
 
-live saved = storage.slot("plan", example_plan(@usual_year))
+var history = undo.History<Plan>.new(max_steps: 200)
+
+// After another tab has saved, Undo here would erase that tab's work.
+live saved = storage.slot("plan", example_plan(@usual_year), on.outside_change: @history.clear())
 
 pub live plan: Plan = @saved.value
+pub live can_undo = @history.can_undo()
+pub live can_redo = @history.can_redo()
+
+// The household that's painting is kept by its color, which stays the same when others come and go.
+var chosen_color = Color.lake
+pub live chosen: Int = @plan.households.find_where(it => it.color == @chosen_color) else 0
+
+pub fn choose(household: Int) { @chosen_color = @plan.households[household].color }
+
+// Makes a change as one step, and saves it. If it fails, nothing changes.
+pub fn change<E>(make_change: fn(edit Plan) fails E) fails E {
+  var next = copy @plan
+  make_change(edit next)
+  if next == @plan { return }
+  @history.record(@plan)
+  @saved.set(next)
+}
+
+pub fn step_back() {
+  var next = copy @plan
+  if @history.undo(edit next) { @saved.set(next) }
+}
+
+pub fn step_forward() {
+  var next = copy @plan
+  if @history.redo(edit next) { @saved.set(next) }
+}

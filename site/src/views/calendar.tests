@@ -5,6 +5,7 @@ with test_tabs
 
 fn open_calendar(plan: Plan) -> BrowserTab {
   tab = open_with(plan)
+  tab.click("Calendar")
   tab
 }
 

@@ -1,0 +1,36 @@
+import test_tabs { css }
+import ../families { ann_and_bo, open_with }
+
+with test_tabs
+
+test "each brush says how many nights it has painted, and what each is worth" {
+  expect open_with(ann_and_bo()).texts(css(".brush small"))
+    == ["2 nights × 357.1 points", "4 nights × 71.4 points", "2 nights", "357 nights"]
+}
+
+test "longing for the whole year is worth the same as welcoming it" {
+  tab = open_with(Plan("The Hut", 2027, ["Ann"]))
+  tab.click("The whole year")
+  expect tab.texts(css(".brush small"))[..2] == ["365 nights × 2.7 points", "0 nights"]
+  tab.click("Welcome")
+  tab.click("The whole year")
+  expect tab.texts(css(".brush small"))[..2] == ["0 nights", "365 nights × 2.7 points"]
+}
+
+test "painting many nights at once spares the impossible ones, unless it's erasing" {
+  tab = open_with(ann_and_bo())
+  tab.click("Paint all of March")
+  expect tab.count(css(".night.wish-longed_for")) == 29
+  expect tab.texts(css(".night.wish-impossible")) == ["25", "28"]
+  tab.click("Don't mind")
+  tab.click("Easter")
+  expect tab.count(css(".night.wish-longed_for")) == 27
+  expect tab.count(css(".night.wish-impossible")) == 0
+}
+
+test "what's painted is still there after a reload" {
+  tab = open_with(ann_and_bo())
+  tab.click("Every weekend")
+  tab.reload()
+  expect tab.count(css(".night.wish-longed_for")) == 105
+}

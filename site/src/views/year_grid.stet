@@ -1,0 +1,142 @@
+// Twelve months to paint on, with a mouse, a finger or the keyboard.
+import page
+import ../rules/dates { Span, Year, holiday_on, months, nights_in, weekday_of, written }
+import ../rules/plans { Plan }
+import ../state/outcome
+import ../state/painting
+
+// A stroke covers every night between its ends, as a selection of text does. It's only a preview
+// until the pointer is let go.
+data Stroke { pointer: Int, anchor: Int, tip: Int }
+
+pub view YearGrid(plan: Plan, painter: Int) {
+  var stroke: Stroke? = none
+
+  // The one night that the Tab key stops at.
+  var cursor = 0
+  live wet = @stroke.map(it => Span.between(it.anchor, it.tip))
+
+  // A stroke that was begun on one calendar mustn't land on another, as it could after Undo.
+  task drop_stroke {
+    restart on plan, painter
+
+    @stroke = none
+  }
+
+  fn begin(night: Int, event: PointerEvent) {
+    if event.button != 0 { return }
+    anchor = if event.shift { min(@cursor, nights_in(plan.year) - 1) } else { night }
+    @stroke = Stroke { pointer: event.id, anchor, tip: night }
+  }
+
+  fn extend(event: PointerEvent) {
+    begun = @stroke else return
+    if begun.pointer != event.id { return }
+    @stroke = Stroke { ..begun, tip: night_under(plan.year, event) else return }
+  }
+
+  fn finish(event: PointerEvent) {
+    begun = @stroke else return
+    if begun.pointer != event.id { return }
+    (@stroke, @cursor) = (none, begun.tip)
+    painting.paint([Span.between(begun.anchor, begun.tip)])
+  }
+
+  fn press(night: Int, event: KeyEvent) {
+    next = (night + (step_of(event.key) else return)).clamp(0, nights_in(plan.year) - 1)
+    event.prevent_default()
+    if event.shift { painting.paint([Span.between(night, next)]) }
+    @cursor = next
+    Window.focus("night-{next}")
+  }
+
+  <div
+    class="year color-{plan.households.get(painter)?.color.name else "lake"}"
+    on.pointermove={extend(event)}
+    on.pointerup={finish(event)}
+    on.pointercancel={@stroke = none}
+    on.keydown.escape={@stroke = none}
+  >
+    for index, month in months(plan.year) key index {
+      <section>
+        <MonthHeading year={plan.year} month={month}/>
+        <div class="nights" id="month-{index}" style.--offset={weekday_of(plan.year, month.from)}>
+          for night in month.from..month.to {
+            <Night
+              plan={plan}
+              painter={painter}
+              night={night}
+              is_wet={@wet?.covers(night) else false}
+              tabindex={if night == min(@cursor, nights_in(plan.year) - 1) { 0 } else { -1 }}
+              on.pointerdown={begin(night, event)}
+              on.pointermove={}
+              on.keydown={press(night, event)}
+            />
+          }
+        </div>
+      </section>
+    }
+  </div>
+}
+
+table step_of(key_name: Str) -> Int? {
+  "ArrowLeft"  => -1
+  "ArrowRight" => 1
+  "ArrowUp"    => -7
+  "ArrowDown"  => 7
+  else         => none
+}
+
+// The night where a drag began gets all of its events, so the one under the pointer has to be found
+// by measuring. Each month is drawn seven nights wide and six high.
+fn night_under(year: Year, event: PointerEvent) -> Int? {
+  for index, month in months(year) {
+    box = page.rect("#month-{index}") else continue
+    across = (event.client_x - box.x) / box.width
+    down = (event.client_y - box.y) / box.height
+    if not (0.0 <= across < 1.0 and 0.0 <= down < 1.0) { continue }
+    cell =
+      7 * (6.0 * down).floor().to_int_clamped(0, 5) + (7.0 * across).floor().to_int_clamped(0, 6)
+    return (month.from + cell - weekday_of(year, month.from)).clamp(month.from, month.to - 1)
+  }
+
+  none
+}
+
+view MonthHeading(year: Year, month: Span) {
+  name = written(year, month.from, "%B")
+
+  <h3>
+    <button
+      class="plain"
+      aria-label="Paint all of {name}"
+      data-tip="Paint all of {name}"
+      on.click={painting.fill([month])}
+    >
+      {name}
+    </button>
+  </h3>
+  <div class="weekdays" aria-hidden="true">
+    for weekday in 0..7 { <span>{"MTWTFSS"[weekday..weekday + 1]}</span> }
+  </div>
+}
+
+view Night(plan: Plan, painter: Int, night: Int, is_wet: Bool, ...button) {
+  live dry = plan.households.get(painter)?.wishes.get(night) else :blank
+  live wish = if is_wet { painting.brush } else { @dry }
+  live longing = plan.households.count(household => household.wishes.get(night) == :longed_for)
+
+  <button
+    id="night-{night}"
+    class="plain night wish-{@wish.name}"
+    class.holiday={holiday_on(plan.year, night) is not none}
+    class.yours={outcome.current?.made.stay_on(night)?.household == painter}
+    class.wanted={@longing > (if @dry == :longed_for { 1 } else { 0 })}
+    aria-label="{written(plan.year, night, "%A %-d %B")}: {@wish.label}"
+    // A click that no pointer made comes from the keyboard or a screen reader.
+    on.click={if event.click_count == 0 { painting.paint([Span.between(night, night)]) }}
+    ...
+  >
+    {written(plan.year, night, "%-d")}
+  </button>
+}

@@ -1,0 +1,74 @@
+import json
+import test_tabs { BrowserTab, css }
+import ../families { ann_and_bo, open_with }
+
+with test_tabs
+
+fn open_blank() -> BrowserTab { open_with(Plan("The Hut", 2027, ["Ann", "Bo"])) }
+
+fn longed_for(tab: BrowserTab) -> List<Text> { tab.texts(css(".night.wish-longed_for")) }
+
+fn begin_stroke(tab: BrowserTab, from: Int, to: Int) {
+  tab.hover(css("#night-{from}"))
+  tab.pointer_down()
+  tab.point_at(css("#night-{to}"), 10.0, 10.0)
+}
+
+test "a drag paints every night between its ends, even backward and across months" {
+  tab = open_blank()
+  begin_stroke(tab, 32, 20)
+  tab.point_at(css("#night-29"), 10.0, 10.0)
+  tab.pointer_up()
+  tab.reload()
+  expect longed_for(tab) == ["30", "31", "1", "2"]
+}
+
+test "a drag that's let go outside the calendar ends there" {
+  tab = open_blank()
+  begin_stroke(tab, 3, 4)
+  tab.point_at(css("h1"), 5.0, 5.0)
+  tab.pointer_up()
+  tab.hover(css("#night-20"))
+  expect longed_for(tab) == ["4", "5"]
+}
+
+test "a stroke is dropped at Escape, or if another tab changes the plan" {
+  tab = open_blank()
+  begin_stroke(tab, 3, 4)
+  expect longed_for(tab) == ["4", "5"]
+  if each(true, false) {
+    tab.press("escape")
+  } else {
+    tab.store(:local, "plan", json.encode(Plan("Other", 2027, ["Cy"])))
+  }
+
+  tab.pointer_up()
+  expect longed_for(tab).is_empty()
+}
+
+test "a finger paints with a tap or a sideways drag, and scrolls without painting" {
+  tab = open_blank()
+  tab.tap(css("#night-0"))
+  for (from, to) in [(3, 5), (30, 9)] {
+    tab.finger_down(css("#night-{from}"), 10.0, 10.0)
+    tab.finger_move(css("#night-{to}"), 10.0, 10.0)
+    tab.finger_up()
+  }
+
+  expect longed_for(tab) == ["1", "4", "5", "6"]
+}
+
+test "the arrows move, Enter paints, and Shift paints along the way" {
+  tab = open_blank()
+  tab.focus("Friday 1 January: Don't mind")
+  for pressed in ["up", "enter", "down", "shift+right", "shift+right"] { tab.press(pressed) }
+  expect longed_for(tab) == ["1", "8", "9", "10"]
+  expect tab.is_focused("Sunday 10 January: Longed for")
+}
+
+test "the nights that are yours are marked, and so are those that someone else longs for" {
+  tab = open_with(ann_and_bo())
+  tab.click("Christmas")
+  expect tab.texts(css(".night.yours")) == ["29", "30", "1", "2", "23", "24", "25", "26"]
+  expect tab.texts(css(".night.wanted")) == ["26", "27"]
+}
