@@ -43,8 +43,11 @@ h1, h2, h3 { font-family: var(--font-heading); letter-spacing: 0; overflow-wrap:
 .masthead h1 { font-size: 2rem; color: inherit }
 .masthead h1 span { font-weight: 400; color: #f6dfa4 }
 .masthead p { font-size: .72rem; letter-spacing: .14em; text-transform: uppercase; color: #b9d2c8 }
+.masthead .row { --gap: .25rem }
+.masthead .ghost { color: inherit }
+.masthead .ghost:hover { background: #fff2 }
 
-.workspace { padding: 1rem var(--margin) 3rem }
+.workspace { display: grid; grid-template-columns: 15rem minmax(0, 1fr); gap: 1rem 1.5rem; padding: 1rem var(--margin) 3rem }
 .workspace [role="tablist"] { margin-bottom: .75rem }
 
 .sheet {
@@ -58,6 +61,7 @@ h1, h2, h3 { font-family: var(--font-heading); letter-spacing: 0; overflow-wrap:
 @media screen and (width < 56rem) {
   .masthead { padding-bottom: 3.5rem; background-size: auto 4rem, auto }
   .masthead h1 { font-size: 1.6rem }
+  .workspace { grid-template-columns: minmax(0, 1fr) }
   .sheet { padding: 1rem }
 }
 

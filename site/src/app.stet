@@ -1,9 +1,13 @@
+import widgets/shortcuts { Command }
 import widgets/tabs
+import widgets/toasts
 import widgets/tooltips
 import ./state/family
 import ./state/outcome
 import ./views/calendar { Calendar }
 import ./views/easel { Easel }
+import ./views/masthead { Masthead }
+import ./views/sidebar { Sidebar }
 
 table Sheet | label: Str {
   wishes    | "Wishes"
@@ -12,15 +16,33 @@ table Sheet | label: Str {
 
 var sheet = Sheet.wishes
 
+fn paint_for(household: Int) {
+  family.choose(household)
+  @sheet = :wishes
+}
+
+type Shortcut = undo | redo
+
+const commands = [
+  Command { id: Shortcut.undo, label: "Undo", keys: "mod+z" },
+  Command { id: Shortcut.redo, label: "Redo", keys: "mod+shift+z" },
+]
+
+var listener = shortcuts.Listener()
+
+fn press(event: KeyEvent) {
+  shortcut = @listener.press(event, commands) else return
+  match shortcut {
+    :undo => family.step_back()
+    :redo => family.step_forward()
+  }
+}
+
 view Page() {
-  <div class="app">
-    <header class="masthead no-print">
-      <hgroup>
-        <p>"Sharing the family cabin"</p>
-        <h1>"{family.plan.cabin} " <span>"{family.plan.year}"</span></h1>
-      </hgroup>
-    </header>
+  <div class="app" on.keydown={press(event)}>
+    <Masthead/>
     <div class="workspace">
+      <Sidebar plan={family.plan} on.choose={paint_for(value)}/>
       <main>
         <tabs.Tabs
           id="sheets"
@@ -35,6 +57,7 @@ view Page() {
         <tabs.Panel id="sheets" class="sheet"><OpenSheet/></tabs.Panel>
       </main>
     </div>
+    <toasts.ToastList/>
     <tooltips.Tooltips/>
   </div>
 }

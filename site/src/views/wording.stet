@@ -29,3 +29,10 @@ pub fn holiday_sharing(plan: Plan, made: Division, span: Span) -> List<Text> {
 
   lines
 }
+
+// Several households by name, as in "Ann, Bo and Cy".
+pub fn names_of(plan: Plan, households: [Int]) -> Text {
+  var names = households.map(household => "{plan.households[household].name}")
+  last = names.pop() else return "nobody"
+  if names.is_empty() { last } else { "{names.join(", ")} and {last}" }
+}

@@ -1,0 +1,51 @@
+// Adding, renaming and removing a household.
+import widgets/dialog
+import widgets/toasts
+import ../rules/plans { Name, Refusal }
+import ../state/family
+
+// A household is known here by its name, since another tab may move it while the dialog is open.
+pub type Subject = newcomer | existing(Name)
+
+pub view HouseholdDialog(subject: Subject, on.add: Int, on.close) {
+  var typed = if subject is :existing(name) { "{name}" } else { "" }
+  var refusal: Refusal? = none
+  live household = if subject is :existing(name) { family.plan.find(name) } else { none }
+  live title = if @household is none { "New household" } else { "Edit household" }
+
+  fn save() {
+    name = @typed
+    if @household is some(at) {
+      family.change(plan => plan.rename_household(at, name))
+    } else {
+      family.change(plan => plan.add_household(name))
+      on.add(family.plan.households.size - 1)
+    }
+
+    on.close()
+  }
+
+  fn remove(at: Int) {
+    name = copy family.plan.households[at].name
+    family.change(plan => plan.remove_household(at))
+    toasts.show("Removed {name}. Undo brings them back.")
+    on.close()
+  }
+
+  <dialog.Dialog aria-label={@title} on.close={on.close()}>
+    <form on.submit={save() catch e { @refusal = e }}>
+      <h2>{@title}</h2>
+      <label>"Name" <input autofocus autocomplete="off" value={edit @typed}/></label>
+      if @refusal is some(why) { <p class="danger" role="alert">{why.message}</p> }
+      <footer>
+        if @household is some(at) {
+          <button type="button" class="ghost danger" on.click={remove(at) catch e { @refusal = e }}>
+            "Remove"
+          </button>
+        }
+        <button type="button" on.click={on.close()}>"Cancel"</button>
+        <button class="primary">"Save"</button>
+      </footer>
+    </form>
+  </dialog.Dialog>
+}

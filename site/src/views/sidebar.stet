@@ -1,0 +1,95 @@
+// The households with how each is doing, and the rules that they've agreed.
+import icons { Icon }
+import ../rules/division { Lengths, StayLength }
+import ../rules/plans { Plan }
+import ../rules/wishes { full_points }
+import ../state/family
+import ../state/outcome
+import ./household_dialog { HouseholdDialog, Subject }
+import ./wording { names_of }
+
+pub view Sidebar(plan: Plan, on.choose: Int) {
+  var editing: Subject? = none
+
+  <aside class="no-print">
+    <h2>"Households"</h2>
+    <ul class="households">
+      for at, household in plan.households {
+        <li class="color-{household.color.name}">
+          <button
+            class="plain household"
+            aria-label="Paint for {household.name}"
+            aria-describedby="standing-{at}"
+            aria-pressed={at == family.chosen}
+            on.click={on.choose(at)}
+          >
+            <b><span class="dot"></span>{household.name}</b>
+            <span id="standing-{at}" class="standing"><Standing plan={plan} household={at}/></span>
+          </button>
+          <button
+            class="ghost icon small rename"
+            aria-label="Edit {household.name}"
+            data-tip="Rename or remove"
+            on.click={@editing = :existing(household.name)}
+          >
+            <Icon name={icons.pencil}/>
+          </button>
+        </li>
+      }
+    </ul>
+    if plan.spare_color() is none {
+      <p class="muted">"Eight households is the most that there's room for."</p>
+    } else {
+      <button class="ghost add" on.click={@editing = :newcomer}>
+        <Icon name={icons.plus}/>"Add a household"
+      </button>
+    }
+    <h2>"House rules"</h2>
+    <HouseRules lengths={plan.lengths}/>
+  </aside>
+  if @editing is some(subject) {
+    <HouseholdDialog subject={subject} on.add={on.choose(value)} on.close={@editing = none}/>
+  }
+}
+
+view Standing(plan: Plan, household: Int) {
+  seen = outcome.current?.seen.get(household)
+
+  <span class="gauge"><span style.width="{100 * (seen?.own else 0) / full_points}%"></span></span>
+  if not (plan.households.get(household)?.wants_anything() else false) {
+    <small>"Hasn't wished for a night yet"</small>
+  } else if seen is some(valued) {
+    <small>"Gets {valued.own.with_commas()} of its 1,000 points"</small>
+    <small class.envious={not valued.envied.is_empty()}>
+      "Envies {names_of(plan, valued.envied)}"
+    </small>
+  } else {
+    <small>"Dividing…"</small>
+  }
+}
+
+view HouseRules(lengths: Lengths) {
+  <div class="house-rules">
+    <LengthField
+      label="Shortest stay"
+      nights={lengths.shortest}
+      on.change={family.change(plan => plan.set_shortest(value))}
+    />
+    <LengthField
+      label="Longest stay"
+      nights={lengths.longest}
+      on.change={family.change(plan => plan.set_longest(value))}
+    />
+  </div>
+}
+
+view LengthField(label: Str, nights: StayLength, on.change: StayLength) {
+  <label>
+    {label}
+    <select value={nights} on.change={on.change(value)}>
+      for choice in 1..=28 {
+        <option value="{choice}">{choice.with_noun("night", "nights")}</option>
+      }
+    </select>
+  </label>
+}

@@ -1,0 +1,79 @@
+import json
+import test_tabs { BrowserTab, css }
+import ../families { ann_and_bo, open_with }
+
+with test_tabs
+
+fn standings(tab: BrowserTab) -> List<Text> { tab.texts(css(".standing small")) }
+
+fn names(tab: BrowserTab) -> List<Text> { tab.texts(css(".household b")) }
+
+fn save_as(tab: BrowserTab, name: Str) {
+  tab.type("Name", name)
+  tab.click("Save")
+}
+
+test "each household shows its points, and whom it envies" {
+  expect standings(open_with(ann_and_bo())) == [
+    "Gets 286 of its 1,000 points",
+    "Envies Bo",
+    "Gets 1,000 of its 1,000 points",
+    "Envies nobody",
+  ]
+}
+
+test "the chosen household is the one that's painted, and the year is divided again" {
+  tab = open_with(ann_and_bo())
+  for label in ["Paint for Bo", "Impossible", "Easter"] { tab.click(label) }
+  expect standings(tab)[..2] == ["Gets 1,000 of its 1,000 points", "Envies nobody"]
+}
+
+test "the stays follow the house rules" {
+  tab = open_with(ann_and_bo())
+  tab.click("Calendar")
+  tab.type("Shortest stay", "3 nights")
+  expect tab.texts(css(".stay-lists li"))
+    == ["Tue 29 Jun → Sat 3 Jul 4 nights", "Wed 29 Dec → Sat 1 Jan 3 nights"]
+  tab.type("Longest stay", "1 night")
+  expect tab.value("Shortest stay") == "1"
+  expect tab.texts(css(".stay-lists small")) == List.filled(5, "1 night")
+}
+
+test "a new household needs a name of its own, and is then ready to paint" {
+  tab = open_with(ann_and_bo())
+  tab.click("Calendar")
+  tab.click("Add a household")
+  save_as(tab, " ")
+  expect tab.is_visible("A name needs from 1 to 30 characters.")
+  save_as(tab, "bo")
+  expect tab.is_visible("Two households can't have the same name.")
+  save_as(tab, "Cy")
+  expect names(tab) == ["Ann", "Bo", "Cy"]
+  expect tab.is_visible("Cy, when would you like to go?")
+  expect standings(tab).last() == "Hasn't wished for a night yet"
+}
+
+test "a household that's removed comes back with Undo, and the last one can't be removed" {
+  tab = open_with(ann_and_bo())
+  for label in ["Paint for Bo", "Edit Bo", "Remove", "Edit Ann", "Remove"] { tab.click(label) }
+  expect tab.is_visible("A plan needs at least one household.")
+  tab.click("Cancel")
+  expect names(tab) == ["Ann"] and tab.is_visible("Ann, when would you like to go?")
+  tab.click("Undo")
+  expect standings(tab)[1] == "Envies Bo"
+  tab.press("ctrl+shift+z")
+  expect names(tab) == ["Ann"]
+  tab.press("ctrl+z")
+  expect names(tab) == ["Ann", "Bo"] and tab.is_disabled("Undo")
+}
+
+test "a rename finds its household after another tab has moved it, and Undo spares that tab's work" {
+  tab = open_with(ann_and_bo())
+  tab.click("Christmas")
+  tab.click("Edit Bo")
+  tab.store(:local, "plan", json.encode(Plan("The Hut", 2027, ["Bo", "Cy"])))
+  save_as(tab, "Bodil")
+  expect names(tab) == ["Bodil", "Cy"]
+  tab.click("Undo")
+  expect names(tab) == ["Bo", "Cy"] and tab.is_disabled("Undo")
+}
