@@ -65,6 +65,10 @@ h1, h2, h3 { font-family: var(--font-heading); letter-spacing: 0; overflow-wrap:
   .sheet { padding: 1rem }
 }
 
+/* The calendar is printed with the envy table after it. */
+.appendix { break-before: page }
+@media screen { .appendix { display: none } }
+
 @page { size: landscape; margin: 10mm }
 
 @media print {

@@ -6,12 +6,14 @@ import ./state/family
 import ./state/outcome
 import ./views/calendar { Calendar }
 import ./views/easel { Easel }
+import ./views/envy_table { Envy }
 import ./views/masthead { Masthead }
 import ./views/sidebar { Sidebar }
 
 table Sheet | label: Str {
   wishes    | "Wishes"
   calendar  | "Calendar"
+  envy      | "Envy"
 }
 
 var sheet = Sheet.wishes
@@ -68,6 +70,10 @@ view OpenSheet() {
     (_, none) => <p class="empty" role="status">
       <span class="spinner"></span>"Dividing the year…"
     </p>
-    (:calendar, some(found)) => <Calendar plan={family.plan} made={found.made}/>
+    (:calendar, some(found)) => {
+      <Calendar plan={family.plan} made={found.made}/>
+      <div class="appendix stack"><Envy plan={family.plan} seen={found.seen}/></div>
+    }
+    (:envy, some(found)) => <Envy plan={family.plan} seen={found.seen}/>
   }
 }

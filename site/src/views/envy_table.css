@@ -1,0 +1,20 @@
+.envy { --row-background: var(--paper); --background: var(--paper); --card: var(--paper) }
+.envy :global(td) { padding: .3rem }
+.envy :global(th) { padding-inline: .3rem; white-space: normal }
+.envy :global(th:not(:first-child)) { text-align: center }
+.viewer { display: flex; align-items: center; gap: .45rem; font: 700 1rem var(--font-heading); white-space: normal }
+
+.worth {
+  display: grid; place-content: center; min-width: 3.2rem; height: 3rem;
+  border-radius: 8px; background: var(--wash); text-align: center; line-height: 1.15;
+}
+.worth b { font-size: 1.05rem; font-weight: 500 }
+.worth small { font-size: .7rem; color: inherit }
+.own { background: var(--household); color: white }
+.envied { background: none; box-shadow: inset 0 0 0 2px var(--festive); color: var(--festive) }
+.own b, .envied b { font-weight: 700 }
+.free { background: none; color: var(--muted-foreground) }
+
+.findings { display: grid; align-items: center; gap: 1rem 2rem; grid-template-columns: repeat(auto-fit, minmax(min(20rem, 100%), 1fr)); break-inside: avoid }
+.findings h3 { font-size: 1.3rem }
+.grudge { padding: .6rem .8rem; border-radius: 8px; background: var(--wash) }
