@@ -8,12 +8,14 @@ import ./views/calendar { Calendar }
 import ./views/easel { Easel }
 import ./views/envy_table { Envy }
 import ./views/masthead { Masthead }
+import ./views/replay { Replay }
 import ./views/sidebar { Sidebar }
 
 table Sheet | label: Str {
   wishes    | "Wishes"
   calendar  | "Calendar"
   envy      | "Envy"
+  trades    | "Trades"
 }
 
 var sheet = Sheet.wishes
@@ -75,5 +77,6 @@ view OpenSheet() {
       <div class="appendix stack"><Envy plan={family.plan} seen={found.seen}/></div>
     }
     (:envy, some(found)) => <Envy plan={family.plan} seen={found.seen}/>
+    (:trades, some(found)) => <Replay plan={family.plan} steps={found.steps}/>
   }
 }

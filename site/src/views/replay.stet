@@ -1,0 +1,125 @@
+// How the calendar came about, one pick or trade at a time.
+import icons { Icon }
+import ../rules/dates { Span }
+import ../rules/fairness { Move }
+import ../rules/plans { Plan }
+import ../rules/trading { Step }
+import ../rules/wishes { full_points }
+import ./replay_pictures { PointsChart, YearMap }
+import ./wording { names_of, span_dates }
+
+pub view Replay(plan: Plan, steps: List<Step>) {
+  <header class="sheet-header">
+    <hgroup>
+      <h2>"How the year was divided"</h2>
+      <p class="summary">{summary(plan, steps)}</p>
+    </hgroup>
+  </header>
+  if not steps.is_empty() { <Player plan={plan} steps={steps} key={steps.size}/> }
+}
+
+view Player(plan: Plan, steps: List<Step>) {
+  var at: Int = steps.size - 1
+  live is_at_end = @at == steps.size - 1
+
+  // Picks go by quickly, since the trades are what's worth reading.
+  action play() {
+    skip if running
+
+    if @is_at_end { @at = 0 }
+    while not @is_at_end {
+      await sleep(if steps[@at].is_trade() { 1500ms } else { 150ms })
+      @at += 1
+    }
+  }
+
+  fn go_to(position: Int) {
+    play.stop()
+    @at = position
+  }
+
+  step = steps.get(@at) else return
+
+  <div class="controls no-print">
+    <button class="primary" on.click={if play.running { play.stop() } else { play() }}>
+      if play.running { <Icon name={icons.pause}/>"Pause" } else { <Icon name={icons.play}/>"Play" }
+    </button>
+    <button
+      class="ghost icon"
+      aria-label="Previous step"
+      disabled={@at == 0}
+      on.click={go_to(@at - 1)}
+    >
+      <Icon name={icons.chevron_left}/>
+    </button>
+    <input
+      type="range"
+      aria-label="Step"
+      min="0"
+      max={steps.size - 1}
+      value={@at}
+      on.input={go_to(value)}
+    />
+    <button
+      class="ghost icon"
+      aria-label="Next step"
+      disabled={@is_at_end}
+      on.click={go_to(@at + 1)}
+    >
+      <Icon name={icons.chevron_right}/>
+    </button>
+  </div>
+  <p class="story" role="status">
+    <small>
+      "Step {@at + 1} of {steps.size}: a {if step.is_trade() { "trade" } else { "pick" }}"
+    </small>
+    <span>{step.moves.map(move => told(plan, move)).join(" ")}</span>
+  </p>
+  <div class="pictures">
+    <YearMap plan={plan} step={step}/>
+    <PointsChart plan={plan} steps={steps} at={@at}/>
+  </div>
+  <ul class="scores">
+    for index, household in plan.households {
+      points = step.points.get(index) else continue
+      <li class="color-{household.color.name}">
+        <span class="dot"></span>"{household.name} "<b>{points.with_commas()}</b>
+      </li>
+    }
+  </ul>
+}
+
+fn summary(plan: Plan, steps: [Step]) -> Text {
+  last = steps.last() else return "No stay fits anyone's wishes yet, so there's nothing to divide."
+  picking = "The households took turns to pick free stays, the worst off first."
+  first_trade = steps.find_where(step => step.is_trade())
+    else return "{picking} No trade was found that would improve on that."
+
+  // The first step is always a pick, since there's nothing yet to trade.
+  (before, after) = (worst_points(plan, steps[first_trade - 1]), worst_points(plan, last))
+  trades = steps.count(step => step.is_trade()).with_noun("trade", "trades")
+  "{picking} That left the worst-off household with {before.with_noun("point", "points")}. After {trades}, the worst off has {after.with_commas()}."
+}
+
+fn worst_points(plan: Plan, step: Step) -> Int {
+  var worst = full_points
+  for index, household in plan.households {
+    if household.wants_anything() { worst = min(worst, step.points[index]) }
+  }
+
+  worst
+}
+
+fn told(plan: Plan, move: Move) -> Text {
+  taken = move.taken
+  nights = span_dates(plan.year, Span { from: taken.from, to: taken.to })
+  var givers = List<Int>()
+  for stay in move.gone {
+    if stay.household != taken.household and not givers.has(stay.household) {
+      givers.push(stay.household)
+    }
+  }
+
+  given = "{nights} went to {plan.households[taken.household].name}"
+  if givers.is_empty() { "{given}." } else { "{given}, and {names_of(plan, givers)} made way." }
+}

@@ -1,0 +1,61 @@
+import test_tabs { BrowserTab, css, wait }
+import ../families { ann_and_bo, days, open_with }
+
+with test_tabs
+
+// Ann picks all four nights of Easter, and then has to give Bo half. Cy wants nothing.
+fn one_easter() -> Plan {
+  var plan = Plan("The Hut", 2027, ["Ann", "Bo", "Cy"])
+  for household in 0..2 { plan.paint(household, [days(3, 25, 28)], :longed_for) }
+  plan
+}
+
+fn open_replay(plan: Plan) -> BrowserTab {
+  tab = open_with(plan)
+  tab.click("Trades")
+  tab
+}
+
+test "each step is told, with everyone's points after it" {
+  tab = open_replay(one_easter())
+  expect tab.has_text(css(".summary"), "with 0 points. After 1 trade, the worst off has 500.")
+  expect tab.texts(css(".story > *"))
+    == ["Step 2 of 2: a trade", "25–26 Mar went to Bo, and Ann made way."]
+  expect tab.texts(css(".scores li")) == ["Ann 500", "Bo 500", "Cy 0"]
+  tab.click("Previous step")
+  expect tab.texts(css(".story > *")) == ["Step 1 of 2: a pick", "25–28 Mar went to Ann."]
+  expect tab.texts(css(".scores li")) == ["Ann 1,000", "Bo 0", "Cy 0"]
+}
+
+test "the drawings show those stays and points" {
+  tab = open_replay(one_easter())
+  expect tab.attribute(css(".color-lake polyline"), "points") == "0,270 215,0 430,135"
+  expect tab.attribute(css(".color-pine polyline"), "points") == "0,270 215,270 430,135"
+  expect tab.attribute(css(".stay.taken.color-pine"), "x") == "{24 * 14}"
+  expect tab.attribute(css(".stay.color-lake"), "x") == "{26 * 14}"
+  expect tab.attribute(css(".stay.color-lake"), "width") == "27"
+}
+
+test "Play starts again from the first step, and can be paused" {
+  tab = open_replay(one_easter())
+  tab.click("Play")
+  tab.click("Pause")
+  wait(5s)
+  expect tab.is_visible("Step 1 of 2: a pick")
+  tab.click("Play")
+  wait(5s)
+  expect tab.is_visible("Step 2 of 2: a trade") and tab.is_visible("Play")
+}
+
+test "a change of rules while it's playing shows the new division" {
+  tab = open_replay(ann_and_bo())
+  tab.click("Play")
+  tab.type("Shortest stay", "3 nights")
+  wait(5s)
+  expect tab.is_visible("Step 2 of 2: a pick")
+  expect tab.has_text(css(".summary"), "No trade was found")
+}
+
+test "there's nothing to replay before anyone has painted" {
+  expect open_replay(Plan("The Hut", 2027, ["Ann"])).has_text(css(".summary"), "nothing to divide")
+}
