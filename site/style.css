@@ -11,7 +11,7 @@
   --festive: light-dark(#b3302a, #ff9a8c);
 }
 
-body { background: var(--ground) }
+html, body { background: var(--ground) }
 h1, h2, h3 { font-family: var(--font-heading); letter-spacing: 0; overflow-wrap: anywhere }
 
 /* White text can be read on each household's color. */
@@ -47,6 +47,11 @@ h1, h2, h3 { font-family: var(--font-heading); letter-spacing: 0; overflow-wrap:
 .masthead .ghost { color: inherit }
 .masthead .ghost:hover { background: #fff2 }
 
+.welcome {
+  display: flex; flex-wrap: wrap; align-items: center; gap: .4rem 1rem;
+  padding: .5rem var(--margin); background: light-dark(#f8e7b8, #3b3420);
+}
+
 .workspace { display: grid; grid-template-columns: 15rem minmax(0, 1fr); gap: 1rem 1.5rem; padding: 1rem var(--margin) 3rem }
 .workspace [role="tablist"] { margin-bottom: .75rem }
 
@@ -72,7 +77,7 @@ h1, h2, h3 { font-family: var(--font-heading); letter-spacing: 0; overflow-wrap:
 @page { size: landscape; margin: 10mm }
 
 @media print {
-  body { background: none; print-color-adjust: exact }
+  html, body { background: none; print-color-adjust: exact }
   .workspace { display: block; padding: 0 }
   .no-print { display: none !important }
   .sheet { padding: 0; border: 0; background: none; gap: .75rem }

@@ -44,7 +44,7 @@ fn press(event: KeyEvent) {
 
 view Page() {
   <div class="app" on.keydown={press(event)}>
-    <Masthead/>
+    <Masthead on.new_plan={paint_for(0)}/>
     <div class="workspace">
       <Sidebar plan={family.plan} on.choose={paint_for(value)}/>
       <main>

@@ -2,9 +2,11 @@
 import ./dates { Holiday, Span, Year, night_of, weekends }
 import ./plans { Plan }
 
+pub const example_cabin = "Loon Lake Cabin"
+
 pub fn example_plan(year: Year) -> Plan {
   names = ["Astrid & Jon", "The Okafors", "Cousin Pim", "Maja & Lou"]
-  var plan = Plan("Loon Lake Cabin", year, names) catch _ { panic("the example's names are valid") }
+  var plan = Plan(example_cabin, year, names) catch _ { panic("the example's names are valid") }
 
   // Astrid and Jon are tied to the school holidays.
   plan.paint(0, [dated(year, (6, 19), (8, 15)), dated(year, (10, 2), (10, 10))], :welcome)

@@ -3,7 +3,7 @@ import locale
 import storage
 import extra/undo
 import ../rules/dates { Year }
-import ../rules/example { example_plan }
+import ../rules/example { example_cabin, example_plan }
 import ../rules/plans { Color, Plan }
 
 // From September on, a family is more likely to be planning next year than this one.
@@ -12,7 +12,7 @@ fn year_to_plan() -> Year {
   Year((today.year + (if today.month >= 9 { 1 } else { 0 })).clamp(2000, 2999))
 }
 
-pub var usual_year = year_to_plan()
+var usual_year = year_to_plan()
 
 var history = undo.History<Plan>.new(max_steps: 200)
 
@@ -20,6 +20,7 @@ var history = undo.History<Plan>.new(max_steps: 200)
 live saved = storage.slot("plan", example_plan(@usual_year), on.outside_change: @history.clear())
 
 pub live plan: Plan = @saved.value
+pub live is_example = @plan.cabin == example_cabin
 pub live can_undo = @history.can_undo()
 pub live can_redo = @history.can_redo()
 
@@ -37,6 +38,8 @@ pub fn change<E>(make_change: fn(edit Plan) fails E) fails E {
   @history.record(@plan)
   @saved.set(next)
 }
+
+pub fn replace_with(other: Plan) { change(plan => plan = other) }
 
 pub fn step_back() {
   var next = copy @plan

@@ -1,8 +1,11 @@
 // The top of the page, with what can be done to the plan as a whole.
 import icons { Icon }
 import ../state/family
+import ./new_plan_dialog { NewPlanDialog }
 
-pub view Masthead() {
+pub view Masthead(on.new_plan) {
+  var is_starting = false
+
   <header class="masthead no-print">
     <hgroup>
       <p>"Sharing the family cabin"</p>
@@ -27,6 +30,18 @@ pub view Masthead() {
       >
         <Icon name={icons.redo_2}/>
       </button>
+      <button class="ghost" on.click={@is_starting = true}>"New plan"</button>
     </div>
   </header>
+  if family.is_example {
+    <p class="welcome no-print">
+      <span>
+        "These cousins are an example, and all of them want Easter. Paint over their wishes, and watch the year be divided again."
+      </span>
+      <button class="primary small" on.click={@is_starting = true}>"Start your own"</button>
+    </p>
+  }
+  if @is_starting {
+    <NewPlanDialog on.start={on.new_plan()} on.close={@is_starting = false}/>
+  }
 }

@@ -22,4 +22,4 @@ p { font-size: .8rem }
 
 .add { border: 1px dashed var(--muted-foreground) }
 .house-rules { display: grid; grid-template-columns: 1fr 1fr; gap: .5rem }
-.house-rules select { min-width: 0; width: 100%; background-color: var(--paper) }
+select, input { min-width: 0; width: 100%; background-color: var(--paper) }

@@ -1,7 +1,8 @@
 // The households with how each is doing, and the rules that they've agreed.
 import icons { Icon }
+import widgets/toasts
 import ../rules/division { Lengths, StayLength }
-import ../rules/plans { Plan }
+import ../rules/plans { Plan, name_from }
 import ../rules/wishes { full_points }
 import ../state/family
 import ../state/outcome
@@ -46,9 +47,16 @@ pub view Sidebar(plan: Plan, on.choose: Int) {
     }
     <h2>"House rules"</h2>
     <HouseRules lengths={plan.lengths}/>
+    <label>"The cabin's name" <input value="{plan.cabin}" on.change={rename_cabin(value)}/></label>
   </aside>
   if @editing is some(subject) {
     <HouseholdDialog subject={subject} on.add={on.choose(value)} on.close={@editing = none}/>
+  }
+}
+
+fn rename_cabin(typed: Str) {
+  family.change(plan => plan.cabin = name_from(typed)) catch e {
+    toasts.show(e.message, kind: :error)
   }
 }
 

@@ -77,3 +77,14 @@ test "a rename finds its household after another tab has moved it, and Undo spar
   tab.click("Undo")
   expect names(tab) == ["Bo", "Cy"] and tab.is_disabled("Undo")
 }
+
+test "the cabin can be renamed, but not to nothing" {
+  tab = open_with(ann_and_bo())
+  for name in ["Seaview", " "] {
+    tab.type("The cabin's name", name)
+    tab.press("enter")
+  }
+
+  expect tab.texts(css("h1")) == ["Seaview 2027"]
+  expect tab.is_visible("A name needs from 1 to 30 characters.")
+}

@@ -1,0 +1,48 @@
+// Starting afresh, for a family's first year or its next one.
+import widgets/dialog
+import ../rules/dates { Year }
+import ../rules/plans { Plan, Refusal }
+import ../state/family
+
+pub view NewPlanDialog(on.start, on.close) {
+  var cabin = if family.is_example { "Our cabin" } else { "{family.plan.cabin}" }
+  var year: Year? = if family.is_example { family.plan.year } else { Year.of(family.plan.year + 1) }
+  var names = if family.is_example {
+    ""
+  } else {
+    family.plan.households.map(it => "{it.name}").join("\n")
+  }
+
+  var refusal: Refusal? = none
+
+  fn start() {
+    chosen_year = @year else return
+    family.replace_with(
+      Plan(@cabin, chosen_year, @names.lines().filter(line => not line.is_blank()))
+    )
+    on.start()
+    on.close()
+  }
+
+  <dialog.AlertDialog aria-label="Start a new plan" on.close={on.close()}>
+    <form on.submit={start() catch e { @refusal = e }}>
+      <h2>"Start a new plan"</h2>
+      <label>"Cabin" <input autofocus value={edit @cabin}/></label>
+      <label>"Year" <input required inputmode="numeric" value={edit @year}/></label>
+      <label>
+        "Households, one on each line" <textarea rows="4" value={edit @names}></textarea>
+      </label>
+      if not family.is_example {
+        <p class="muted">
+          "This takes the place of your plan for {family.plan.year}. To keep that one too, first "
+          "copy its link from Share."
+        </p>
+      }
+      if @refusal is some(why) { <p class="danger" role="alert">{why.message}</p> }
+      <footer>
+        <button type="button" on.click={on.close()}>"Cancel"</button>
+        <button class="primary">"Start painting"</button>
+      </footer>
+    </form>
+  </dialog.AlertDialog>
+}

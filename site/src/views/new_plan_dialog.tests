@@ -1,0 +1,36 @@
+import test_tabs { css, open_tab }
+import ../families { ann_and_bo, open_with }
+
+with test_tabs
+
+test "a family replaces the example with its own plan" {
+  tab = open_tab("/")
+  tab.click("Start your own")
+  tab.click("Start painting")
+  expect tab.is_visible("A plan needs at least one household.")
+  tab.type("Year", "2028")
+  tab.type("Households, one on each line", "Ann\n\n Bo \n")
+  tab.click("Start painting")
+  expect tab.texts(css("h1")) == ["Our cabin 2028"]
+  expect tab.texts(css(".household b")) == ["Ann", "Bo"]
+  expect tab.count(css(".night.wish-blank")) == 366 and not tab.is_visible("Start your own")
+}
+
+test "next year's plan keeps the names, and Undo brings this year's back" {
+  tab = open_with(ann_and_bo())
+  tab.click("New plan")
+  tab.click("Start painting")
+  expect tab.texts(css("h1")) == ["The Hut 2028"]
+  expect tab.texts(css(".household b")) == ["Ann", "Bo"]
+  tab.click("Undo")
+  expect tab.texts(css("h1")) == ["The Hut 2027"] and tab.is_visible("Envies Bo")
+}
+
+test "a plan isn't started without a proper year" {
+  tab = open_with(ann_and_bo())
+  tab.click("New plan")
+  tab.type("Year", each("", "27", "soon"))
+  tab.click("Start painting")
+  tab.click("Cancel")
+  expect tab.texts(css("h1")) == ["The Hut 2027"] and tab.is_disabled("Undo")
+}
