@@ -18,6 +18,8 @@ pub Household is Json
 
 pub fn Household.count(self, wish: Wish) -> Int { @wishes.count(it => it == wish) }
 
+pub fn Household.nights_painted(self) -> Int { @wishes.size - @count(:blank) }
+
 pub fn Household.wants_anything(self) -> Bool { @wishes.any(wish => wish.weight > 0) }
 
 pub data Plan { cabin: Name, year: Year, lengths: Lengths, households: List<Household> }
@@ -27,7 +29,7 @@ pub data Plan { cabin: Name, year: Year, lengths: Lengths, households: List<Hous
 
 pub Plan is Json
 
-fn are_distinct(households: [Household]) -> Bool {
+pub fn are_distinct(households: [Household]) -> Bool {
   households.all(
     a => households.count(b => a.color == b.color or is_same_name(a.name, b.name)) == 1
   )
@@ -71,6 +73,8 @@ pub fn Plan.terms(self) -> Terms {
 pub fn Plan.find(self, name: Str) -> Size? {
   @households.find_where(household => is_same_name(household.name, name))
 }
+
+pub fn Plan.named(self, name: Str) -> read Household? { @households[try @find(name)] }
 
 pub fn Plan.spare_color(self) -> Color? {
   Color.all.first_where(color => @households.all(household => household.color != color))

@@ -1,0 +1,77 @@
+// A whole plan as text for a link, which is how cousins pass their wishes round without a server.
+import codec
+import json { Json }
+import ./dates { Year, nights_in }
+import ./division { Lengths }
+import ./plans { Color, Household, Name, Plan, are_distinct }
+import ./wishes { Wish }
+
+data PackedHousehold { color: Color, name: Name, wishes: List<u8> }
+PackedHousehold is Json
+
+data PackedPlan { cabin: Name, year: Year, lengths: Lengths, households: List<PackedHousehold> }
+PackedPlan is Json
+
+// Links that have been sent depend on these two, so they mustn't change.
+const wish_codes = [Wish.blank, Wish.welcome, Wish.longed_for, Wish.impossible]
+const nights_per_byte = 4
+
+fn packed(painted: [Wish]) -> List<u8> {
+  var bytes = List.filled(painted.size.ceil_div(nights_per_byte), u8(0))
+  for night, wish in painted {
+    code = wish_codes.find(wish) else panic("every wish has a code")
+    bytes[night / nights_per_byte] |= u8(code << (2 * (night % nights_per_byte)))
+  }
+
+  bytes
+}
+
+fn unpacked(bytes: [u8], nights: Size) -> List<Wish>? {
+  if bytes.size != nights.ceil_div(nights_per_byte) { return none }
+  List.filled_by(
+    nights,
+    night => wish_codes[(bytes[night / nights_per_byte] >> (2 * (night % nights_per_byte))) & 3],
+  )
+}
+
+pub fn write_link(plan: Plan) -> Text {
+  households = plan.households.map(it => PackedHousehold {
+    color: it.color,
+    name: it.name,
+    wishes: packed(it.wishes),
+  })
+
+  codec.base64_url(json.encode(PackedPlan {
+    cabin: plan.cabin,
+    year: plan.year,
+    lengths: plan.lengths,
+    households,
+  }))
+}
+
+// Returns none if the text isn't a whole plan, as when a mail program has cut a link short.
+pub fn read_link(text: Str) -> Plan? {
+  sent = try json.try_decode<PackedPlan>(try (try codec.from_base64(text)).utf8())
+  var households = List<Household>()
+  for household in sent.households {
+    painted = try unpacked(household.wishes, nights_in(sent.year))
+    households.push(Household { color: household.color, name: household.name, wishes: painted })
+  }
+
+  if households.is_empty() or not are_distinct(households) { return none }
+  Plan { cabin: sent.cabin, year: sent.year, lengths: sent.lengths, households }
+}
+
+// The households in a link whose wishes differ from those here. One that has painted nothing is
+// left out, since that's just a cousin whom the sender hadn't yet heard from.
+pub fn news_in(sent: Plan, here: Plan) -> List<Household> {
+  if sent.year != here.year { return [] }
+  sent.households.filter(it => it.nights_painted() > 0 and here.named(it.name)?.wishes != it.wishes)
+}
+
+// Takes one household's wishes from a plan for the same year, and adds the household if it's new.
+pub fn take_wishes(edit here: Plan, sent: Household) {
+  if here.find(sent.name) is none { here.add_household(sent.name) }
+  at = here.find(sent.name) else panic("the household has just been added")
+  here.households[at].wishes = sent.wishes
+}

@@ -1,0 +1,40 @@
+import ./dates { Span }
+import ./example { example_plan }
+
+test "wishes are unpacked as they were packed" (painted: List<Wish>) {
+  expect unpacked(packed(painted), painted.size) == painted
+}
+
+expect packed([:welcome, :longed_for, :impossible, :blank, :welcome]) == [0b00_11_10_01, 1]
+
+test "a plan is read back from its link" {
+  var plan = example_plan(each(2027, 2028))
+  plan.rename_household(0, `Bjørn & "Åse" #1`)
+  expect read_link(write_link(plan)) == plan
+}
+
+test "a link that's cut short is refused" {
+  link = write_link(example_plan(2027))
+  for size in 0..link.size { expect read_link(link[..size]) is none }
+}
+
+test "a link that breaks a plan's rules is refused" {
+  sent = (codec.from_base64(write_link(Plan("Hut", 2027, ["Ann", "Bo"]))) else []).utf8_lossy()
+  (good, bad) =
+    each((`"Bo"`, `"ann"`), ("pine", "lake"), (`"shortest":2`, `"shortest":20`), (`"AAAA`, `"`))
+  expect read_link(codec.base64_url(sent.replace(good, bad))) is none
+}
+
+test "only wishes that are new are offered, and taking them leaves the others alone" {
+  var here = Plan("Hut", 2027, ["Ann", "Bo"]), sent = Plan("Hut", 2027, ["Cy", "BO", "Ann"])
+  here.paint(0, [Span.between(0, 0)], :welcome)
+  sent.paint(1, [Span.between(0, 1)], :impossible)
+  sent.paint(0, [Span.between(0, 2)], :welcome)
+  news = news_in(sent, here)
+  expect news.map(it => "{it.name}") == ["Cy", "BO"]
+  expect news_in(sent, Plan("Hut", 2029, ["Bo"])).is_empty()
+
+  for household in news { take_wishes(edit here, household) }
+  expect here.households.map(it => "{it.name} {it.nights_painted()}") == ["Ann 1", "Bo 2", "Cy 3"]
+  expect news_in(sent, here).is_empty()
+}
