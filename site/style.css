@@ -44,6 +44,7 @@ h1, h2, h3 { font-family: var(--font-heading); letter-spacing: 0; overflow-wrap:
 .masthead h1 span { font-weight: 400; color: #f6dfa4 }
 .masthead p { font-size: .72rem; letter-spacing: .14em; text-transform: uppercase; color: #b9d2c8 }
 .masthead .row { --gap: .25rem }
+.masthead .share { background: #f6dfa4; color: #1b3a3a }
 .masthead .ghost { color: inherit }
 .masthead .ghost:hover { background: #fff2 }
 

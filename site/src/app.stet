@@ -9,6 +9,7 @@ import ./views/easel { Easel }
 import ./views/envy_table { Envy }
 import ./views/masthead { Masthead }
 import ./views/replay { Replay }
+import ./views/sharing { LinkOpener }
 import ./views/sidebar { Sidebar }
 
 table Sheet | label: Str {
@@ -61,6 +62,7 @@ view Page() {
         <tabs.Panel id="sheets" class="sheet"><OpenSheet/></tabs.Panel>
       </main>
     </div>
+    <LinkOpener/>
     <toasts.ToastList/>
     <tooltips.Tooltips/>
   </div>

@@ -21,6 +21,7 @@ live saved = storage.slot("plan", example_plan(@usual_year), on.outside_change: 
 
 pub live plan: Plan = @saved.value
 pub live is_example = @plan.cabin == example_cabin
+pub live is_untouched = @is_example and @plan == example_plan(@plan.year)
 pub live can_undo = @history.can_undo()
 pub live can_redo = @history.can_redo()
 

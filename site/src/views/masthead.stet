@@ -2,9 +2,11 @@
 import icons { Icon }
 import ../state/family
 import ./new_plan_dialog { NewPlanDialog }
+import ./sharing { ShareDialog }
 
 pub view Masthead(on.new_plan) {
   var is_starting = false
+  var is_sharing = false
 
   <header class="masthead no-print">
     <hgroup>
@@ -31,6 +33,7 @@ pub view Masthead(on.new_plan) {
         <Icon name={icons.redo_2}/>
       </button>
       <button class="ghost" on.click={@is_starting = true}>"New plan"</button>
+      <button class="share" on.click={@is_sharing = true}><Icon name={icons.link}/>"Share"</button>
     </div>
   </header>
   if family.is_example {
@@ -41,6 +44,7 @@ pub view Masthead(on.new_plan) {
       <button class="primary small" on.click={@is_starting = true}>"Start your own"</button>
     </p>
   }
+  if @is_sharing { <ShareDialog on.close={@is_sharing = false}/> }
   if @is_starting {
     <NewPlanDialog on.start={on.new_plan()} on.close={@is_starting = false}/>
   }

@@ -32,7 +32,7 @@ pub view NewPlanDialog(on.start, on.close) {
       <label>
         "Households, one on each line" <textarea rows="4" value={edit @names}></textarea>
       </label>
-      if not family.is_example {
+      if not family.is_untouched {
         <p class="muted">
           "This takes the place of your plan for {family.plan.year}. To keep that one too, first "
           "copy its link from Share."

@@ -1,0 +1,126 @@
+// Sending the plan to the cousins, and opening a link that one of them has sent.
+import browser
+import router
+import widgets/dialog
+import widgets/toasts
+import ../rules/links { news_in, read_link, take_wishes, write_link }
+import ../rules/plans { Household, Plan }
+import ../state/family
+
+// The plan goes after the "#", which a browser never sends to the site.
+const link_prefix = "plan="
+
+pub view ShareDialog(on.close) {
+  var address = "{window.origin}{router.url.cut('#').0}"
+  live link = "{@address}#{link_prefix}{write_link(family.plan)}"
+
+  action copy_link() {
+    skip if running
+
+    if await Clipboard.write(@link) {
+      toasts.show("The link is copied.", kind: :success)
+    } else {
+      toasts.show("This browser wouldn't copy the link. Copy it from the field.", kind: :error)
+    }
+  }
+
+  <dialog.Dialog aria-label="Share the plan" on.close={on.close()}>
+    <form on.submit={copy_link()}>
+      <h2>"Share the plan"</h2>
+      <ol>
+        <li>"Send this link to the cousins. It holds everyone's wishes as they are now."</li>
+        <li>"Each paints their own nights, and shares a new link back."</li>
+        <li>"Open those here, and take their wishes."</li>
+        <li>"Share once more. Everyone who uses that whole plan sees the same calendar."</li>
+      </ol>
+      <label>"Link" <input readonly value={@link}/></label>
+      <footer>
+        <button type="button" on.click={on.close()}>"Close"</button>
+        <button class="primary" autofocus>"Copy the link"</button>
+      </footer>
+    </form>
+  </dialog.Dialog>
+}
+
+pub view LinkOpener() {
+  var sent: Plan? = none
+
+  task open_link {
+    restart on router.fragment()
+
+    fragment = router.fragment()
+    plan = read_link(fragment.strip_prefix(link_prefix) else return)
+
+    // Otherwise a reload would offer the same wishes again, after they'd been painted over.
+    router.replace("#")
+    match plan {
+      none => toasts.show(
+        "That link is damaged or cut short. Ask for it again.",
+        kind: :error,
+        duration: 0s,
+      )
+      some(whole) if family.is_untouched => family.replace_with(whole)
+      some(whole) if whole == family.plan =>
+        toasts.show("That link has the plan that's already here.")
+      some(whole) => @sent = whole
+    }
+  }
+
+  if @sent is some(sent) { <ArrivalDialog sent={sent} on.close={@sent = none}/> }
+}
+
+view ArrivalDialog(sent: Plan, on.close) {
+  live news = news_in(sent, family.plan)
+
+  <dialog.AlertDialog aria-label="A cousin's link" on.close={on.close()}>
+    <form on.submit={on.close()}>
+      <h2>"A link to {sent.cabin}, {sent.year}"</h2>
+      if sent.year != family.plan.year {
+        <p>"Your plan is for {family.plan.year}, so the two can't be mixed."</p>
+      } else if @news.is_empty() {
+        <p>"You have all the wishes that are in this link."</p>
+      } else {
+        <p>
+          "These wishes differ from the ones that you have. Take the sender's, since the others may be out of date."
+        </p>
+        <ul class="list">
+          for household in @news { <NewWishes household={household}/> }
+        </ul>
+      }
+      <footer>
+        <button
+          type="button"
+          on.click={
+            family.replace_with(sent)
+            on.close()
+          }
+        >
+          "Replace my whole plan"
+        </button>
+        <button class="primary" autofocus>"Done"</button>
+      </footer>
+    </form>
+  </dialog.AlertDialog>
+}
+
+view NewWishes(household: Household) {
+  fn accept() {
+    family.change(plan => take_wishes(edit plan, household)) catch e {
+      toasts.show(e.message, kind: :error)
+    }
+  }
+
+  here = family.plan.named(household.name)?.nights_painted() else 0
+
+  <li>
+    <div>
+      "{household.name} "
+      <small>
+        "{household.nights_painted().with_noun("night", "nights")} painted in the link, and {here} here"
+      </small>
+    </div>
+    <button type="button" aria-label="Take the wishes of {household.name}" on.click={accept()}>
+      "Take"
+    </button>
+  </li>
+}

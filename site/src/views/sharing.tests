@@ -1,0 +1,45 @@
+import test_tabs { BrowserTab, css, open_tab }
+import ../families { ann_and_bo, open_with }
+
+with test_tabs
+
+fn shared_from(tab: BrowserTab) -> Text {
+  for label in ["Share", "Copy the link", "Close"] { tab.click(label) }
+  "/#{(tab.copied() else "").cut('#').1 else ""}"
+}
+
+test "a cousin paints on their own phone, and their wishes come back in a link" {
+  ann = open_with(ann_and_bo())
+  bo = open_tab(shared_from(ann), browser: "phone")
+  expect bo.texts(css(".standing small")) == ann.texts(css(".standing small"))
+  for label in ["Paint for Bo", "Christmas"] { bo.click(label) }
+  bo.reload()
+  ann.click("Midsummer")
+
+  ann.visit(shared_from(bo))
+  expect ann.texts(css("dialog li div")) == [
+    "Ann 8 nights painted in the link, and 12 here",
+    "Bo 10 nights painted in the link, and 6 here",
+  ]
+  for label in ["Take the wishes of Bo", "Done", "Calendar"] { ann.click(label) }
+  expect ann.is_visible("21–24 Jun: Ann") and ann.is_visible("23–26 Dec: Bo")
+}
+
+test "a link for another year replaces the plan only if that's asked for" {
+  tab = open_with(ann_and_bo())
+  link = "/#plan={write_link(Plan("Seaview", 2028, ["Cy"]))}"
+  tab.visit(link)
+  expect tab.is_visible("Your plan is for 2027, so the two can't be mixed.")
+  tab.click("Done")
+  expect tab.texts(css("h1")) == ["The Hut 2027"]
+  tab.visit(link)
+  tab.click("Replace my whole plan")
+  expect tab.texts(css("h1")) == ["Seaview 2028"]
+}
+
+test "a link that's cut short says so, and changes nothing" {
+  tab = open_with(ann_and_bo())
+  tab.visit(shared_from(tab)[..200])
+  expect tab.is_visible("That link is damaged or cut short. Ask for it again.")
+  expect tab.is_visible("Envies Bo")
+}
