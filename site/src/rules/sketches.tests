@@ -1,4 +1,5 @@
 // A short way to write wishes and divisions in tests, with a character for each night.
+import random
 import ./division { Division, Lengths, Stay, StayLength, Terms }
 import ./trading { Trading }
 import ./wishes { Wish }
@@ -47,4 +48,17 @@ pub fn settled(terms: Terms) -> Trading {
   var search = Trading(terms)
   while search.step() {}
   search
+}
+
+// A leap year of wishes that a seed decides, painted in strokes of up to `longest_stroke` nights.
+pub fn drawn_year(seed: Int, households: Int, longest_stroke: Int, lengths: Lengths) -> Terms {
+  var rng = random.new(seed), wishes = List<List<Wish>>()
+  for _ in 0..households {
+    var year = List<Wish>()
+    while year.size < 366 { year.grow_by(rng.between(1, longest_stroke), Wish.all[rng.below(4)]) }
+    year.truncate(366)
+    wishes.push(year)
+  }
+
+  Terms { nights: 366, lengths, wishes }
 }

@@ -1,6 +1,6 @@
-import ./division { Lengths }
+import ./division { Lengths, StayLength }
 import ./example { example_plan }
-import ./sketches { settled, sketch_of, terms_of }
+import ./sketches { drawn_year, settled, sketch_of, terms_of }
 import ./wishes { Wish }
 
 fn outcome(sketches: [Str]) -> Text { sketch_of(settled(terms_of(sketches)).made) }
@@ -40,25 +40,40 @@ fn three_households(nights: [(Wish, Wish, Wish)], shortest: Short, extra: Short)
   }
 }
 
+// The stays of the shortest length that a household wants, and that nothing stands in the way of.
+fn left_free(made: Division) -> List<Stay> {
+  shortest = made.terms.lengths.shortest
+  var found = List<Stay>()
+  for household, painted in made.terms.wishes {
+    for from in 0..=painted.size - shortest {
+      stay = Stay { household, from, to: from + shortest }
+      is_wanted = painted[from..stay.to].any(wish => wish.weight > 0)
+      is_open = made.terms.allows(stay) and not made.stays.any(other => stay.clashes_with(other))
+      if is_wanted and is_open { found.push(stay) }
+    }
+  }
+
+  found
+}
+
+fn worst_lot_at_each_step(terms: Terms) -> List<Int> {
+  var search = Trading(terms), worst = List<Int>()
+  while search.step() {
+    worst.push(lots(search.made).min() else panic("there's no household"))
+  }
+
+  worst
+}
+
 test "the worst lot never falls, and no wanted stay is left free" (
   nights: List<(Wish, Wish, Wish)>,
   shortest: Short,
   extra: Short,
 ) {
-  var search = Trading(three_households(nights, shortest, extra)), worst = 0
-  while search.step() {
-    now = lots(search.made).min() else 0
-    expect now >= worst
-    worst = now
-  }
-
-  for household, painted in search.made.terms.wishes {
-    for from in 0..=nights.size - shortest {
-      if painted[from..from + shortest].all(wish => wish.weight == 0) { continue }
-      var fuller = copy search.made
-      expect not fuller.add(Stay { household, from, to: from + shortest })
-    }
-  }
+  terms = three_households(nights, shortest, extra)
+  worst = worst_lot_at_each_step(terms)
+  expect worst == worst.sorted()
+  expect left_free(settled(terms).made) == []
 }
 
 test "longing for every night that you want changes nobody's stays" (
@@ -70,6 +85,42 @@ test "longing for every night that you want changes nobody's stays" (
   var eager = three_households(nights, shortest, extra)
   modest.wishes[1] = nights.map(it => if it.1 == :longed_for { Wish.welcome } else { it.1 })
   eager.wishes[1] = nights.map(it => if it.1 == :welcome { Wish.longed_for } else { it.1 })
+  expect settled(eager).made.stays == settled(modest).made.stays
+}
+
+type Households = Int where 1 <= it <= 8
+type Stroke = Int where 1 <= it <= 90
+
+// The search panics if it proposes a trade that's refused, so these look for that too.
+test "any family that the page allows is given a year with no wanted stay left free" (
+  seed: u16,
+  households: Households,
+  stroke: Stroke,
+  lengths: Lengths,
+) {
+  set_time_limit(120s)
+  expect left_free(settled(drawn_year(seed, households, stroke, lengths)).made) == []
+}
+
+test "eight households are given such a year at every shortest stay" {
+  set_time_limit(120s)
+  shortest = StayLength(each(1..=28))
+  lengths = Lengths { shortest, longest: each(shortest, 28) }
+  expect left_free(settled(drawn_year(shortest, 8, 3 * shortest, lengths)).made) == []
+}
+
+test "in a whole year too, longing for every night that you want changes nobody's stays" (
+  seed: u16,
+  households: Households,
+  stroke: Stroke,
+  lengths: Lengths,
+) {
+  set_time_limit(120s)
+  var modest = drawn_year(seed, households, stroke, lengths)
+  var eager = drawn_year(seed, households, stroke, lengths)
+  (who, painted) = (Int(seed) % households, copy modest.wishes[Int(seed) % households])
+  modest.wishes[who] = painted.map(wish => if wish == :longed_for { Wish.welcome } else { wish })
+  eager.wishes[who] = painted.map(wish => if wish == :welcome { Wish.longed_for } else { wish })
   expect settled(eager).made.stays == settled(modest).made.stays
 }
 
