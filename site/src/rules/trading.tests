@@ -124,6 +124,22 @@ test "in a whole year too, longing for every night that you want changes nobody'
   expect settled(eager).made.stays == settled(modest).made.stays
 }
 
+test "a year that could be traded further stops at 100 trades, with no wanted stay left free" {
+  search = settled(drawn_year(4, 8, 90, Lengths { shortest: 1, longest: 10 }))
+  expect search.steps.count(step => step.is_trade()) == 100
+  expect next_moves(search.made, true) is not none
+  expect left_free(search.made) == []
+}
+
+test "a free stay is still picked after the last trade that's allowed" {
+  made = sketches.divided(terms_of(["wwxLLxww", "LLxwwxxx"]), "AA.BB...")
+  trade = settled(terms_of(["LLLL", "LLLL"])).steps.last() else panic("there's no step")
+  (trades, expected) = each((99, "BB.AA.AA"), (100, "AA.BB.AA"))
+  var search = Trading { made, steps: List.filled(trades, trade) }
+  while search.step() {}
+  expect sketch_of(search.made) == expected
+}
+
 // Even if nights could be cut into pieces, and stays were of any length, 524 would be the limit.
 test "the example's worst-off household comes within 3% of the most that it could have" {
   made = settled(example_plan(2027).terms()).made
