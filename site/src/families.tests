@@ -2,7 +2,9 @@
 import json
 import test_tabs { BrowserTab, open_tab }
 import ./rules/dates { Span, night_of }
+import ./rules/division { Lengths }
 import ./rules/plans { Plan }
+import ./rules/sketches { drawn_year }
 
 pub fn days(month: Int, first: Int, last: Int) -> Span {
   Span.between(night_of(2027, month, first), night_of(2027, month, last))
@@ -19,6 +21,32 @@ pub fn ann_and_bo() -> Plan {
 
   plan.paint(0, [days(6, 29, 30), days(7, 1, 2)], :welcome)
   plan.paint(1, [days(12, 30, 31)], :welcome)
+  plan
+}
+
+// Ann, Cy and Di each want two nights that can't be split and nothing else, so they get them. Bo
+// wants all of those, and keeps only his own two, which weigh 2 out of 24. Ed keeps 4 out of 14.
+pub fn five_cousins() -> Plan {
+  var plan = Plan("The Hut", 2027, ["Ann", "Bo", "Cy", "Di", "Ed"])
+  for household in 0..5 { plan.paint(household, [days(5, 1, 31)], :impossible) }
+  (anns, cys, dis) = (days(5, 2, 3), days(5, 12, 13), days(5, 22, 23))
+  for (household, nights) in [(0, anns), (2, cys), (3, dis)] {
+    plan.paint(household, [nights], :welcome)
+  }
+
+  // To Bo, the nights of Ann weigh 6, those of Cy 10 and those of Di 6.
+  plan.paint(1, [anns, dis, days(7, 1, 2)], :welcome)
+  plan.paint(1, [days(5, 2, 2), cys, days(5, 22, 22)], :longed_for)
+  plan.paint(4, [cys], :longed_for)
+  plan.paint(4, [days(9, 1, 4)], :welcome)
+  plan
+}
+
+// As many households as the page allows, with wishes for every part of a leap year.
+pub fn eight_cousins(seed: Int, lengths: Lengths) -> Plan {
+  var plan = Plan("The Hut", 2028, ["Ann", "Bo", "Cy", "Di", "Ed", "Flo", "Gus", "Hal"])
+  plan.lengths = lengths
+  for at, painted in drawn_year(seed, 8, 40, lengths).wishes { plan.households[at].wishes = painted }
   plan
 }
 

@@ -1,5 +1,7 @@
 import test_tabs { BrowserTab, css }
-import ../families { ann_and_bo, open_with }
+import ../families { ann_and_bo, eight_cousins, open_with }
+import ../rules/division { Lengths }
+import ../rules/sketches { settled }
 
 with test_tabs
 
@@ -30,6 +32,25 @@ test "the planner colors just those nights, and names a stay in each month that 
 
   expect tab.texts(css("[data-night='84'] .date")) == ["26"]
   expect tab.texts(css(".bar b")) == ["Bo", "Ann", "Ann", "Bo"]
+}
+
+test "with eight households, the planner and the lists have every stay, under the right name" {
+  plan = eight_cousins(each(1, 2), Lengths { shortest: 5, longest: 28 })
+  made = settled(plan.terms()).made
+  tab = open_calendar(plan)
+  expect tab.count(css(".bar")) == made.stays.sum(stay => stay.nights())
+  expect tab.texts(css(".stay-lists h3")) == plan.households.map(it => "{it.name}")
+  for at, household in plan.households {
+    color = ".color-{household.color.name}"
+    stays = made.stays_of(at)
+    for stay in stays {
+      bars = List.filled_by(stay.nights(), it => "[data-night='{stay.from + it}'] {color}")
+      expect tab.count(css(bars.join(","))) == stay.nights()
+    }
+
+    expect tab.texts(css(".stay-lists {color} li small"))
+      == stays.map(stay => "{stay.nights()} nights")
+  }
 }
 
 test "a night is under its weekday" {

@@ -1,5 +1,8 @@
 import test_tabs { BrowserTab, css }
-import ../families { ann_and_bo, days, open_with }
+import ../families { ann_and_bo, days, eight_cousins, five_cousins, open_with }
+import ../rules/dates { Span }
+import ../rules/division { Lengths }
+import ../rules/sketches { settled }
 
 with test_tabs
 
@@ -18,6 +21,59 @@ test "each row has one household's view of every share" {
   expect tab.is_visible("One household would swap")
 }
 
+test "a household that envies several others is shown to envy each of them" {
+  tab = open_envy(five_cousins())
+  expect tab.texts(css(".grudge")) == [
+    "Bo would rather have the share of Ann, by 167 points.",
+    "Bo would rather have the share of Cy, by 334 points.",
+    "Bo would rather have the share of Di, by 167 points.",
+    "Ed would rather have the share of Cy, by 428 points.",
+  ]
+  expect tab.texts(css(".color-pine > .worth"))
+    == ["250 envied", "83 its own", "417 envied", "250 envied", "0", "0"]
+  expect tab.count(css(".color-pine .arrow")) == 3 and tab.count(css(".arrow")) == 4
+  expect tab.texts(css(".standing .envious")) == ["Envies Ann, Cy and Di", "Envies Cy"]
+  expect tab.is_visible("2 households would swap")
+  expect not tab.is_visible("No household would swap its share for another's.")
+}
+
+// The page divides the year in JavaScript and this test does so natively, so they have to agree
+// too.
+test "with eight households, every figure and all the envy are as counted night by night" {
+  // A year has room for only 13 such stays, so some households get fewer than others.
+  plan = eight_cousins(each(1, 2), Lengths { shortest: 28, longest: 28 })
+  made = settled(plan.terms()).made
+  tab = open_envy(plan)
+  var grudges = List<Text>()
+  for viewer, household in plan.households {
+    // The last weight is that of the free nights.
+    var weights = List.filled(9, 0)
+    for night, wish in household.wishes {
+      holder = made.stays.first_where(stay => stay.from <= night < stay.to)?.household else 8
+      weights[holder] += if wish == :longed_for { 5 } else if wish == :welcome { 1 } else { 0 }
+    }
+
+    var row = List<Text>()
+    for holder, weight in weights {
+      is_envied = holder < 8 and weight > weights[viewer]
+      mark = if holder == viewer { " its own" } else if is_envied { " envied" } else { "" }
+      row.push("{(1000.0 * F64(weight) / F64(weights.sum()) + 0.5).floor().to_fixed(0)}{mark}")
+      if is_envied {
+        grudges.push(
+          "{household.name} would rather have the share of {plan.households[holder].name}"
+        )
+      }
+    }
+
+    color = ".color-{household.color.name}"
+    expect tab.texts(css("{color} > .worth")) == row
+    expect tab.count(css("{color} .arrow")) == row.count(cell => cell.ends_with("envied"))
+  }
+
+  expect not grudges.is_empty()
+  expect tab.texts(css(".grudge")).map(line => "{line.cut(',').0}") == grudges
+}
+
 test "the arrow runs from the envious household, which is at the top, to the envied one" {
   tab = open_envy(ann_and_bo())
   (tail, head) = (tab.attribute(css(".arrow"), "y1"), tab.attribute(css(".arrow"), "y2"))
@@ -32,6 +88,7 @@ test "a wish that no stay can reach is left free, and isn't envy" {
   tab = open_envy(plan)
   expect tab.texts(css(".color-lake > .worth")) == ["750 its own", "0", "250"]
   expect tab.is_visible("Nobody envies anybody") and tab.count(css(".arrow")) == 0
+  expect tab.is_visible("No household would swap its share for another's.")
 }
 
 test "the table is printed with the calendar, and the controls aren't" {
@@ -40,6 +97,32 @@ test "the table is printed with the calendar, and the controls aren't" {
   expect tab.is_visible("House rules") and not tab.is_visible("Who envies whom")
   tab.set_printing(true)
   expect tab.is_visible("Who envies whom") and not tab.is_visible("House rules")
+}
+
+test "all the envy is printed too" {
+  tab = open_with(five_cousins())
+  tab.click("Calendar")
+  tab.set_printing(true)
+  expect tab.texts(css(".grudge")).size == 4 and tab.texts(css(".worth.envied")).size == 4
+}
+
+test "envy of less than a point is shown like any other" {
+  // Ann longs for 113 pairs of nights, each too short for a stay. So her year weighs 1,139, and her
+  // own four nights and Bo's five both round to 4 points.
+  var plan = Plan("The Hut", 2027, ["Ann", "Bo"])
+  plan.set_shortest(3)
+  for household in 0..2 {
+    plan.paint(household, [Span { from: 0, to: 365 }], :impossible)
+    plan.paint(household, [days(12, 20, 24)], :welcome)
+  }
+
+  plan.paint(0, List.filled_by(113, pair => Span.between(3 * pair, 3 * pair + 1)), :longed_for)
+  plan.paint(0, [days(12, 10, 13)], :welcome)
+  tab = open_envy(plan)
+  expect tab.texts(css(".color-lake > .worth")) == ["4 its own", "4 envied", "992"]
+  expect tab.texts(css(".grudge"))
+    == ["Ann would rather have the share of Bo, by less than a point."]
+  expect tab.count(css(".arrow")) == 1 and tab.is_visible("Envies Bo")
 }
 
 test "envy that rounds to nothing is still put into words" {
