@@ -1,5 +1,6 @@
 import ./dates { Span }
 import ./example { example_plan }
+import ./sketches { drawn_year }
 
 test "wishes are unpacked as they were packed" (painted: List<Wish>) {
   expect unpacked(packed(painted), painted.size) == painted
@@ -11,6 +12,46 @@ test "a plan is read back from its link" {
   var plan = example_plan(each(2027, 2028))
   plan.rename_household(0, `Bjørn & "Åse" #1`)
   expect read_link(write_link(plan)) == plan
+}
+
+test "any plan is read back from its link" (
+  cabin: Name,
+  year: Year,
+  lengths: Lengths,
+  names: List<(Color, Name)>,
+  seed: u16,
+) {
+  var households = List<Household>()
+  for at, painted in drawn_year(seed, names.size, 5, lengths).wishes {
+    (color, name) = names[at]
+    household = Household { color, name, wishes: painted[..nights_in(year)] }
+    if are_distinct(households + [household]) { households.push(household) }
+  }
+
+  if households.is_empty() { return }
+  plan = Plan { cabin, year, lengths, households }
+  expect read_link(write_link(plan)) == plan
+}
+
+// A round trip wouldn't notice if the writer and the reader changed together.
+test "a link that has already been sent still opens" {
+  link = [
+    "eyJjYWJpbiI6Ikh5dHRhIiwieWVhciI6MjAyNywibGVuZ3RocyI6eyJzaG9ydGVzdCI6MywibG9uZ2VzdCI6N30s",
+    "ImhvdXNlaG9sZHMiOlt7ImNvbG9yIjoicGluZSIsIm5hbWUiOiJCbyIsIndpc2hlcyI6Ik9nQUFBQUFBQUFBQUFB",
+    "QUFBQUFBQUFBQUFBQUFBQUFBQUFBQUFBQUFBQUFBQUFBQUFBQUFBQUFBQUFBQUFBQUFBQUFBQUFBQUFBQUFBQUFB",
+    "QUFBQUFBQUFBQUFBQUFBQUFBQUFBQUFBQUFBQUFBQUFBQUFBQUFBQUFBQT0ifSx7ImNvbG9yIjoibGFrZSIsIm5h",
+    "bWUiOiLDhXNlIiwid2lzaGVzIjoiQUFBQUFBQUFBQUFBQUFBQUFBQUFBQUFBQUFBQUFBQUFBQUFBQUFBQUFBQUFB",
+    "QUFBQUFBQUFBQUFBQUFBQUFBQUFBQUFBQUFBQUFBQUFBQUFBQUFBQUFBQUFBQUFBQUFBQUFBQUFBQUFBQUFBQUFB",
+    "QUFBQUFBQUFBVUFFPSJ9XX0",
+  ].join("")
+
+  var plan = Plan("Hytta", 2027, ["Åse", "Bo"])
+  plan.lengths = Lengths { shortest: 3, longest: 7 }
+  plan.paint(0, [Span.between(362, 364)], :welcome)
+  plan.paint(1, [Span.between(0, 1)], :longed_for)
+  plan.paint(1, [Span.between(2, 2)], :impossible)
+  plan.households = plan.households.reversed()
+  expect read_link(link) == plan
 }
 
 test "a link that's cut short is refused" {
@@ -37,4 +78,11 @@ test "only wishes that are new are offered, and taking them leaves the others al
   for household in news { take_wishes(edit here, household) }
   expect here.households.map(it => "{it.name} {it.nights_painted()}") == ["Ann 1", "Bo 2", "Cy 3"]
   expect news_in(sent, here).is_empty()
+}
+
+test "a ninth household's wishes are refused, and change nothing" {
+  var here = Plan("Hut", 2027, ["1", "2", "3", "4", "5", "6", "7", "8"])
+  before = copy here
+  expect take_wishes(edit here, Plan("Hut", 2027, ["9"]).households[0]) fails :too_many
+  expect here == before
 }

@@ -1,5 +1,6 @@
 import test_tabs { BrowserTab, css, open_tab }
-import ../families { ann_and_bo, open_with }
+import ../families { ann_and_bo, eight_cousins, open_with }
+import ../rules/division { Lengths }
 
 with test_tabs
 
@@ -23,6 +24,46 @@ test "a cousin paints on their own phone, and their wishes come back in a link" 
   ]
   for label in ["Take the wishes of Bo", "Done", "Calendar"] { ann.click(label) }
   expect ann.is_visible("21–24 Jun: Ann") and ann.is_visible("23–26 Dec: Bo")
+}
+
+test "a cousin who opens the link has the same house rules and the same calendar" {
+  ann = open_with(eight_cousins(1, Lengths { shortest: 5, longest: 21 }))
+  bo = open_tab(shared_from(ann), browser: "phone")
+  expect bo.value("Shortest stay") == "5" and bo.value("Longest stay") == "21"
+  for tab in [ann, bo] { tab.click("Calendar") }
+  expect ann.count(css(".stay-lists li")) > 8
+  expect bo.texts(css(".stay-lists section")) == ann.texts(css(".stay-lists section"))
+}
+
+test "a link asks before it replaces an example that has been changed in any way" {
+  tab = open_tab("/")
+  match each("wishes", "rules", "households") {
+    "wishes" => tab.click("Paint all of November")
+    "rules" => tab.type("Longest stay", "14 nights")
+    else => for label in ["Edit Cousin Pim", "Remove"] { tab.click(label) }
+  }
+
+  work = tab.stored(:local, "plan")
+  tab.visit("/#plan={write_link(ann_and_bo())}")
+  expect tab.is_visible("A link to The Hut, 2027")
+  tab.click("Done")
+  expect tab.texts(css("h1")) == ["Loon Lake Cabin 2027"]
+  expect work is not none and tab.stored(:local, "plan") == work
+}
+
+test "Undo brings back a plan that a link has replaced" {
+  tab = open_with(ann_and_bo())
+  tab.visit("/#plan={write_link(Plan("Seaview", 2027, ["Cy"]))}")
+  tab.click("Replace my whole plan")
+  expect tab.texts(css("h1")) == ["Seaview 2027"]
+  tab.click("Undo")
+  expect tab.texts(css("h1")) == ["The Hut 2027"] and tab.is_visible("Envies Bo")
+}
+
+test "a link to the plan that's here says so" {
+  tab = open_with(ann_and_bo())
+  tab.visit(shared_from(tab))
+  expect tab.is_visible("That link has the plan that's already here.") and tab.is_disabled("Undo")
 }
 
 test "a link for another year replaces the plan only if that's asked for" {
