@@ -46,7 +46,10 @@ pub fn five_cousins() -> Plan {
 pub fn eight_cousins(seed: Int, lengths: Lengths) -> Plan {
   var plan = Plan("The Hut", 2028, ["Ann", "Bo", "Cy", "Di", "Ed", "Flo", "Gus", "Hal"])
   plan.lengths = lengths
-  for at, painted in drawn_year(seed, 8, 40, lengths).wishes { plan.households[at].wishes = painted }
+  for at, painted in drawn_year(seed, 8, 40, lengths).wishes {
+    plan.households[at].wishes = painted
+  }
+
   plan
 }
 

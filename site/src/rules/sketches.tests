@@ -55,7 +55,10 @@ pub fn drawn_year(seed: Int, households: Int, longest_stroke: Int, lengths: Leng
   var rng = random.new(seed), wishes = List<List<Wish>>()
   for _ in 0..households {
     var year = List<Wish>()
-    while year.size < 366 { year.grow_by(rng.between(1, longest_stroke), Wish.all[rng.below(4)]) }
+    while year.size < 366 {
+      year.grow_by(rng.between(1, longest_stroke), Wish.all[rng.below(4)])
+    }
+
     year.truncate(366)
     wishes.push(year)
   }

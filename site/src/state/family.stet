@@ -2,6 +2,7 @@
 import locale
 import storage
 import extra/undo
+import widgets/toasts
 import ../rules/dates { Year }
 import ../rules/example { example_cabin, example_plan }
 import ../rules/plans { Color, Plan }
@@ -31,23 +32,43 @@ pub live chosen: Int = @plan.households.find_where(it => it.color == @chosen_col
 
 pub fn choose(household: Int) { @chosen_color = @plan.households[household].color }
 
-// Makes a change as one step, and saves it. If it fails, nothing changes.
-pub fn change<E>(make_change: fn(edit Plan) fails E) fails E {
-  var next = copy @plan
-  make_change(edit next)
-  if next == @plan { return }
-  @history.record(@plan)
-  @saved.set(next)
+// A tab that the browser had frozen hasn't heard what the others saved meanwhile.
+pub fn catch_up() { @saved.read_again() }
+
+// Whether the page was showing an older plan than the saved one. What was meant for that plan can't
+// be done to the newer one, in which the same row may be another household.
+fn was_behind() -> Bool {
+  shown = copy @plan
+  catch_up()
+  if @plan == shown { return false }
+  toasts.show("The plan had been changed in another tab. This is the latest, so try that again.")
+  true
 }
 
-pub fn replace_with(other: Plan) { change(plan => plan = other) }
+// Makes a change as one step, and saves it. If it fails, nothing changes. Returns false if the
+// change wasn't made because this tab was behind.
+pub fn change<E>(make_change: fn(edit Plan) fails E) -> ignorable Bool fails E {
+  if was_behind() { return false }
+  var next = copy @plan
+  make_change(edit next)
+  if next != @plan {
+    @history.record(@plan)
+    @saved.set(next)
+  }
+
+  true
+}
+
+pub fn replace_with(other: Plan) -> ignorable Bool { change(plan => plan = other) }
 
 pub fn step_back() {
+  if was_behind() { return }
   var next = copy @plan
   if @history.undo(edit next) { @saved.set(next) }
 }
 
 pub fn step_forward() {
+  if was_behind() { return }
   var next = copy @plan
   if @history.redo(edit next) { @saved.set(next) }
 }

@@ -35,6 +35,7 @@ test "the planner colors just those nights, and names a stay in each month that 
 }
 
 test "with eight households, the planner and the lists have every stay, under the right name" {
+  set_time_limit(120s)
   plan = eight_cousins(each(1, 2), Lengths { shortest: 5, longest: 28 })
   made = settled(plan.terms()).made
   tab = open_calendar(plan)

@@ -16,9 +16,9 @@ pub view HouseholdDialog(subject: Subject, on.add: Int, on.close) {
   fn save() {
     name = @typed
     if @household is some(at) {
-      family.change(plan => plan.rename_household(at, name))
+      if not family.change(plan => plan.rename_household(at, name)) { return }
     } else {
-      family.change(plan => plan.add_household(name))
+      if not family.change(plan => plan.add_household(name)) { return }
       on.add(family.plan.households.size - 1)
     }
 
@@ -27,7 +27,7 @@ pub view HouseholdDialog(subject: Subject, on.add: Int, on.close) {
 
   fn remove(at: Int) {
     name = copy family.plan.households[at].name
-    family.change(plan => plan.remove_household(at))
+    if not family.change(plan => plan.remove_household(at)) { return }
     toasts.show("Removed {name}. Undo brings them back.")
     on.close()
   }

@@ -17,9 +17,8 @@ pub view NewPlanDialog(on.start, on.close) {
 
   fn start() {
     chosen_year = @year else return
-    family.replace_with(
-      Plan(@cabin, chosen_year, @names.lines().filter(line => not line.is_blank()))
-    )
+    fresh = Plan(@cabin, chosen_year, @names.lines().filter(line => not line.is_blank()))
+    if not family.replace_with(fresh) { return }
     on.start()
     on.close()
   }

@@ -53,6 +53,7 @@ pub view LinkOpener() {
 
     // Otherwise a reload would offer the same wishes again, after they'd been painted over.
     router.replace("#")
+    family.catch_up()
     match plan {
       none => toasts.show(
         "That link is damaged or cut short. Ask for it again.",
@@ -88,13 +89,7 @@ view ArrivalDialog(sent: Plan, on.close) {
         </ul>
       }
       <footer>
-        <button
-          type="button"
-          on.click={
-            family.replace_with(sent)
-            on.close()
-          }
-        >
+        <button type="button" on.click={if family.replace_with(sent) { on.close() }}>
           "Replace my whole plan"
         </button>
         <button class="primary" autofocus>"Done"</button>

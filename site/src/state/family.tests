@@ -1,0 +1,58 @@
+import json
+import test_tabs { BrowserTab, css, open_tab }
+import ../families { ann_and_bo, open_with }
+import ../rules/links { write_link }
+
+with test_tabs
+
+const behind = "The plan had been changed in another tab. This is the latest, so try that again."
+
+fn longed_for(tab: BrowserTab) -> Int { tab.count(css(".night.wish-longed_for")) }
+
+// A tab that the browser has frozen doesn't hear what another one saves.
+fn save_unheard(tab: BrowserTab, other: Plan) {
+  tab.store(:local, "plan", json.encode(other), is_heard: false)
+}
+
+test "two tabs paint in turn, and neither loses the other's nights" {
+  first = open_with(Plan("The Hut", 2027, ["Ann"]))
+  second = open_tab("/")
+  first.click("Easter")
+  second.click("New Year")
+  first.click("Christmas")
+  expect longed_for(first) == 10 and longed_for(second) == 10
+}
+
+test "a link asks before it replaces work that this tab hadn't heard of" {
+  tab = open_tab("/")
+  save_unheard(tab, ann_and_bo())
+  tab.visit("/#plan={write_link(Plan("Seaview", 2028, ["Cy"]))}")
+  expect tab.is_visible("Your plan is for 2027, so the two can't be mixed.")
+  expect tab.stored(:local, "plan") == json.encode(ann_and_bo())
+}
+
+test "a tab that has fallen behind catches up, and doesn't save over the newer plan" {
+  tab = open_with(Plan("Old", 2027, ["Bo", "Ann"]))
+  for label in ["Christmas", "Midsummer", "Undo"] { tab.click(label) }
+  save_unheard(tab, ann_and_bo())
+  steps = each("New Year", "Undo", "Redo", "Edit Bo,Remove", "New plan,Start painting")
+  for label in steps.split(',') { tab.click(label) }
+  expect tab.stored(:local, "plan") == json.encode(ann_and_bo())
+  expect tab.texts(css("h1")) == ["The Hut 2027"] and tab.is_disabled("Undo")
+  expect tab.is_visible(behind) and not tab.has_text(css("body"), "Removed")
+}
+
+test "a dialog stays open while its tab catches up, and works at the second try" {
+  tab = open_with(Plan("Old", 2027, ["Bo", "Ann"]))
+  tab.click("Edit Bo")
+  save_unheard(tab, ann_and_bo())
+  for _ in 0..2 { tab.click("Remove") }
+  expect tab.texts(css(".household b")) == ["Ann"] and tab.has_text(css("body"), "Removed")
+}
+
+test "painting and Undo go on working when the browser can't save" {
+  tab = open_with(Plan("The Hut", 2027, ["Ann"]))
+  tab.set_storage_full(true)
+  for label in ["Easter", "New Year", "Christmas", "Undo"] { tab.click(label) }
+  expect longed_for(tab) == 6
+}
