@@ -3,7 +3,7 @@ import widgets/tabs
 import widgets/toasts
 import widgets/tooltips
 import ./state/family
-import ./state/outcome
+import ./state/outcome { EveryFrame, Pace }
 import ./views/calendar { Calendar }
 import ./views/easel { Easel }
 import ./views/envy_table { Envy }
@@ -11,6 +11,8 @@ import ./views/masthead { Masthead }
 import ./views/replay { Replay }
 import ./views/sharing { LinkOpener }
 import ./views/sidebar { Sidebar }
+
+with Pace = EveryFrame {}
 
 table Sheet | label: Str {
   wishes    | "Wishes"

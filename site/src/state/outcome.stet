@@ -7,7 +7,17 @@ import ./family
 
 pub data Outcome { made: Division, seen: List<Valuation>, steps: List<Step> }
 
-const work_between_pauses = 12ms
+// Says when the search has kept the page busy for long enough. It's a port because a test's clock
+// stands still while the page works, so that no test would otherwise see a division under way.
+pub port Pace {
+  should_pause(worked: Duration) -> Bool
+}
+
+pub data EveryFrame {}
+
+pub EveryFrame is Pace {
+  fn should_pause(self, worked: Duration) -> Bool { worked >= 12ms }
+}
 
 live terms = family.plan.terms()
 
@@ -22,7 +32,7 @@ task divide {
   var search = Trading(@terms)
   var paused_at = Clock.monotonic()
   while search.step() {
-    if Clock.monotonic() - paused_at < work_between_pauses { continue }
+    if not Pace.should_pause(Clock.monotonic() - paused_at) { continue }
     await sleep(1ms)
     paused_at = Clock.monotonic()
   }

@@ -1,0 +1,53 @@
+import test_tabs { BrowserTab, css, wait }
+import ../families { ann_and_bo, open_with }
+
+// A device so slow that the search pauses after every step.
+data EveryStep {}
+
+EveryStep is Pace {
+  fn should_pause(self, _worked: Duration) -> Bool { true }
+}
+
+with test_tabs, Pace = EveryStep {}
+
+fn open_divided(sheet: Str) -> BrowserTab {
+  tab = open_with(ann_and_bo())
+  tab.click(sheet)
+  wait(1s)
+  tab
+}
+
+fn stays(tab: BrowserTab) -> List<Text> { tab.texts(css(".stay-lists li")) }
+
+test "no old calendar, envy or replay shows while the year is divided again" {
+  (sheet, drawn) = each(("Calendar", ".bar"), ("Envy", ".worth"), ("Trades", ".story"))
+  tab = open_divided(sheet)
+  expect tab.count(css(drawn)) > 0 and tab.is_visible("Envies Bo")
+  tab.type("Shortest stay", "3 nights")
+  expect tab.count(css(drawn)) == 0 and tab.is_visible("Dividing the year…")
+  expect tab.texts(css(".standing small")) == ["Dividing…", "Dividing…"]
+  wait(1s)
+  expect tab.count(css(drawn)) > 0 and not tab.is_visible("Dividing the year…")
+}
+
+test "no night is marked as yours from the moment that you paint until the year is divided" {
+  tab = open_divided("Wishes")
+  expect tab.count(css(".night.yours")) == 4
+  tab.click("Christmas")
+  expect tab.count(css(".night.yours")) == 0
+  wait(1s)
+  expect tab.count(css(".night.yours")) == 8
+}
+
+test "a change in the middle of a search gives the calendar for the latest plan" {
+  tab = open_divided("Calendar")
+  tab.type("Longest stay", "1 night")
+  wait(2ms)
+  expect stays(tab) == []
+  tab.type("Shortest stay", "3 nights")
+  tab.type("Longest stay", "4 nights")
+  wait(1s)
+  expect stays(tab) == ["Tue 29 Jun → Sat 3 Jul 4 nights", "Wed 29 Dec → Sat 1 Jan 3 nights"]
+}
+
+expect EveryFrame {}.should_pause(16ms) and not EveryFrame {}.should_pause(1ms)
