@@ -22,11 +22,19 @@ pub fn total_weight(wishes: [Wish]) -> Int {
 
 // Turns `weight` out of `total` into so many out of `whole`, to the nearest one.
 pub fn scale(weight: Int, total: Int, whole: Int) -> Int {
+  claim if total == 0 { result == 0 }
+  claim if total > 0 and weight >= 0 and whole >= 0 {
+    -total < 2 * (result * total - weight * whole) <= total
+  }
+
   if total == 0 { 0 } else { (2 * weight * whole + total) / (2 * total) }
 }
 
 // What nights of this much weight are worth to the household that painted `wishes`.
 pub fn points(wishes: [Wish], weight: Int) -> Int {
+  spec total = total_weight(wishes)
+  claim if total > 0 and weight >= 0 { -total < 2 * (result * total - 1000 * weight) <= total }
+
   scale(weight, total_weight(wishes), full_points)
 }
 
