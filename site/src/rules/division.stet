@@ -61,6 +61,8 @@ pub fn Division.add(edit self, stay: Stay) -> Bool {
 // Returns false if there's no such stay.
 pub fn Division.remove(edit self, stay: Stay) -> Bool {
   claim result == (old @stays).has(stay)
+  claim if result { is_permutation(@stays + [stay], old @stays) } else { @stays == old @stays }
+  claim not @stays.has(stay)
   claim @terms == old @terms
 
   at = @stays.find(stay) else return false
