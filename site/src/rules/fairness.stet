@@ -1,7 +1,9 @@
 // The one door through which a trade changes a division. The search in trading.stet only proposes.
 import ./division { Division, Stay }
 import ./envy { share_weight }
-import ./wishes { scale, total_weight }
+import ./wishes { Wish, scale, total_weight }
+
+part proofs/fairness
 
 // A lot is the part of its own wishes that a household has got. It's counted more finely than
 // points are, so that two different fractions of a year's wishes never round to the same lot.
@@ -12,7 +14,37 @@ pub fn lot_from(weight: Int, total: Int) -> Int {
   if total == 0 { full_lot } else { scale(weight, total, full_lot) }
 }
 
+// In a year of up to 366 nights, one household's lot is less than another's just when it has a
+// smaller fraction of its wishes. So rounding never makes a tie, and never hides a gain.
+pub proof fn lots_compare_as_fractions(mine: [Wish], yours: [Wish], i_have: Int, you_have: Int) {
+  spec my_total = total_weight(mine)
+  spec your_total = total_weight(yours)
+
+  require mine.size <= 366 and my_total > 0 and 0 <= i_have <= my_total
+  require yours.size <= 366 and your_total > 0 and 0 <= you_have <= your_total
+
+  claim (lot_from(i_have, my_total) < lot_from(you_have, your_total))
+    == (i_have * your_total < you_have * my_total)
+
+  prove my_total <= 1830 and your_total <= 1830
+  prove my_total * your_total <= 1830 * 1830
+  spec my_lot = lot_from(i_have, my_total)
+  spec your_lot = lot_from(you_have, your_total)
+  rounding_keeps_order(i_have, my_total, my_lot, you_have, your_total, your_lot)
+}
+
 pub fn lots(made: Division) -> List<Int> {
+  claim result.size == made.terms.wishes.size
+  claim every household, lot in result {
+    lot == lot_from(
+      share_weight(made, household, household),
+      total_weight(made.terms.wishes[household]),
+    )
+  }
+
+  // Nobody does better than a household that wants nothing.
+  claim every lot in result { 0 <= lot <= full_lot }
+
   List.filled_by(
     made.terms.wishes.size,
     household => lot_from(
@@ -30,6 +62,15 @@ pub fn is_fairer(after: [Int], before: [Int]) -> Bool {
       any earlier in before { lot >= earlier }
     }
   }
+
+  // Lifting the worst lot is always fairer, and handing the same lots round never is.
+  claim if any earlier in before {
+    every lot in after { lot > earlier }
+  } {
+    result
+  }
+
+  claim if is_permutation(after, before) { not result }
 
   (ranked_after, ranked_before) = (after.sorted(), before.sorted())
   prove if ranked_after > ranked_before {
@@ -57,15 +98,37 @@ pub fn traded(before: Division, moves: [Move]) -> Division? {
     }
   }
 
+  // The stays that the moves name come and go, and nobody loses or gains any other.
+  claim if result is some(after) {
+    is_permutation(
+      after.stays + moves.flat_map(move => move.gone),
+      before.stays + moves.flat_map(move => move.kept + [move.taken]),
+    )
+  }
+
   var after = copy before
-  for move in moves {
-    for stay in move.gone {
+  for at, move in moves {
+    invariant is_permutation(after.stays + moves[..at].flat_map(it => it.gone), before.stays)
+
+    for done, stay in move.gone {
+      invariant is_permutation(
+        after.stays + moves[..at].flat_map(it => it.gone) + move.gone[..done],
+        before.stays,
+      )
+
       if not after.remove(stay) { return none }
     }
   }
 
-  for move in moves {
-    for stay in move.kept + [move.taken] {
+  spec spared = after.stays
+  for at, move in moves {
+    invariant after.stays == spared + moves[..at].flat_map(it => it.kept + [it.taken])
+
+    added = move.kept + [move.taken]
+    for done, stay in added {
+      invariant after.stays
+        == spared + moves[..at].flat_map(it => it.kept + [it.taken]) + added[..done]
+
       if not after.add(stay) { return none }
     }
   }

@@ -23,6 +23,17 @@ test "a fairer trade is still refused if it breaks a rule" {
   expect after_taking("wwwx", 2) is none
 }
 
+test "a trade that gives up a stay which nobody has is refused" {
+  before = divided(terms_of(["wwww", "wwww"]), "AA..")
+  taken = Stay { household: 1, from: 2, to: 4 }
+  expect traded(before, [Move { taken, gone: [], kept: [] }]).map(sketch_of) == "AABB"
+  expect traded(before, [Move { taken, gone: [Stay { ..taken, household: 0 }], kept: [] }]) is none
+}
+
+test "the closest fractions that two years can give are told apart" {
+  expect lot_from(1828, 1829) < lot_from(1829, 1830)
+}
+
 test "a household that wants nothing is content" {
   expect lots(divided(terms_of(["wwww", "..xx"]), "AA..")) == [full_lot / 2, full_lot]
 }

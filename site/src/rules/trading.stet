@@ -25,6 +25,11 @@ pub fn Trading.step(edit self) -> Bool {
   claim @made.terms == old @made.terms
   claim if result { is_fairer(lots(@made), lots(old @made)) } else { identical(self, old self) }
 
+  // The replay ends with the stays that are on the calendar.
+  claim if result {
+    @steps.size == old @steps.size + 1 and @steps.last()?.stays == @made.stays
+  }
+
   moves = next_moves(@made, @steps.count(it => it.is_trade()) < most_trades) else return false
   @made = traded(@made, moves) else panic("the search proposed a trade that isn't allowed")
   @steps.push(Step { moves, stays: @made.stays, points: valuations(@made).map(seen => seen.own) })

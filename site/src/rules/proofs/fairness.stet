@@ -1,0 +1,15 @@
+// Two fractions that differ do so by at least one part in the product of their totals.
+part of fairness
+
+// `p` and `q` are a / s and b / t, each to the nearest part in `full_lot`.
+proof fn rounding_keeps_order(a: Int, s: Int, p: Int, b: Int, t: Int, q: Int) {
+  require s > 0 and t > 0 and s * t <= full_lot
+  require -s < 2 * (p * s - a * full_lot) <= s
+  require -t < 2 * (q * t - b * full_lot) <= t
+  claim (p < q) == (a * t < b * s)
+
+  prove -s * t < 2 * (p * s - a * full_lot) * t <= s * t
+  prove -s * t < 2 * (q * t - b * full_lot) * s <= s * t
+  prove -s * t < (q - p) * (s * t) - (b * s - a * t) * full_lot < s * t
+  prove if p < q { (q - p) * (s * t) >= s * t } else { (q - p) * (s * t) <= 0 }
+}
