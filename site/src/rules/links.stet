@@ -16,9 +16,22 @@ PackedPlan is Json
 const wish_codes = [Wish.blank, Wish.welcome, Wish.longed_for, Wish.impossible]
 const nights_per_byte = 4
 
+// The wish that some packed bytes have for a night.
+fn wish_at(bytes: [u8], night: Size) -> Wish {
+  wish_codes[(bytes[night / nights_per_byte] >> (2 * (night % nights_per_byte))) & 3]
+}
+
 fn packed(painted: [Wish]) -> List<u8> {
+  claim result.size == painted.size.ceil_div(nights_per_byte)
+  claim every night, wish in painted { wish_at(result, night) == wish }
+
   var bytes = List.filled(painted.size.ceil_div(nights_per_byte), u8(0))
   for night, wish in painted {
+    invariant bytes.size == painted.size.ceil_div(nights_per_byte)
+    invariant every it in 0..painted.size {
+      wish_at(bytes, it) == if it < night { painted[it] } else { Wish.blank }
+    }
+
     code = wish_codes.find(wish) else panic("every wish has a code")
     bytes[night / nights_per_byte] |= u8(code << (2 * (night % nights_per_byte)))
   }
@@ -28,38 +41,61 @@ fn packed(painted: [Wish]) -> List<u8> {
 
 fn unpacked(bytes: [u8], nights: Size) -> List<Wish>? {
   if bytes.size != nights.ceil_div(nights_per_byte) { return none }
-  List.filled_by(
-    nights,
-    night => wish_codes[(bytes[night / nights_per_byte] >> (2 * (night % nights_per_byte))) & 3],
-  )
+  List.filled_by(nights, night => wish_at(bytes, night))
 }
 
-pub fn write_link(plan: Plan) -> Text {
+fn packed_plan(plan: Plan) -> PackedPlan {
+  claim unpacked_plan(result) == plan
+
   households = plan.households.map(it => PackedHousehold {
     color: it.color,
     name: it.name,
     wishes: packed(it.wishes),
   })
 
-  codec.base64_url(json.encode(PackedPlan {
-    cabin: plan.cabin,
-    year: plan.year,
-    lengths: plan.lengths,
-    households,
-  }))
+  prove every at, household in plan.households {
+    unpacked(households[at].wishes, nights_in(plan.year)) == household.wishes
+  }
+
+  prove unpacked_households(households, nights_in(plan.year)) == plan.households
+  PackedPlan { cabin: plan.cabin, year: plan.year, lengths: plan.lengths, households }
+}
+
+fn unpacked_households(sent: [PackedHousehold], nights: Size) -> List<Household>? {
+  claim (result is none) == any it in sent { it.wishes.size != nights.ceil_div(nights_per_byte) }
+  claim if result is some(found) {
+    found.size == sent.size and every at, it in sent {
+      found[at].color == it.color
+        and found[at].name == it.name
+        and found[at].wishes == unpacked(it.wishes, nights)
+    }
+  }
+
+  var households = List<Household>()
+  for household in sent {
+    painted = try unpacked(household.wishes, nights)
+    households.push(Household { color: household.color, name: household.name, wishes: painted })
+  }
+
+  households
+}
+
+fn unpacked_plan(sent: PackedPlan) -> Plan? {
+  households = try unpacked_households(sent.households, nights_in(sent.year))
+  if households.is_empty() or not are_distinct(households) { return none }
+  Plan { cabin: sent.cabin, year: sent.year, lengths: sent.lengths, households }
+}
+
+pub fn write_link(plan: Plan) -> Text {
+  // A link holds the whole plan.
+  claim read_link(result) == plan
+
+  codec.base64_url(json.encode(packed_plan(plan)))
 }
 
 // Returns none if the text isn't a whole plan, as when a mail program has cut a link short.
 pub fn read_link(text: Str) -> Plan? {
-  sent = try json.try_decode<PackedPlan>(try (try codec.from_base64(text)).utf8())
-  var households = List<Household>()
-  for household in sent.households {
-    painted = try unpacked(household.wishes, nights_in(sent.year))
-    households.push(Household { color: household.color, name: household.name, wishes: painted })
-  }
-
-  if households.is_empty() or not are_distinct(households) { return none }
-  Plan { cabin: sent.cabin, year: sent.year, lengths: sent.lengths, households }
+  unpacked_plan(try json.try_decode<PackedPlan>(try (try codec.from_base64(text)).utf8()))
 }
 
 // The households in a link whose wishes differ from those here. One that has painted nothing is
@@ -71,6 +107,14 @@ pub fn news_in(sent: Plan, here: Plan) -> List<Household> {
 
 // Takes one household's wishes from a plan for the same year, and adds the household if it's new.
 pub fn take_wishes(edit here: Plan, sent: Household) {
+  // Nobody else's wishes are touched, and nor are the house rules.
+  claim identical(here, Plan { ..old here, households: here.households })
+  claim every at, household in old here.households {
+    if old here.find(sent.name) != at { here.households[at] == household }
+  }
+
+  claim if succeeds { here.named(sent.name)?.wishes == sent.wishes }
+
   if here.find(sent.name) is none { here.add_household(sent.name) }
   at = here.find(sent.name) else panic("the household has just been added")
   here.households[at].wishes = sent.wishes

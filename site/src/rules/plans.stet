@@ -99,6 +99,23 @@ pub fn Plan.remove_household(edit self, household: Int) {
 }
 
 pub fn Plan.paint(edit self, household: Int, spans: [Span], wish: Wish) {
+  require 0 <= household < @households.size
+
+  // Just those nights change, and only for that household.
+  claim every night, now in @households[household].wishes {
+    now
+      == if spans.any(span => span.from <= night < span.to) {
+        wish
+      } else {
+        old @households[household].wishes[night]
+      }
+  }
+
+  claim @households.size == old @households.size
+  claim every other, before in old @households {
+    other == household or @households[other] == before
+  }
+
   for span in spans { @households[household].wishes[span.from..span.to].fill(wish) }
 }
 
