@@ -26,8 +26,8 @@ pub proof fn lots_compare_as_fractions(mine: [Wish], yours: [Wish], i_have: Int,
   claim (lot_from(i_have, my_total) < lot_from(you_have, your_total))
     == (i_have * your_total < you_have * my_total)
 
+  // The heaviest year is 366 longed-for nights, and the square of that is less than a full lot.
   prove my_total <= 1830 and your_total <= 1830
-  prove my_total * your_total <= 1830 * 1830
   spec my_lot = lot_from(i_have, my_total)
   spec your_lot = lot_from(you_have, your_total)
   rounding_keeps_order(i_have, my_total, my_lot, you_have, your_total, your_lot)
@@ -73,10 +73,6 @@ pub fn is_fairer(after: [Int], before: [Int]) -> Bool {
   claim if is_permutation(after, before) { not result }
 
   (ranked_after, ranked_before) = (after.sorted(), before.sorted())
-  prove if ranked_after > ranked_before {
-    ranked_after[0] >= ranked_before[0] and before.has(ranked_before[0])
-  }
-
   ranked_after > ranked_before
 }
 

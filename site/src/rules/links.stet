@@ -57,7 +57,6 @@ fn packed_plan(plan: Plan) -> PackedPlan {
     unpacked(households[at].wishes, nights_in(plan.year)) == household.wishes
   }
 
-  prove unpacked_households(households, nights_in(plan.year)) == plan.households
   PackedPlan { cabin: plan.cabin, year: plan.year, lengths: plan.lengths, households }
 }
 

@@ -26,9 +26,6 @@ proof fn last_stay_adds_its_nights(stays: [Stay], wishes: [Wish], holder: Int, e
 
   if end > 0 {
     last_stay_adds_its_nights(stays, wishes, holder, end - 1)
-    prove sleeps_there(stays, holder, end - 1)
-      == (sleeps_there(rest, holder, end - 1)
-        or (last.household == holder and last.covers(end - 1)))
     prove not (sleeps_there(rest, holder, end - 1) and last.covers(end - 1))
     prove weight_until(stays, wishes, holder, end)
       == weight_until(stays, wishes, holder, end - 1) + weight_on(stays, wishes, holder, end - 1)
@@ -89,8 +86,6 @@ proof fn year_is_shared_or_free(stays: [Stay], wishes: [Wish], households: Int) 
     holder => weight_by_night(stays, wishes, holder),
     night => held_weight_on(stays, wishes, night),
   )
-  prove range_list(0, wishes.size).sum(night => wishes[night].weight)
-    == wishes.sum(wish => wish.weight)
 }
 
 spec fn held_weight_on(stays: [Stay], wishes: [Wish], night: Int) -> Int {

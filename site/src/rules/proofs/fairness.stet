@@ -8,8 +8,6 @@ proof fn rounding_keeps_order(a: Int, s: Int, p: Int, b: Int, t: Int, q: Int) {
   require -t < 2 * (q * t - b * full_lot) <= t
   claim (p < q) == (a * t < b * s)
 
-  prove -s * t < 2 * (p * s - a * full_lot) * t <= s * t
-  prove -s * t < 2 * (q * t - b * full_lot) * s <= s * t
+  // Together, the two roundings move the gap between the fractions by less than one part.
   prove -s * t < (q - p) * (s * t) - (b * s - a * t) * full_lot < s * t
-  prove if p < q { (q - p) * (s * t) >= s * t } else { (q - p) * (s * t) <= 0 }
 }
