@@ -26,6 +26,15 @@ test "next year's plan keeps the names, and Undo brings this year's back" {
   expect tab.texts(css("h1")) == ["The Hut 2027"] and tab.is_visible("Envies Bo")
 }
 
+test "starting afresh warns of the work that it replaces, even in the example" {
+  tab = open_tab("/")
+  warning = "This takes the place of your plan for 2027."
+  tab.click("New plan")
+  expect not tab.has_text(css("dialog"), warning)
+  for label in ["Cancel", "Paint all of November", "New plan"] { tab.click(label) }
+  expect tab.has_text(css("dialog"), warning)
+}
+
 test "a plan isn't started without a proper year" {
   tab = open_with(ann_and_bo())
   tab.click("New plan")
