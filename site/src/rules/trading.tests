@@ -13,6 +13,15 @@ test "two households that long for the same Easter split it" {
   expect outcome(["..LLLL..", "..LLLL.."]) == "..BBAA.."
 }
 
+test "a third household gets the middle of Easter, when the other two can move over" {
+  expect outcome(List.filled(3, "..LLLL..")) == ".BBCCAA."
+}
+
+test "two households that stay for a week change over in the middle of Easter" {
+  terms = terms_of(List.filled(2, "........LLLL........"), shortest: 7, longest: 7)
+  expect valuations(settled(terms).made).map(seen => seen.own) == [500, 500]
+}
+
 test "a night that's too few for a stay is filled out, but never with an impossible one" {
   expect outcome(["xL.", "..."]) == ".AA"
   expect outcome(["xLx", "..."]) == "..."
