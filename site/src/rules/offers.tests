@@ -1,4 +1,7 @@
-import ./sketches { divided, terms_of }
+import random
+import ./division { Lengths, StayLength }
+import ./fairness { traded }
+import ./sketches { divided, settled, sketch_of, terms_of }
 
 fn spans(offered: [Offer]) -> List<(Int, Int)> {
   offered.map(offer => (offer.move.taken.from, offer.move.taken.to))
@@ -26,4 +29,40 @@ test "a stay that's cut too short moves over if there's room, and is lost if the
   taken = Stay { household: 1, from: 3, to: 5 }
   expect Market(divided(terms, "..AA..")).offer(taken).gains == [-5, 5, 0]
   expect Market(divided(terms, "CCAA..")).offer(taken).gains == [-10, 5, 0]
+}
+
+// A fortnight in which each household longs for a few nights near the middle.
+fn drawn_holiday(seed: Int) -> Terms {
+  var rng = random.new(seed), wishes = List<List<Wish>>()
+  for _ in 0..rng.between(2, 4) {
+    var painted = List.filled(14, Wish.blank)
+    (first, other) = (rng.between(4, 6), rng.below(12))
+    painted[first..first + rng.between(2, 5)].fill(:longed_for)
+    painted[other..other + 2].fill(Wish.all[rng.below(4)])
+    wishes.push(painted)
+  }
+
+  shortest = StayLength(rng.between(2, 4))
+  Terms { nights: 14, lengths: Lengths { shortest, longest: shortest + rng.below(5) }, wishes }
+}
+
+// Only some stays are offered, to save time. This tries all of those that the rules allow.
+fn fairer_by_one_move(made: Division) -> List<Text> {
+  market = Market(made)
+  var found = List<Text>()
+  for household in 0..made.terms.wishes.size {
+    for from in 0..made.terms.nights {
+      for to in from + 1..=made.terms.nights {
+        taken = Stay { household, from, to }
+        if not made.terms.allows(taken) { continue }
+        if traded(made, [market.offer(taken).move]) is some(after) { found.push(sketch_of(after)) }
+      }
+    }
+  }
+
+  found
+}
+
+test "when a holiday has been divided, no household could make it fairer by taking a stay" {
+  expect fairer_by_one_move(settled(drawn_holiday(each(0..500))).made) == []
 }

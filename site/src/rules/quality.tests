@@ -1,12 +1,35 @@
 // How good a division is, beside the best that there could be. No claim covers that, since an empty
 // calendar would keep them all.
-import ./division { Lengths, StayLength, Terms }
-import ./envy { valuations }
+import ./division { Division, Lengths, Stay, StayLength, Terms }
+import ./envy { stay_weight, valuations }
 import ./sketches { drawn_year, settled, terms_of }
 import ./wishes { total_weight }
 
-fn worst_points(terms: Terms) -> Int {
-  valuations(settled(terms).made).map(seen => seen.own).min() else panic("there's no household")
+fn worst_points(made: Division) -> Int {
+  valuations(made).map(seen => seen.own).min() else panic("there's no household")
+}
+
+// The most that the worst off could have, by trying every way to add stays from this night on.
+fn best_possible(made: Division, from: Int) -> Int {
+  if from == made.terms.nights { return worst_points(made) }
+  var best = best_possible(made, from + 1)
+  for household in 0..made.terms.wishes.size {
+    for to in from + 1..=made.terms.nights {
+      stay = Stay { household, from, to }
+      if stay_weight(made.terms, household, stay) == 0 { continue }
+      var next = copy made
+      if next.add(stay) { best = max(best, best_possible(next, to)) }
+    }
+  }
+
+  best
+}
+
+test "a holiday that's all that anyone wants is shared as fairly as it can be" {
+  (households, nights, shortest) = (each(2..=4), each(2..=5), StayLength(each(1..=7)))
+  year = ".".repeat(shortest) + "L".repeat(nights) + ".".repeat(shortest)
+  terms = terms_of(List.filled(households, year), shortest: shortest, longest: each(shortest, 10))
+  expect worst_points(settled(terms).made) == best_possible(Division(terms), 0)
 }
 
 // Points that the worst-off household couldn't beat even if stays were of any length.
@@ -52,7 +75,7 @@ test "the worst-off household of a drawn year comes close to the ceiling" {
   )
   terms = drawn_year(each(0..10), each(2, 4, 6, 8), 14, lengths)
   most = ceiling(terms)
-  expect part * most <= F64(worst_points(terms)) <= most + 0.5
+  expect part * most <= F64(worst_points(settled(terms).made)) <= most + 0.5
 }
 
 test "households that all want the whole year get equal parts of it, to the night" {
