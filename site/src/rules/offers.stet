@@ -28,14 +28,14 @@ fn running_weights(painted: [Wish]) -> List<Int> {
   sums
 }
 
-// Every sensible stay that would leave a household better off. To keep them few, each begins or
-// ends at an edge.
+// Every sensible stay that would leave a household better off. A shortest one may be anywhere,
+// since it can wedge two others apart. To keep the longer ones few, each begins or ends at an edge.
 pub fn Market.offers_to(self, household: Int) -> List<Offer> {
   edges = List.filled_by(@terms.nights + 1, night => @is_edge(household, night))
   var found = List<Offer>()
   for from in 0..@terms.nights {
     for to in from + @terms.lengths.shortest..=@latest_end(household, from) {
-      if not edges[from] and not edges[to] { continue }
+      if to - from > @terms.lengths.shortest and not edges[from] and not edges[to] { continue }
       taken = Stay { household, from, to }
       if @weight(taken) == 0 or @trimmed(taken) != taken { continue }
       offer = @offer(taken)

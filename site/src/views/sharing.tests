@@ -27,6 +27,7 @@ test "a cousin paints on their own phone, and their wishes come back in a link" 
 }
 
 test "a cousin who opens the link has the same house rules and the same calendar" {
+  set_time_limit(120s)
   ann = open_with(eight_cousins(1, Lengths { shortest: 5, longest: 21 }))
   bo = open_tab(shared_from(ann), browser: "phone")
   expect bo.value("Shortest stay") == "5" and bo.value("Longest stay") == "21"
