@@ -65,3 +65,18 @@ pub fn drawn_year(seed: Int, households: Int, longest_stroke: Int, lengths: Leng
 
   Terms { nights: 366, lengths, wishes }
 }
+
+// A year in which everyone longs for Easter and for high summer, and welcomes the months round it.
+// About half would welcome any night. Such wishes take far more trades than scattered ones do.
+pub fn drawn_summer(seed: Int, households: Int) -> Terms {
+  var rng = random.new(seed), wishes = List<List<Wish>>()
+  for _ in 0..households {
+    var year = List.filled(365, if rng.below(2) == 0 { Wish.welcome } else { Wish.blank })
+    year[150 - rng.below(100)..220 + rng.below(100)].fill(:welcome)
+    year[190 - rng.below(40)..195 + rng.below(40)].fill(:longed_for)
+    year[83..87].fill(:longed_for)
+    wishes.push(year)
+  }
+
+  Terms { nights: 365, lengths: Lengths { shortest: 2, longest: 10 }, wishes }
+}

@@ -1,6 +1,6 @@
 import ./division { Lengths, StayLength }
 import ./example { example_plan }
-import ./sketches { drawn_year, settled, sketch_of, terms_of }
+import ./sketches { drawn_summer, drawn_year, settled, sketch_of, terms_of }
 import ./wishes { Wish }
 
 fn outcome(sketches: [Str]) -> Text { sketch_of(settled(terms_of(sketches)).made) }
@@ -131,6 +131,10 @@ test "in a whole year too, longing for every night that you want changes nobody'
   modest.wishes[who] = painted.map(wish => if wish == :longed_for { Wish.welcome } else { wish })
   eager.wishes[who] = painted.map(wish => if wish == :welcome { Wish.longed_for } else { wish })
   expect settled(eager).made.stays == settled(modest).made.stays
+}
+
+test "trading goes on while it's still lifting the worst off of four households" {
+  expect valuations(settled(drawn_summer(8, 4)).made).all(seen => seen.own >= 360)
 }
 
 test "a year that could be traded further stops at 100 trades, with no wanted stay left free" {
