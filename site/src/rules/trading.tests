@@ -137,6 +137,11 @@ test "trading goes on while it's still lifting the worst off of four households"
   expect valuations(settled(drawn_summer(8, 4)).made).all(seen => seen.own >= 360)
 }
 
+test "a family that shares a summer runs out of fairer trades before it reaches the limit" {
+  set_time_limit(120s)
+  expect next_moves(settled(drawn_summer(each(0..4), each(4, 6, 8))).made, true) is none
+}
+
 test "a year that could be traded further stops at 100 trades, with no wanted stay left free" {
   search = settled(drawn_year(4, 8, 90, Lengths { shortest: 1, longest: 10 }))
   expect search.steps.count(step => step.is_trade()) == 100
