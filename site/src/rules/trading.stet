@@ -7,8 +7,9 @@ import ./fairness { Move, is_fairer, lots, traded }
 import ./offers { Market, Offer }
 import ./bargains { best_bargain }
 
-// Real wishes settle in a few dozen trades. Contrived ones could go on for minutes, gaining crumbs.
-pub const most_trades = 100
+// Eight households that all want the summer can need over 200 trades. The limit is for wishes that
+// would go on for minutes, gaining crumbs.
+pub const most_trades = 300
 
 // The stays and each household's points are as they stood after the moves.
 pub data Step { moves: List<Move>, stays: List<Stay>, points: List<Int> }

@@ -142,20 +142,24 @@ test "a family that shares a summer runs out of fairer trades before it reaches 
   expect next_moves(settled(drawn_summer(each(0..4), each(4, 6, 8))).made, true) is none
 }
 
-test "a year that could be traded further stops at 100 trades, with no wanted stay left free" {
-  search = settled(drawn_year(4, 8, 90, Lengths { shortest: 1, longest: 10 }))
-  expect search.steps.count(step => step.is_trade()) == 100
+fn after_trades(trades: Size, made: Division) -> Trading {
+  trade = settled(terms_of(["LLLL", "LLLL"])).steps.last() else panic("there's no step")
+  var search = Trading { made, steps: List.filled(trades, trade) }
+  while search.step() {}
+  search
+}
+
+test "a year that could be traded further stops at 300 trades, with no wanted stay left free" {
+  search = after_trades(200, Division(drawn_year(4, 8, 90, Lengths { shortest: 1, longest: 10 })))
+  expect search.steps.count(step => step.is_trade()) == 300
   expect next_moves(search.made, true) is not none
   expect left_free(search.made) == []
 }
 
 test "a free stay is still picked after the last trade that's allowed" {
   made = sketches.divided(terms_of(["wwxLLxww", "LLxwwxxx"]), "AA.BB...")
-  trade = settled(terms_of(["LLLL", "LLLL"])).steps.last() else panic("there's no step")
-  (trades, expected) = each((99, "BB.AA.AA"), (100, "AA.BB.AA"))
-  var search = Trading { made, steps: List.filled(trades, trade) }
-  while search.step() {}
-  expect sketch_of(search.made) == expected
+  (trades, expected) = each((299, "BB.AA.AA"), (300, "AA.BB.AA"))
+  expect sketch_of(after_trades(trades, made).made) == expected
 }
 
 // Even if nights could be cut into pieces, and stays were of any length, 524 would be the limit.
