@@ -56,3 +56,11 @@ test "painting and Undo go on working when the browser can't save" {
   for label in ["Easter", "New Year", "Christmas", "Undo"] { tab.click(label) }
   expect longed_for(tab) == 6
 }
+
+// No test can kill the browser. `:unsent` is the one area that a crash doesn't roll back.
+test "each change is saved where it outlasts a crash" {
+  tab = open_with(Plan("The Hut", 2027, ["Ann"]))
+  tab.click("Easter")
+  kept = tab.stored(:unsent, "plan") else ""
+  expect json.try_decode<Plan>(kept)?.households[0].nights_painted() == 4
+}
