@@ -55,6 +55,6 @@ pub fn eight_cousins(seed: Int, lengths: Lengths) -> Plan {
 
 pub fn open_with(plan: Plan) -> BrowserTab {
   tab = open_tab("/")
-  tab.store(:local, "plan", json.encode(plan))
+  tab.store(:unsent, "plan", json.encode(plan))
   tab
 }

@@ -1,4 +1,5 @@
 // The family's plan, which is kept in the browser, and the steps that Undo can take back.
+import json
 import locale
 import storage
 import extra/undo
@@ -17,8 +18,18 @@ var usual_year = year_to_plan()
 
 var history = undo.History<Plan>.new(max_steps: 200)
 
-// After another tab has saved, Undo here would erase that tab's work.
-live saved = storage.slot("plan", example_plan(@usual_year), on.outside_change: @history.clear())
+// Earlier versions of the page saved in `:local`. That plan stands in until the first change.
+var earlier_text = Storage.get(:local, "plan")
+live earlier: Plan? = json.try_decode<Plan>(@earlier_text else "")
+
+// `:unsent` is the area that outlasts a crash.
+live saved = storage.slot(
+  "plan",
+  @earlier else example_plan(@usual_year),
+  area: :unsent,
+  // After another tab has saved, Undo here would erase that tab's work.
+  on.outside_change: @history.clear(),
+)
 
 pub live plan: Plan = @saved.value
 pub live is_example = @plan.cabin == example_cabin

@@ -1,5 +1,5 @@
 import json
-import test_tabs { BrowserTab, css, open_tab }
+import test_tabs { BrowserTab, css, open_blank_tab, open_tab }
 import ../families { ann_and_bo, open_with }
 import ../rules/links { write_link }
 
@@ -11,7 +11,7 @@ fn longed_for(tab: BrowserTab) -> Int { tab.count(css(".night.wish-longed_for"))
 
 // A tab that the browser has frozen doesn't hear what another one saves.
 fn save_unheard(tab: BrowserTab, other: Plan) {
-  tab.store(:local, "plan", json.encode(other), is_heard: false)
+  tab.store(:unsent, "plan", json.encode(other), is_heard: false)
 }
 
 test "two tabs paint in turn, and neither loses the other's nights" {
@@ -28,7 +28,7 @@ test "a link asks before it replaces work that this tab hadn't heard of" {
   save_unheard(tab, ann_and_bo())
   tab.visit("/#plan={write_link(Plan("Seaview", 2028, ["Cy"]))}")
   expect tab.is_visible("Your plan is for 2027, so the two can't be mixed.")
-  expect tab.stored(:local, "plan") == json.encode(ann_and_bo())
+  expect tab.stored(:unsent, "plan") == json.encode(ann_and_bo())
 }
 
 test "a tab that has fallen behind catches up, and doesn't save over the newer plan" {
@@ -37,7 +37,7 @@ test "a tab that has fallen behind catches up, and doesn't save over the newer p
   save_unheard(tab, ann_and_bo())
   steps = each("New Year", "Undo", "Redo", "Edit Bo,Remove", "New plan,Start painting")
   for label in steps.split(',') { tab.click(label) }
-  expect tab.stored(:local, "plan") == json.encode(ann_and_bo())
+  expect tab.stored(:unsent, "plan") == json.encode(ann_and_bo())
   expect tab.texts(css("h1")) == ["The Hut 2027"] and tab.is_disabled("Undo")
   expect tab.is_visible(behind) and not tab.has_text(css("body"), "Removed")
 }
@@ -63,4 +63,14 @@ test "each change is saved where it outlasts a crash" {
   tab.click("Easter")
   kept = tab.stored(:unsent, "plan") else ""
   expect json.try_decode<Plan>(kept)?.households[0].nights_painted() == 4
+}
+
+test "a plan that an earlier version saved is opened, and painting goes on from it" {
+  tab = open_blank_tab()
+  tab.store(:local, "plan", json.encode(ann_and_bo()))
+  tab.visit("/")
+  expect tab.texts(css("h1")) == ["The Hut 2027"] and longed_for(tab) == 2
+  tab.click("Christmas")
+  tab.reload()
+  expect tab.texts(css("h1")) == ["The Hut 2027"] and longed_for(tab) == 6
 }

@@ -44,12 +44,12 @@ test "a link asks before it replaces an example that has been changed in any way
     else => for label in ["Edit Cousin Pim", "Remove"] { tab.click(label) }
   }
 
-  work = tab.stored(:local, "plan")
+  work = tab.stored(:unsent, "plan")
   tab.visit("/#plan={write_link(ann_and_bo())}")
   expect tab.is_visible("A link to The Hut, 2027")
   tab.click("Done")
   expect tab.texts(css("h1")) == ["Loon Lake Cabin 2027"]
-  expect work is not none and tab.stored(:local, "plan") == work
+  expect work is not none and tab.stored(:unsent, "plan") == work
 }
 
 test "Undo brings back a plan that a link has replaced" {

@@ -71,7 +71,7 @@ test "a rename finds its household after another tab has moved it, and Undo spar
   tab = open_with(ann_and_bo())
   tab.click("Christmas")
   tab.click("Edit Bo")
-  tab.store(:local, "plan", json.encode(Plan("The Hut", 2027, ["Bo", "Cy"])))
+  tab.store(:unsent, "plan", json.encode(Plan("The Hut", 2027, ["Bo", "Cy"])))
   save_as(tab, "Bodil")
   expect names(tab) == ["Bodil", "Cy"]
   tab.click("Undo")

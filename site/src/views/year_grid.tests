@@ -39,7 +39,7 @@ test "a stroke is dropped at Escape, or if another tab changes the plan" {
   if each(true, false) {
     tab.press("escape")
   } else {
-    tab.store(:local, "plan", json.encode(Plan("Other", 2027, ["Cy"])))
+    tab.store(:unsent, "plan", json.encode(Plan("Other", 2027, ["Cy"])))
   }
 
   tab.pointer_up()
