@@ -85,3 +85,11 @@ test "a link that's cut short says so, and changes nothing" {
   expect tab.is_visible("That link is damaged or cut short. Ask for it again.")
   expect tab.is_visible("Envies Bo")
 }
+
+test "a link with the same wishes and other house rules says so" {
+  tab = open_with(ann_and_bo())
+  var sent = ann_and_bo()
+  sent.set_shortest(3)
+  tab.visit("/#plan={write_link(sent)}")
+  expect tab.is_visible("Its stays last from 3 to 10 nights, and yours from 2 to 10.")
+}
