@@ -1,5 +1,6 @@
+import json
 import test_tabs { BrowserTab, css, open_tab }
-import ../families { ann_and_bo, eight_cousins, open_with }
+import ../families { ann_and_bo, days, eight_cousins, open_with }
 import ../rules/division { Lengths }
 
 with test_tabs
@@ -92,4 +93,32 @@ test "a link with the same wishes and other house rules says so" {
   sent.set_shortest(3)
   tab.visit("/#plan={write_link(sent)}")
   expect tab.is_visible("Its stays last from 3 to 10 nights, and yours from 2 to 10.")
+}
+
+type Edit = nothing | paint | erase | shortest | longest | add | remove | reorder | rename
+
+fn edited(take plan: Plan, change: Edit) -> Plan {
+  match change {
+    :nothing => {}
+    :paint => plan.paint(0, [days(8, 1, 3)], :welcome)
+    :erase => plan.households[0].wishes.fill(:blank)
+    :shortest => plan.set_shortest(3)
+    :longest => plan.set_longest(2)
+    :add => plan.add_household("Cy")
+    :remove => plan.remove_household(1)
+    :reorder => plan.households.reverse()
+    :rename => plan.rename_household(0, "Ann & Kim")
+  }
+
+  plan
+}
+
+test "whoever takes all that a link offers has the sender's plan, or is told that they haven't" {
+  set_time_limit(120s)
+  sent = edited(ann_and_bo(), each(Edit.all))
+  tab = open_with(edited(ann_and_bo(), each(Edit.all)))
+  tab.visit("/#plan={write_link(sent)}")
+  while tab.count(css("dialog li")) > 0 { tab.click(css("dialog li:first-child button")) }
+  here = json.decode<Plan>(tab.stored(:unsent, "plan") else "")
+  expect (tab.count(css("dialog p", showing: "plans still differ")) == 1) == (here != sent)
 }
