@@ -3,6 +3,7 @@ import browser
 import router
 import widgets/dialog
 import widgets/toasts
+import ../rules/division { Lengths }
 import ../rules/links { news_in, read_link, take_wishes, write_link }
 import ../rules/plans { Household, Plan }
 import ../state/family
@@ -80,6 +81,12 @@ view ArrivalDialog(sent: Plan, on.close) {
         <p>"Your plan is for {family.plan.year}, so the two can't be mixed."</p>
       } else if @news.is_empty() {
         <p>"You have all the wishes that are in this link."</p>
+        if sent != family.plan {
+          <p>
+            "The two plans still differ, so your calendar may not be the sender's. If this is the "
+            "family's final plan, replace yours with it."
+          </p>
+        }
       } else {
         <p>
           "These wishes differ from the ones that you have. Take the sender's, since the others may be out of date."
@@ -87,6 +94,11 @@ view ArrivalDialog(sent: Plan, on.close) {
         <ul class="list">
           for household in @news { <NewWishes household={household}/> }
         </ul>
+      }
+      if sent.lengths != family.plan.lengths {
+        <p>
+          "Its stays last {range(sent.lengths)} nights, and yours {range(family.plan.lengths)}."
+        </p>
       }
       <footer>
         <button type="button" on.click={if family.replace_with(sent) { on.close() }}>
@@ -97,6 +109,8 @@ view ArrivalDialog(sent: Plan, on.close) {
     </form>
   </dialog.AlertDialog>
 }
+
+fn range(lengths: Lengths) -> Text { "from {lengths.shortest} to {lengths.longest}" }
 
 view NewWishes(household: Household) {
   fn accept() {
