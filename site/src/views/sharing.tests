@@ -95,6 +95,15 @@ test "a link with the same wishes and other house rules says so" {
   expect tab.is_visible("Its stays last from 3 to 10 nights, and yours from 2 to 10.")
 }
 
+test "a cousin who has changed their name isn't counted twice without a warning" {
+  tab = open_with(ann_and_bo())
+  var sent = ann_and_bo()
+  sent.rename_household(1, "Bo & Kim")
+  tab.visit("/#plan={write_link(sent)}")
+  expect tab.texts(css("dialog li")) == ["Bo & Kim 6 nights painted, and not in your plan Add"]
+  expect tab.has_text(css("dialog"), "The link doesn't have Bo.")
+}
+
 type Edit = nothing | paint | erase | shortest | longest | add | remove | reorder | rename
 
 fn edited(take plan: Plan, change: Edit) -> Plan {
