@@ -131,3 +131,12 @@ test "whoever takes all that a link offers has the sender's plan, or is told tha
   here = json.decode<Plan>(tab.stored(:unsent, "plan") else "")
   expect (tab.count(css("dialog p", showing: "plans still differ")) == 1) == (here != sent)
 }
+
+test "a button in a link's dialog adds a household just when it says that it will" {
+  tab = open_with(ann_and_bo())
+  tab.visit("/#plan={write_link(edited(edited(ann_and_bo(), each(Edit.all)), :paint))}")
+  button = css("dialog li:first-child button")
+  says_so = tab.texts(button) == ["Add"]
+  tab.click(button)
+  expect tab.count(css(".household")) == if says_so { 3 } else { 2 }
+}
