@@ -73,6 +73,8 @@ pub view LinkOpener() {
 
 view ArrivalDialog(sent: Plan, on.close) {
   live news = news_in(sent, family.plan)
+  live has_newcomer = @news.any(it => family.plan.find(it.name) is none)
+  live absent = family.plan.households.filter(it => sent.find(it.name) is none)
 
   <dialog.AlertDialog aria-label="A cousin's link" on.close={on.close()}>
     <form on.submit={on.close()}>
@@ -94,6 +96,12 @@ view ArrivalDialog(sent: Plan, on.close) {
         <ul class="list">
           for household in @news { <NewWishes household={household}/> }
         </ul>
+        if @has_newcomer and not @absent.is_empty() {
+          <p>
+            "The link doesn't have {@absent.map(it => "{it.name}").join(" or ")}. If a household has "
+            "changed its name, rename it here and open the link again, or it will count twice."
+          </p>
+        }
       }
       if sent.lengths != family.plan.lengths {
         <p>
@@ -119,17 +127,17 @@ view NewWishes(household: Household) {
     }
   }
 
-  here = family.plan.named(household.name)?.nights_painted() else 0
+  painted = household.nights_painted().with_noun("night", "nights")
 
   <li>
-    <div>
-      "{household.name} "
-      <small>
-        "{household.nights_painted().with_noun("night", "nights")} painted in the link, and {here} here"
-      </small>
-    </div>
-    <button type="button" aria-label="Take the wishes of {household.name}" on.click={accept()}>
-      "Take"
-    </button>
+    if family.plan.named(household.name)?.nights_painted() is some(here) {
+      <div>"{household.name} " <small>"{painted} painted in the link, and {here} here"</small></div>
+      <button type="button" aria-label="Take the wishes of {household.name}" on.click={accept()}>
+        "Take"
+      </button>
+    } else {
+      <div>"{household.name} " <small>"{painted} painted, and not in your plan"</small></div>
+      <button type="button" aria-label="Add {household.name}" on.click={accept()}>"Add"</button>
+    }
   </li>
 }
