@@ -72,3 +72,17 @@ test "the nights that are yours are marked, and so are those that someone else l
   expect tab.texts(css(".night.yours")) == ["29", "30", "1", "2", "23", "24", "25", "26"]
   expect tab.texts(css(".night.wanted")) == ["26", "27"]
 }
+
+fn is_focus_covered(tab: BrowserTab) -> Bool {
+  tab.bounding_box(css(":focus")).overlaps(tab.bounding_box(css(".brushes")))
+}
+
+test "the night that the arrows move to isn't hidden under the brushes" {
+  tab = open_blank()
+  tab.resize(1000, 600)
+  tab.focus(css("#night-360"))
+  for _ in 0..51 {
+    tab.press("up")
+    expect not is_focus_covered(tab)
+  }
+}
