@@ -86,3 +86,16 @@ test "the night that the arrows move to isn't hidden under the brushes" {
     expect not is_focus_covered(tab)
   }
 }
+
+test "nothing that the keyboard reaches below the brushes is hidden, in any size of window" {
+  tab = open_blank()
+  tab.resize(each(390, 700, 1280), each(450, 800))
+  tab.focus(css("#night-360"))
+
+  // Going back by Tab passes the twelve months and the six stencils.
+  (pressed, times) = each(("shift+tab", 18), ("up", 51))
+  for _ in 0..times {
+    tab.press(pressed)
+    expect not is_focus_covered(tab)
+  }
+}
