@@ -5,6 +5,8 @@
 :root {
   --font-heading: "Iowan Old Style", "Palatino Linotype", Palatino, Georgia, "Liberation Serif", serif;
   --radius: 10px;
+  /* Whatever gets the focus is scrolled this far into the window, so the brushes don't cover it. */
+  --below-brushes: 9rem;
   --ground: light-dark(#f3ede1, #171a18);
   --paper: light-dark(#fffdf8, #212522);
   --wash: light-dark(#f5efe3, #2c312d);

@@ -12,7 +12,7 @@
 .swatch { grid-row: span 2; display: grid; place-items: center; width: 2.3rem; height: 2.3rem; border-radius: 7px; font-size: 1.1rem }
 
 .stencils { display: flex; flex-wrap: wrap; align-items: center; gap: .4rem; margin-top: -.4rem; font-size: .8rem }
-.stencils button { border: 1px solid var(--border); border-radius: 1rem; background: var(--wash) }
+.stencils button { scroll-margin-top: var(--below-brushes); border: 1px solid var(--border); border-radius: 1rem; background: var(--wash) }
 
 .legend { display: flex; flex-wrap: wrap; gap: .25rem 1.5rem; font-size: .8rem; color: var(--muted-foreground) }
 .legend span { display: flex; align-items: center; gap: .4rem }

@@ -1,4 +1,5 @@
 .year { display: grid; gap: .4rem 1.5rem; grid-template-columns: repeat(auto-fill, minmax(13rem, 1fr)); user-select: none }
+button { scroll-margin-top: var(--below-brushes) }
 h3 button { font: 700 1.05rem var(--font-heading); min-height: 0; padding: 0 }
 h3 button:hover { text-decoration: underline }
 

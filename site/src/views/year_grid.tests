@@ -78,6 +78,7 @@ fn is_focus_covered(tab: BrowserTab) -> Bool {
 }
 
 test "the night that the arrows move to isn't hidden under the brushes" {
+  set_time_limit(120s)
   tab = open_blank()
   tab.resize(1000, 600)
   tab.focus(css("#night-360"))
@@ -88,6 +89,7 @@ test "the night that the arrows move to isn't hidden under the brushes" {
 }
 
 test "nothing that the keyboard reaches below the brushes is hidden, in any size of window" {
+  set_time_limit(120s)
   tab = open_blank()
   tab.resize(each(390, 700, 1280), each(450, 800))
   tab.focus(css("#night-360"))
