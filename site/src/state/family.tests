@@ -1,5 +1,5 @@
 import json
-import test_tabs { BrowserTab, css, open_blank_tab, open_tab }
+import test_tabs { BrowserTab, TabStorageArea, css, open_blank_tab, open_tab }
 import ../families { ann_and_bo, open_with }
 import ../rules/links { write_link }
 
@@ -73,4 +73,18 @@ test "a plan that an earlier version saved is opened, and painting goes on from 
   tab.click("Christmas")
   tab.reload()
   expect tab.texts(css("h1")) == ["The Hut 2027"] and longed_for(tab) == 6
+}
+
+const unreadable = "The plan that was saved in this browser can't be read, so this is the example."
+
+fn open_with_text(area: TabStorageArea, text: Str) -> BrowserTab {
+  tab = open_tab("/")
+  tab.store(area, "plan", text, is_heard: false)
+  tab.reload()
+  tab
+}
+
+test "a saved plan that can't be read isn't passed over in silence" {
+  tab = open_with_text(:unsent, json.encode(ann_and_bo())[..200])
+  expect tab.has_text(css("body"), unreadable)
 }
