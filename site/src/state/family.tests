@@ -88,3 +88,16 @@ test "a saved plan that can't be read isn't passed over in silence" {
   tab = open_with_text(:unsent, json.encode(ann_and_bo())[..200])
   expect tab.has_text(css("body"), unreadable)
 }
+
+test "whatever was saved, and wherever, the page shows it or says that it can't, and keeps it" {
+  good = json.encode(ann_and_bo())
+  text = each(good, good[..200], "null", good.replace("Bo", "Ann"), good.replace("2027", "2028"))
+  area = each(TabStorageArea.unsent, TabStorageArea.local)
+  tab = open_with_text(area, text)
+  expect (tab.texts(css("h1")) == ["The Hut 2027"]) == (text == good)
+  expect tab.has_text(css("body"), unreadable) == (text != good)
+
+  tab.click("Paint all of November")
+  expect not tab.has_text(css("body"), unreadable)
+  expect text == good or tab.stored_keys(area).any(key => tab.stored(area, key) == text)
+}
