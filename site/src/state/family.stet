@@ -32,6 +32,10 @@ live saved = storage.slot(
 )
 
 pub live plan: Plan = @saved.value
+
+pub live is_unreadable =
+  @saved.is_unreadable or (@saved.found is none and @earlier_text is not none and @earlier is none)
+
 pub live is_example = @plan.cabin == example_cabin
 pub live is_untouched = @is_example and @plan == example_plan(@plan.year)
 pub live can_undo = @history.can_undo()

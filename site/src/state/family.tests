@@ -75,7 +75,7 @@ test "a plan that an earlier version saved is opened, and painting goes on from 
   expect tab.texts(css("h1")) == ["The Hut 2027"] and longed_for(tab) == 6
 }
 
-const unreadable = "The plan that was saved in this browser can't be read, so this is the example."
+const unreadable = "The plan that was saved in this browser can't be read."
 
 fn open_with_text(area: TabStorageArea, text: Str) -> BrowserTab {
   tab = open_tab("/")
@@ -87,6 +87,13 @@ fn open_with_text(area: TabStorageArea, text: Str) -> BrowserTab {
 test "a saved plan that can't be read isn't passed over in silence" {
   tab = open_with_text(:unsent, json.encode(ann_and_bo())[..200])
   expect tab.has_text(css("body"), unreadable)
+}
+
+test "nor is it when the plan of an earlier version shows in its place" {
+  tab = open_with_text(:unsent, "null")
+  tab.store(:local, "plan", json.encode(ann_and_bo()))
+  tab.reload()
+  expect tab.texts(css("h1")) == ["The Hut 2027"] and tab.has_text(css("body"), unreadable)
 }
 
 test "whatever was saved, and wherever, the page shows it or says that it can't, and keeps it" {

@@ -36,7 +36,12 @@ pub view Masthead(on.new_plan) {
       <button class="share" on.click={@is_sharing = true}><Icon name={icons.link}/>"Share"</button>
     </div>
   </header>
-  if family.is_example {
+  if family.is_unreadable {
+    <p class="welcome no-print" role="alert">
+      "The plan that was saved in this browser can't be read. If you have a link to it, open that. "
+      "Any change here will take its place."
+    </p>
+  } else if family.is_example {
     <p class="welcome no-print">
       <span>
         "These cousins are an example, and all of them want Easter. Paint over their wishes, and watch the year be divided again."
