@@ -114,6 +114,14 @@ pub fn take_wishes(edit here: Plan, sent: Household) {
 
   claim if succeeds { here.named(sent.name)?.wishes == sent.wishes }
 
+  // A household that's already here is never refused, and never comes to be here twice.
+  spec is_known = old here.find(sent.name) is not none
+  claim if is_known {
+    succeeds and here.households.size == old here.households.size
+  }
+
+  claim if fails { identical(here, old here) }
+
   if here.find(sent.name) is none { here.add_household(sent.name) }
   at = here.find(sent.name) else panic("the household has just been added")
   here.households[at].wishes = sent.wishes

@@ -116,6 +116,12 @@ pub fn Plan.paint(edit self, household: Int, spans: [Span], wish: Wish) {
     other == household or @households[other] == before
   }
 
+  // No name, color or house rule changes with them.
+  spec painter = old @households[household]
+  claim @households[household].name == painter.name
+    and @households[household].color == painter.color
+  claim identical(self, Plan { ..old self, households: @households })
+
   for span in spans { @households[household].wishes[span.from..span.to].fill(wish) }
 }
 
