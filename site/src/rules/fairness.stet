@@ -44,6 +44,9 @@ pub fn lots(made: Division) -> List<Int> {
 
   // Nobody does better than a household that wants nothing.
   claim every lot in result { 0 <= lot <= full_lot }
+  claim every household, painted in made.terms.wishes {
+    if total_weight(painted) == 0 { result[household] == full_lot }
+  }
 
   List.filled_by(
     made.terms.wishes.size,
@@ -52,6 +55,16 @@ pub fn lots(made: Division) -> List<Int> {
       total_weight(made.terms.wishes[household]),
     ),
   )
+}
+
+// Whoever loses is still no worse off than someone who gains was. Unlike a rule about the worst
+// lot, this goes on protecting the others when one household is stuck with nothing.
+spec fn gives_way_only_to_the_worse_off(after: [Int], before: [Int]) -> Bool {
+  every loser, left in after {
+    if left < before[loser] {
+      any gainer, had in before { had < after[gainer] and had <= left }
+    }
+  }
 }
 
 // The worst lot decides. If that's the same then the second worst does, and so on.
@@ -63,6 +76,8 @@ pub fn is_fairer(after: [Int], before: [Int]) -> Bool {
     }
   }
 
+  claim if result { gives_way_only_to_the_worse_off(after, before) }
+
   // Lifting the worst lot is always fairer, and handing the same lots round never is.
   claim if any earlier in before {
     every lot in after { lot > earlier }
@@ -73,6 +88,10 @@ pub fn is_fairer(after: [Int], before: [Int]) -> Bool {
   claim if is_permutation(after, before) { not result }
 
   (ranked_after, ranked_before) = (after.sorted(), before.sorted())
+  proof if ranked_after > ranked_before {
+    ranking_protects_losers(after, before, ranked_after, ranked_before)
+  }
+
   ranked_after > ranked_before
 }
 
@@ -93,6 +112,8 @@ pub fn traded(before: Division, moves: [Move]) -> Division? {
       any earlier in lots(before) { lot >= earlier }
     }
   }
+
+  claim if result is some(after) { gives_way_only_to_the_worse_off(lots(after), lots(before)) }
 
   // The stays that the moves name come and go, and nobody loses or gains any other.
   claim if result is some(after) {
