@@ -53,14 +53,10 @@ proof fn someone_rises_past(
   spec level = min(after[loser], ranked_before[first])
   claim any at, had in before { had <= level < after[at] }
 
-  prove at_most(after, level) == at_most(ranked_after, level)
-  prove at_most(before, level) == at_most(ranked_before, level)
   prove at_most(ranked_after, level)
     == at_most(ranked_after[..first], level) + at_most(ranked_after[first..], level)
   prove at_most(ranked_before, level)
     == at_most(ranked_before[..first], level) + at_most(ranked_before[first..], level)
-  prove at_most(ranked_after[first..], level) == 0
-  prove if level == ranked_before[first] { at_most(ranked_before[first..], level) > 0 }
   if every at, had in before { had > level or after[at] <= level } {
     nobody_rises_past(after, before, level)
   }
