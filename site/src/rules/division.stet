@@ -86,6 +86,21 @@ pub fn Division.stays_of(self, household: Int) -> List<Stay> {
   @stays.filter(stay => stay.household == household).sorted_by(stay => stay.from)
 }
 
+pub spec fn gets_a_wanted_night(made: Division, household: Int) -> Bool {
+  any stay in made.stays {
+    stay.household == household
+      and any night in stay.from..stay.to { made.terms.wishes[household][night].weight > 0 }
+  }
+}
+
+// How many households want some night, and get no night that they want.
+pub spec fn left_out(made: Division) -> Int {
+  range_list(0, made.terms.wishes.size).count(
+    household => made.terms.wishes[household].any(wish => wish.weight > 0)
+      and not gets_a_wanted_night(made, household)
+  )
+}
+
 // What must never happen to a cousin, said without the helpers that the code uses.
 pub proof fn nobody_is_let_down(division: Division, night: Int) {
   // Two stays never share a night.

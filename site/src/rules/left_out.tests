@@ -2,7 +2,7 @@
 import ./dates { Span, night_of }
 import ./division { Division, Lengths, StayLength, Terms }
 import ./envy { valuations }
-import ./sketches { settled }
+import ./sketches { drawn_crowd, drawn_year, how_many_come, most_who_could_come, settled, terms_of }
 import ./wishes { Wish }
 
 fn july(first: Int, last: Int) -> Span {
@@ -60,4 +60,20 @@ test "nobody is fitted in by an impossible night, and whoever is left out envies
   made = calendar(List.filled(4, longing_for(july(10, 15), otherwise: :impossible)), 2, 10)
   expect ranked_points(made) == [0, 333, 333, 333]
   expect valuations(made).filter(seen => seen.own == 0).map(seen => seen.envied.size) == [3]
+}
+
+expect most_who_could_come(terms_of(List.filled(5, ".LLLLLL."))) == 4
+expect most_who_could_come(terms_of(List.filled(5, "xLLLLLLx"))) == 3
+expect most_who_could_come(terms_of(["xLx.", "....", "...w"])) == 1
+
+test "in a crowded holiday, as many households come as in any division of it" {
+  terms = drawn_crowd(each(0..1000))
+  expect how_many_come(settled(terms).made) == most_who_could_come(terms)
+}
+
+// Short strokes leave few places where a stay fits between a household's impossible nights.
+test "in a year with few places for a stay, as many come as in any division of it" {
+  shortest = StayLength(each(14, 21, 28))
+  terms = drawn_year(each(0..10), 8, 4, Lengths { shortest, longest: 28 })
+  expect how_many_come(settled(terms).made) == most_who_could_come(terms)
 }

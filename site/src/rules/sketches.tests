@@ -80,3 +80,57 @@ pub fn drawn_summer(seed: Int, households: Int) -> Terms {
 
   Terms { nights: 365, lengths: Lengths { shortest: 2, longest: 10 }, wishes }
 }
+
+// A few weeks in which up to eight households want about as many nights as their shortest stays
+// would fill. Some of them can't make a few of the nights, and a few can't be served at all.
+pub fn drawn_crowd(seed: Int) -> Terms {
+  var rng = random.new(seed), wishes = List<List<Wish>>()
+  (households, shortest) = (rng.between(2, 8), StayLength(rng.between(1, 5)))
+  (margin, holiday) = (rng.below(2 * shortest), (households - 1) * shortest + rng.below(3))
+  nights = holiday + 2 * margin
+  for _ in 0..households {
+    var painted = List.filled(nights, Wish.blank)
+    (first, other) = (margin + rng.below(holiday), rng.below(nights))
+    from = max(margin, first - rng.below(holiday))
+    painted[from..min(margin + holiday, first + 1 + rng.below(holiday))].fill(:longed_for)
+    painted[other..min(nights, other + rng.below(4))].fill(Wish.all[rng.below(4)])
+    wishes.push(painted)
+  }
+
+  Terms { nights, lengths: Lengths { shortest, longest: shortest + rng.below(6) }, wishes }
+}
+
+// A slow model of the most households that could each have a night that they want. For each morning
+// it finds every set of them, as bits, that could have come and gone by then, in stays of any length.
+pub fn most_who_could_come(terms: Terms) -> Int {
+  var gone_by: List<Set<Int>> = [Set.of([0])]
+  for to in 1..=terms.nights {
+    var sets = copy gone_by[to - 1]
+    for household, painted in terms.wishes {
+      for from in max(0, to - terms.lengths.longest)..=to - terms.lengths.shortest {
+        nights = painted[from..to]
+        if nights.has(:impossible) or not (nights.has(:longed_for) or nights.has(:welcome)) {
+          continue
+        }
+
+        for earlier in gone_by[from] { sets.add(earlier | (1 << household)) }
+      }
+    }
+
+    gone_by.push(sets)
+  }
+
+  var most = 0
+  for came in gone_by[terms.nights] { most = max(most, came.count_ones()) }
+  most
+}
+
+pub fn how_many_come(made: Division) -> Int {
+  var came = Set<Int>()
+  for stay in made.stays {
+    nights = made.terms.wishes[stay.household][stay.from..stay.to]
+    if nights.has(:longed_for) or nights.has(:welcome) { came.add(stay.household) }
+  }
+
+  came.size
+}

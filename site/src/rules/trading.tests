@@ -1,6 +1,6 @@
 import ./division { Lengths, StayLength }
 import ./example { example_plan }
-import ./sketches { drawn_summer, drawn_year, settled, sketch_of, terms_of }
+import ./sketches { drawn_crowd, drawn_summer, drawn_year, settled, sketch_of, terms_of }
 import ./wishes { Wish }
 
 fn outcome(sketches: [Str]) -> Text { sketch_of(settled(terms_of(sketches)).made) }
@@ -160,6 +160,12 @@ test "a free stay is still picked after the last trade that's allowed" {
   made = sketches.divided(terms_of(["wwxLLxww", "LLxwwxxx"]), "AA.BB...")
   (trades, expected) = each((299, "BB.AA.AA"), (300, "AA.BB.AA"))
   expect sketch_of(after_trades(trades, made).made) == expected
+}
+
+test "as many households come as in any division, even when the trades run out" {
+  terms = drawn_crowd(each(0..300))
+  made = after_trades(each(299, 300), Division(terms)).made
+  expect sketches.how_many_come(made) == sketches.most_who_could_come(terms)
 }
 
 // Even if nights could be cut into pieces, and stays were of any length, 524 would be the limit.
