@@ -38,6 +38,11 @@ pub fn Terms.allows(self, stay: Stay) -> Bool {
     and not @wishes[stay.household][stay.from..stay.to].has(:impossible)
 }
 
+// Whether a stay has a night that its household wants.
+pub fn Terms.is_wanted(self, stay: Stay) -> Bool {
+  @wishes[stay.household][stay.from..stay.to].any(wish => wish.weight > 0)
+}
+
 pub type Division { pub readonly terms: Terms, pub readonly stays: List<Stay> }
   claim every stay in @stays { @terms.allows(stay) }
   claim every i, a in @stays {
@@ -84,6 +89,18 @@ pub fn Division.stays_of(self, household: Int) -> List<Stay> {
   claim every i in 1..result.size { result[i - 1].from <= result[i].from }
 
   @stays.filter(stay => stay.household == household).sorted_by(stay => stay.from)
+}
+
+pub fn Division.serves(self, household: Int) -> Bool {
+  claim result == gets_a_wanted_night(self, household)
+
+  @stays.any(stay => stay.household == household and @terms.is_wanted(stay))
+}
+
+pub fn Division.households_served(self) -> Int {
+  claim result == range_list(0, @terms.wishes.size).count(it => gets_a_wanted_night(self, it))
+
+  List.filled_by(@terms.wishes.size, it => Int(it)).count(it => @serves(it))
 }
 
 pub spec fn gets_a_wanted_night(made: Division, household: Int) -> Bool {

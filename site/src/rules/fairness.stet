@@ -101,7 +101,32 @@ pub data Move { taken: Stay, gone: List<Stay>, kept: List<Stay> }
 // A pick takes nothing from anyone else.
 pub fn Move.is_pick(self) -> Bool { @gone.all(stay => stay.household == @taken.household) }
 
-// The division after all of the moves, or none if that would break a rule or be no fairer.
+// The division after one move, or none if that would break a rule. It may be less fair.
+pub fn moved(before: Division, move: Move) -> Division? {
+  claim if result is some(after) {
+    after.terms == before.terms
+      and is_permutation(after.stays + move.gone, before.stays + move.kept + [move.taken])
+  }
+
+  var after = copy before
+  for done, stay in move.gone {
+    invariant is_permutation(after.stays + move.gone[..done], before.stays)
+
+    if not after.remove(stay) { return none }
+  }
+
+  spec spared = after.stays
+  added = move.kept + [move.taken]
+  for done, stay in added {
+    invariant after.stays == spared + added[..done]
+
+    if not after.add(stay) { return none }
+  }
+
+  after
+}
+
+// The division after each of the moves in turn, or none if that would break a rule or be no fairer.
 pub fn traded(before: Division, moves: [Move]) -> Division? {
   claim if result is some(after) { after.terms == before.terms }
   claim if result is some(after) { is_fairer(lots(after), lots(before)) }
@@ -125,29 +150,13 @@ pub fn traded(before: Division, moves: [Move]) -> Division? {
 
   var after = copy before
   for at, move in moves {
-    invariant is_permutation(after.stays + moves[..at].flat_map(it => it.gone), before.stays)
+    invariant after.terms == before.terms
+    invariant is_permutation(
+      after.stays + moves[..at].flat_map(it => it.gone),
+      before.stays + moves[..at].flat_map(it => it.kept + [it.taken]),
+    )
 
-    for done, stay in move.gone {
-      invariant is_permutation(
-        after.stays + moves[..at].flat_map(it => it.gone) + move.gone[..done],
-        before.stays,
-      )
-
-      if not after.remove(stay) { return none }
-    }
-  }
-
-  spec spared = after.stays
-  for at, move in moves {
-    invariant after.stays == spared + moves[..at].flat_map(it => it.kept + [it.taken])
-
-    added = move.kept + [move.taken]
-    for done, stay in added {
-      invariant after.stays
-        == spared + moves[..at].flat_map(it => it.kept + [it.taken]) + added[..done]
-
-      if not after.add(stay) { return none }
-    }
+    after = try moved(after, move)
   }
 
   if is_fairer(lots(after), lots(before)) { after } else { none }

@@ -74,7 +74,7 @@ fn Market.latest_end(self, household: Int, from: Int) -> Int {
   limit
 }
 
-fn Market.offer(self, taken: Stay) -> Offer {
+pub fn Market.offer(self, taken: Stay) -> Offer {
   var move = Move { taken, gone: [], kept: [] }
   for night in max(taken.from - 1, 0)..min(taken.to + 1, @terms.nights) {
     stay = @stay_on[night] else continue

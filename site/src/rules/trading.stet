@@ -6,6 +6,7 @@ import ./envy { valuations }
 import ./fairness { Move, is_fairer, lots, traded }
 import ./offers { Market, Offer }
 import ./bargains { best_bargain }
+import ./room { make_room }
 
 // Eight households that all want the summer can need over 200 trades. The limit is for wishes that
 // would go on for minutes, gaining crumbs.
@@ -54,7 +55,16 @@ fn next_moves(made: Division, may_trade: Bool) -> List<Move>? {
     offered.append(own)
   }
 
-  if may_trade { best_bargain(made, offered, queue) } else { none }
+  bargain = if may_trade { best_bargain(made, offered, queue) } else { none }
+
+  // Letting a household in comes before any other trade, and the limit doesn't stop it. A bargain
+  // that does so is preferred, since it has weighed what everyone loses.
+  if bargain is some(moves) and lets_someone_in(made, moves) { return moves }
+  if make_room(made) is some(moves) { moves } else { bargain }
+}
+
+fn lets_someone_in(made: Division, moves: [Move]) -> Bool {
+  traded(made, moves) is some(after) and after.households_served() > made.households_served()
 }
 
 fn worst_off_first(made: Division) -> List<Int> {
