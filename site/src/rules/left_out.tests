@@ -1,7 +1,7 @@
 // A household is left out if it wants some night, and gets no night that it wants.
 import ./dates { Span, night_of }
 import ./division { Division, Lengths, StayLength, Terms }
-import ./envy { valuations }
+import ./envy { share_weight, valuations }
 import ./sketches { drawn_crowd, drawn_year, how_many_come, most_who_could_come, settled, terms_of }
 import ./wishes { Wish }
 
@@ -60,6 +60,27 @@ test "nobody is fitted in by an impossible night, and whoever is left out envies
   made = calendar(List.filled(4, longing_for(july(10, 15), otherwise: :impossible)), 2, 10)
   expect ranked_points(made) == [0, 333, 333, 333]
   expect valuations(made).filter(seen => seen.own == 0).map(seen => seen.envied.size) == [3]
+}
+
+test "in a row of shortest stays, the two at the ends split what the others leave of a holiday" {
+  (households, shortest) = (each(2..=8), StayLength(each(2, 3, 7)))
+  left = each(2..=2 * shortest)
+  holiday = (households - 2) * shortest + left
+  year = ".".repeat(shortest) + "L".repeat(holiday) + ".".repeat(shortest)
+  made = settled(terms_of(List.filled(households, year), shortest: shortest, longest: 14)).made
+  nights = List.filled_by(households, it => share_weight(made, it, it) / 5).sorted()
+  expect nights == [left / 2, left - left / 2] + List.filled(households - 2, Int(shortest))
+}
+
+test "the worst off of those who are served is lifted, though it has a stay elsewhere too" {
+  holiday = ".".repeat(7) + "L".repeat(21) + ".".repeat(14)
+  var sketches = List.filled(4, holiday + ".".repeat(21)) + ["xL" + "x".repeat(61)]
+  for it in 0..3 {
+    sketches[it] = holiday + ".".repeat(7 * it) + "w" + ".".repeat(20 - 7 * it)
+  }
+
+  made = settled(terms_of(sketches, shortest: 7, longest: 14)).made
+  expect List.filled_by(5, it => share_weight(made, it, it) / 5).sorted() == [0, 3, 4, 7, 7]
 }
 
 expect most_who_could_come(terms_of(List.filled(5, ".LLLLLL."))) == 4

@@ -11,11 +11,18 @@ pub fn Offer.taker(self) -> Int { @move.taken.household }
 pub fn Offer.gain(self) -> Int { @gains[@taker()] }
 
 // A division, laid out so that thousands of offers can be priced quickly. `weight_before[h][n]` is
-// the weight of household h's wishes for all the nights before n.
-pub type Market { terms: Terms, stay_on: List<Stay?>, weight_before: List<List<Int>> }
+// the weight of household h's wishes for all the nights before n. With `may_push`, a stay that has
+// to move over pushes the next one along. Without it, that stay is lost.
+pub type Market {
+  terms: Terms,
+  stay_on: List<Stay?>,
+  weight_before: List<List<Int>>,
+  may_push: Bool,
+}
 
-pub fn Market.new(made: Division) -> Market {
+pub fn Market.new(made: Division, may_push: Bool = false) -> Market {
   Market {
+    may_push,
     terms: made.terms,
     stay_on: List.filled_by(made.terms.nights, night => made.stay_on(night)),
     weight_before: made.terms.wishes.map(painted => running_weights(painted)),
@@ -78,11 +85,7 @@ pub fn Market.offer(self, taken: Stay) -> Offer {
   var move = Move { taken, gone: [], kept: [] }
   for night in max(taken.from - 1, 0)..min(taken.to + 1, @terms.nights) {
     stay = @stay_on[night] else continue
-    if not stay.clashes_with(taken) or move.gone.has(stay) { continue }
-    move.gone.push(stay)
-    gap = if stay.household == taken.household { 1 } else { 0 }
-    if @part_before(stay, taken.from - gap) is some(part) { move.kept.push(part) }
-    if @part_after(stay, taken.to + gap) is some(part) { move.kept.push(part) }
+    if stay.clashes_with(taken) and not move.gone.has(stay) { @make_way(edit move, stay, taken) }
   }
 
   var gains = List.filled(@terms.wishes.size, 0)
@@ -92,27 +95,40 @@ pub fn Market.offer(self, taken: Stay) -> Offer {
   Offer { move, gains }
 }
 
+// Adds to a move that `stay` makes way for `comer`, and keeps what it can on either side.
+fn Market.make_way(self, edit move: Move, stay: Stay, comer: Stay) {
+  move.gone.push(stay)
+  gap = if stay.household == comer.household { 1 } else { 0 }
+  if @part_before(stay, comer.from - gap) is some(part) { @salvage(edit move, part, stay) }
+  if @part_after(stay, comer.to + gap) is some(part) { @salvage(edit move, part, stay) }
+}
+
 // What's left of a stay that has to end by `to`. If that's too short, it begins earlier.
 fn Market.part_before(self, stay: Stay, to: Int) -> Stay? {
   if to <= stay.from { return none }
-  @salvaged(Stay { ..stay, from: min(stay.from, to - @terms.lengths.shortest), to }, stay)
+  Stay { ..stay, from: min(stay.from, to - @terms.lengths.shortest), to }
 }
 
 // What's left of a stay that can't begin until `from`. If that's too short, it ends later.
 fn Market.part_after(self, stay: Stay, from: Int) -> Stay? {
   if from >= stay.to { return none }
-  @salvaged(Stay { ..stay, from, to: max(stay.to, from + @terms.lengths.shortest) }, stay)
+  Stay { ..stay, from, to: max(stay.to, from + @terms.lengths.shortest) }
 }
 
-// Returns none if `part` isn't worth having, or has no room where it reaches past `whole`.
-fn Market.salvaged(self, part: Stay, whole: Stay) -> Stay? {
-  if not @terms.allows(part) or @weight(part) == 0 { return none }
+// Keeps `part`, unless it isn't worth having or has no room where it reaches past `whole`. It
+// reaches past by less than a shortest stay, so only one other can be in its way.
+fn Market.salvage(self, edit move: Move, part: Stay, whole: Stay) {
+  if not @terms.allows(part) or @weight(part) == 0 { return }
   for night in max(part.from - 1, 0)..min(part.to + 1, @terms.nights) {
     if whole.covers(night) { continue }
-    if @stay_on[night] is some(other) and other.clashes_with(part) { return none }
+    other = @stay_on[night] else continue
+    if not other.clashes_with(part) { continue }
+    if not @may_push { return }
+    @make_way(edit move, other, part)
+    break
   }
 
-  @trimmed(part)
+  move.kept.push(@trimmed(part))
 }
 
 // The stay without the blank nights at its ends, as far as it can spare them.

@@ -1,7 +1,8 @@
 import random
 import ./division { Lengths, StayLength }
-import ./fairness { traded }
-import ./sketches { divided, settled, sketch_of, terms_of }
+import ./envy { share_weight }
+import ./fairness { moved, traded }
+import ./sketches { divided, drawn_crowd, settled, sketch_of, terms_of }
 
 fn spans(offered: [Offer]) -> List<(Int, Int)> {
   offered.map(offer => (offer.move.taken.from, offer.move.taken.to))
@@ -29,6 +30,31 @@ test "a stay that's cut too short moves over if there's room, and is lost if the
   taken = Stay { household: 1, from: 3, to: 5 }
   expect Market(divided(terms, "..AA..")).offer(taken).gains == [-5, 5, 0]
   expect Market(divided(terms, "CCAA..")).offer(taken).gains == [-10, 5, 0]
+}
+
+test "a push moves each stay in a row along, until one can be shortened or has to be lost" {
+  (wishes, before, after) = each(
+    ("wwwwwwww", ".AABBCC.", "DDAABBCC"),
+    ("wwwwwwww", ".AABBBCC", "DDAABBCC"),
+    ("wwwwwwwx", ".AABBCC.", "DDAABB.."),
+    ("wwwwwwww", ".AABBAA.", "DDAABBAA"),
+  )
+  made = divided(terms_of(List.filled(4, wishes)), before)
+  offer = Market(made, may_push: true).offer(Stay { household: 3, from: 0, to: 2 })
+  expect moved(made, offer.move).map(sketch_of) == after
+}
+
+test "every push keeps the rules, and gains or costs what it says" {
+  made = settled(drawn_crowd(each(0..200))).made
+  market = Market(made, may_push: true)
+  for household in 0..made.terms.wishes.size {
+    for offer in market.offers_to(household) {
+      after = moved(made, offer.move) else panic("the push breaks a rule")
+      for it, gain in offer.gains {
+        expect share_weight(after, it, it) == share_weight(made, it, it) + gain
+      }
+    }
+  }
 }
 
 // A fortnight in which each household longs for a few nights near the middle.

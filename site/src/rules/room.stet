@@ -1,8 +1,8 @@
 // Making room for as many households as could come. Unlike the rest of the search, this is exact.
 //
 // A household that could come at all could come for a shortest stay with a night that it wants,
-// which is here called a visit. And if a group can all visit, they can do so one after another, each
-// as early as it can. So it's enough to know how early each group could be done.
+// which is here called a visit. And if a group can all visit, they can do so one after another,
+// each as early as it can. So it's enough to know how early each group could be done.
 import ./division { Division, Stay, Terms }
 import ./fairness { Move, moved }
 import ./offers { Market }

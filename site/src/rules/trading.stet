@@ -55,12 +55,28 @@ fn next_moves(made: Division, may_trade: Bool) -> List<Move>? {
     offered.append(own)
   }
 
-  bargain = if may_trade { best_bargain(made, offered, queue) } else { none }
+  bargain = if may_trade { best_trade(made, offered, queue) } else { none }
 
   // Letting a household in comes before any other trade, and the limit doesn't stop it. A bargain
   // that does so is preferred, since it has weighed what everyone loses.
   if bargain is some(moves) and lets_someone_in(made, moves) { return moves }
   if make_room(made) is some(moves) { moves } else { bargain }
+}
+
+// A household that can make no other trade may push a row of stays along, before those behind it in
+// the queue have their turn. That's slow to try, so it's kept for those who need it most: the worst
+// off of the households that are served, and any that has no second stay to bargain with.
+fn best_trade(made: Division, offered: [Offer], queue: [Int]) -> List<Move>? {
+  bargain = best_bargain(made, offered, queue)
+  worst = queue.first_where(household => made.serves(household))
+  market = Market(made, may_push: true)
+  for household in queue {
+    if bargain?.first()?.taken.household == household { break }
+    if household != worst and made.stays_of(household).size > 1 { continue }
+    if best_bargain(made, market.offers_to(household), queue) is some(push) { return push }
+  }
+
+  bargain
 }
 
 fn lets_someone_in(made: Division, moves: [Move]) -> Bool {

@@ -168,6 +168,19 @@ test "as many households come as in any division, even when the trades run out" 
   expect sketches.how_many_come(made) == sketches.most_who_could_come(terms)
 }
 
+test "the last trades go to lifting the worst off in a row, before those who are better off" {
+  var terms = drawn_summer(each(0..3), 4)
+  terms.lengths = Lengths { shortest: 7, longest: 14 }
+  for edit painted in terms.wishes { painted[..35].fill(:impossible) }
+  for _ in 0..4 {
+    terms.wishes.push(sketches.painted((".".repeat(7) + "L".repeat(21)).pad_end(365, '.')))
+  }
+
+  search = after_trades(294, Division(terms))
+  expect next_moves(search.made, true) is not none
+  expect valuations(search.made)[4..].map(seen => seen.own).sorted() == [143, 190, 333, 333]
+}
+
 // Even if nights could be cut into pieces, and stays were of any length, 524 would be the limit.
 test "the example's worst-off household comes within 3% of the most that it could have" {
   made = settled(example_plan(2027).terms()).made
