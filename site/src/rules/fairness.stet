@@ -101,6 +101,13 @@ pub data Move { taken: Stay, gone: List<Stay>, kept: List<Stay> }
 // A pick takes nothing from anyone else.
 pub fn Move.is_pick(self) -> Bool { @gone.all(stay => stay.household == @taken.household) }
 
+// The stays that were moved to make way, and not just shortened, in the order of the year.
+pub fn Move.moved_over(self) -> List<Stay> {
+  @kept
+    .filter(part => not @gone.any(whole => whole.household == part.household and whole.from <= part.from and part.to <= whole.to))
+    .sorted_by(part => part.from)
+}
+
 // The division after one move, or none if that would break a rule. It may be less fair.
 pub fn moved(before: Division, move: Move) -> Division? {
   claim if result is some(after) {

@@ -1,6 +1,7 @@
 // How the calendar came about, one pick or trade at a time.
 import icons { Icon }
 import ../rules/dates { Span }
+import ../rules/division { Stay }
 import ../rules/fairness { Move }
 import ../rules/plans { Plan }
 import ../rules/trading { Step }
@@ -112,7 +113,6 @@ fn worst_points(plan: Plan, step: Step) -> Int {
 
 fn told(plan: Plan, move: Move) -> Text {
   taken = move.taken
-  nights = span_dates(plan.year, Span { from: taken.from, to: taken.to })
   var givers = List<Int>()
   for stay in move.gone {
     if stay.household != taken.household and not givers.has(stay.household) {
@@ -120,6 +120,20 @@ fn told(plan: Plan, move: Move) -> Text {
     }
   }
 
-  given = "{nights} went to {plan.households[taken.household].name}"
-  if givers.is_empty() { "{given}." } else { "{given}, and {names_of(plan, givers)} made way." }
+  given = "{nights_of(plan, taken)} went to {plan.households[taken.household].name}"
+  var story = if givers.is_empty() {
+    "{given}."
+  } else {
+    "{given}, and {names_of(plan, givers)} made way."
+  }
+
+  for stay in move.moved_over() {
+    story.add(" {plan.households[stay.household].name} moved to {nights_of(plan, stay)}.")
+  }
+
+  story
+}
+
+fn nights_of(plan: Plan, stay: Stay) -> Text {
+  span_dates(plan.year, Span { from: stay.from, to: stay.to })
 }

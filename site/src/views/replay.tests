@@ -1,5 +1,6 @@
 import test_tabs { BrowserTab, css, wait }
 import ../families { ann_and_bo, days, open_with }
+import ../rules/dates { Span }
 
 with test_tabs
 
@@ -34,6 +35,38 @@ test "the drawings show those stays and points" {
   expect tab.attribute(css(".stay.taken.color-pine"), "x") == "{24 * 14}"
   expect tab.attribute(css(".stay.color-lake"), "x") == "{26 * 14}"
   expect tab.attribute(css(".stay.color-lake"), "width") == "27"
+}
+
+test "a push tells where each stay in the row moved to, and ends on the calendar" {
+  var plan = Plan("The Hut", 2027, ["Ann", "Bo", "Cy", "Di"])
+  for household in 0..4 { plan.paint(household, [days(7, 10, 15)], :longed_for) }
+  tab = open_replay(plan)
+  expect tab.texts(css(".story > *")) == [
+    "Step 4 of 4: a trade",
+    "9–10 Jul went to Di, and Bo, Cy and Ann made way. Bo moved to 11–12 Jul. Cy moved to 13–14 Jul. Ann moved to 15–16 Jul.",
+  ]
+  expect tab.texts(css(".scores li")) == ["Ann 167", "Bo 333", "Cy 333", "Di 167"]
+  tab.click("Calendar")
+  expect tab.texts(css(".stay-lists li span")) == [
+    "Thu 15 Jul → Sat 17 Jul",
+    "Sun 11 Jul → Tue 13 Jul",
+    "Tue 13 Jul → Thu 15 Jul",
+    "Fri 9 Jul → Sun 11 Jul",
+  ]
+}
+
+test "the trade that makes room tells each of its moves" {
+  var plan = Plan("The Hut", 2027, ["Ann", "Bo", "Cy"])
+  for household, first in [11, 10, 12] {
+    plan.paint(household, [Span { from: 0, to: 365 }], :impossible)
+    plan.paint(household, [days(7, first, first + 1)], :longed_for)
+  }
+
+  tab = open_replay(plan)
+  expect tab.texts(css(".story > *"))
+    == ["Step 2 of 2: a trade", "10–11 Jul went to Bo, and Ann made way. 12–13 Jul went to Cy."]
+  expect tab.texts(css(".scores li")) == ["Ann 0", "Bo 1,000", "Cy 1,000"]
+  expect tab.count(css(".stay")) == 2 and tab.count(css(".stay.taken")) == 2
 }
 
 test "Play starts again from the first step, and can be paused" {
