@@ -118,6 +118,12 @@ pub spec fn left_out(made: Division) -> Int {
   )
 }
 
+pub spec fn leaves_out_fewest(made: Division) -> Bool {
+  every other: Division {
+    if other.terms == made.terms { left_out(made) <= left_out(other) }
+  }
+}
+
 // What must never happen to a cousin, said without the helpers that the code uses.
 pub proof fn nobody_is_let_down(division: Division, night: Int) {
   // Two stays never share a night.

@@ -104,7 +104,13 @@ pub fn Move.is_pick(self) -> Bool { @gone.all(stay => stay.household == @taken.h
 // The stays that were moved to make way, and not just shortened, in the order of the year.
 pub fn Move.moved_over(self) -> List<Stay> {
   @kept
-    .filter(part => not @gone.any(whole => whole.household == part.household and whole.from <= part.from and part.to <= whole.to))
+    .filter(
+      part => not @gone.any(
+        whole => whole.household == part.household
+          and whole.from <= part.from
+          and part.to <= whole.to
+      )
+    )
     .sorted_by(part => part.from)
 }
 

@@ -3,20 +3,40 @@
 // A household that could come at all could come for a shortest stay with a night that it wants,
 // which is here called a visit. And if a group can all visit, they can do so one after another,
 // each as early as it can. So it's enough to know how early each group could be done.
-import ./division { Division, Stay, Terms }
+import ./division { Division, Stay, Terms, gets_a_wanted_night, leaves_out_fewest, left_out }
 import ./fairness { Move, moved }
 import ./offers { Market }
+
+part proofs/room
 
 // A set of households, with a bit for each. A plan has no more than eight.
 type Group = u8
 
-fn bit(household: Int) -> Group { u8(1) << household }
+fn bit(household: Int) -> Group {
+  require 0 <= household < 8
+
+  u8(1) << household
+}
+
+fn has(group: Group, household: Int) -> Bool { (group & bit(household)) != 0 }
+
+fn without(group: Group, household: Int) -> Group { group & ~bit(household) }
 
 // The moves that let in as many households as could come, or none if as many already do.
 pub fn make_room(made: Division) -> List<Move>? {
-  if made.households_served() == made.terms.wishes.size { return none }
+  claim if result is none { leaves_out_fewest(made) }
+
+  served = made.households_served()
+  if served == made.terms.wishes.size {
+    proof most_served_is_fewest_left_out(made)
+    return none
+  }
+
   visits = most_visits(made)
-  if visits.size <= made.households_served() { return none }
+  if visits.size <= served {
+    proof most_served_is_fewest_left_out(made)
+    return none
+  }
 
   // Only a household that has nothing takes its visit, which may leave another with nothing.
   var after = copy made, moves = List<Move>()
@@ -32,10 +52,25 @@ pub fn make_room(made: Division) -> List<Move>? {
 // A visit each for the largest group that can come. Of several, it's one that turns away fewest of
 // those who have a stay now.
 fn most_visits(made: Division) -> List<Stay> {
+  claim every other: Division {
+    if other.terms == made.terms { how_many_served(other) <= result.size }
+  }
+
+  earliest = earliest_visits(made.terms)
   var best = List<Stay>()
-  for found in earliest_visits(made.terms) {
+  for at, found in earliest {
+    invariant every seen in earliest[..at] {
+      if seen is some(all) { all.size <= best.size }
+    }
+
     visits = found else continue
     if (visits.size, kept_by(visits, made)) > (best.size, kept_by(best, made)) { best = visits }
+  }
+
+  prove every other: Division {
+    if other.terms == made.terms { how_many_served(other) <= best.size }
+  } by {
+    some_group_is_as_large(other, earliest)
   }
 
   best
@@ -48,32 +83,66 @@ fn kept_by(visits: [Stay], made: Division) -> Int {
 // For each group, the visits that are over soonest, or none if they can't all come.
 fn earliest_visits(terms: Terms) -> List<List<Stay>?> {
   require terms.wishes.size <= 8
+  claim result.size == 256 and are_earliest(terms, result)
 
   arrivals = List.filled_by(terms.wishes.size, household => arrivals_of(terms, household))
   var found: List<List<Stay>?> = [some([])]
-  for group in 1..1 << terms.wishes.size {
-    var best: List<Stay>? = none
-    for last in reverse 0..terms.wishes.size {
-      if (u8(group) & bit(last)) == 0 { continue }
-      earlier = found[u8(group) ^ bit(last)] else continue
-      from = arrivals[last].first_where(night => night >= end_of(earlier)) else continue
-      visit = Stay { household: last, from, to: from + terms.lengths.shortest }
-      if best is some(other) and end_of(other) <= visit.to { continue }
-      best = earlier + [visit]
-    }
+  for group in 1..256 {
+    invariant found.size == group and are_earliest(terms, found)
 
-    found.push(best)
+    found.push(earliest_for(terms, arrivals, found, u8(group)))
   }
 
   found
+}
+
+// Tries each of the group as the last to come. `found` has the visits of all the smaller groups.
+fn earliest_for(
+  terms: Terms,
+  arrivals: [List<Int>],
+  found: [List<Stay>?],
+  group: Group,
+) -> List<Stay>? {
+  proved require arrivals.size == terms.wishes.size <= 8 and found.size == group
+  proved require every household, nights in arrivals { are_arrivals(terms, household, nights) }
+  proved require are_earliest(terms, found)
+  claim is_earliest(terms, found, group, result)
+
+  var best: List<Stay>? = none
+  for last in reverse 0..terms.wishes.size {
+    invariant if best is some(all) { all.size == group.count_ones() }
+    invariant every tried in last..terms.wishes.size {
+      if has(group, tried) { beats(terms, best, found[without(group, tried)], tried) }
+    }
+
+    if not has(group, last) { continue }
+    earlier = found[without(group, last)] else continue
+    from = arrivals[last].first_where(night => night >= end_of(earlier)) else continue
+    visit = Stay { household: last, from, to: from + terms.lengths.shortest }
+    if best is some(other) and end_of(other) <= visit.to { continue }
+    best = earlier + [visit]
+  }
+
+  best
 }
 
 fn end_of(visits: [Stay]) -> Int { visits.last()?.to else 0 }
 
 // The nights on which a household's visit could begin, in order.
 fn arrivals_of(terms: Terms, household: Int) -> List<Int> {
+  require 0 <= household < terms.wishes.size
+  claim are_arrivals(terms, household, result)
+
   var nights = List<Int>()
   for from in 0..terms.nights {
+    invariant every night in 0..from {
+      if can_visit(terms, household, night) { nights.has(night) }
+    }
+
+    invariant every i, a in nights {
+      a < from and every j, b in nights { i >= j or a < b }
+    }
+
     visit = Stay { household, from, to: from + terms.lengths.shortest }
     if terms.allows(visit) and terms.is_wanted(visit) { nights.push(from) }
   }

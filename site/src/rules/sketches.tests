@@ -101,7 +101,8 @@ pub fn drawn_crowd(seed: Int) -> Terms {
 }
 
 // A slow model of the most households that could each have a night that they want. For each morning
-// it finds every set of them, as bits, that could have come and gone by then, in stays of any length.
+// it finds every set of them, as bits, that could have come and gone by then, in stays of any
+// length.
 pub fn most_who_could_come(terms: Terms) -> Int {
   var gone_by: List<Set<Int>> = [Set.of([0])]
   for to in 1..=terms.nights {

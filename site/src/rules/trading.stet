@@ -1,7 +1,7 @@
 // The search for a fair division. Households pick free stays, the worst off first, and when there's
 // nothing left to pick they trade. Nothing here is random, so the same wishes always give the same
 // calendar. It's a local search, which may stop short of the fairest division that there is.
-import ./division { Division, Stay, Terms, left_out }
+import ./division { Division, Stay, Terms, leaves_out_fewest }
 import ./envy { valuations }
 import ./fairness { Move, is_fairer, lots, traded }
 import ./offers { Market, Offer }
@@ -28,11 +28,7 @@ pub fn Trading.step(edit self) -> Bool {
   claim if result { is_fairer(lots(@made), lots(old @made)) } else { identical(self, old self) }
 
   // The search doesn't end until it leaves out as few households as any division could.
-  claim if not result {
-    every other: Division {
-      if other.terms == @made.terms { left_out(@made) <= left_out(other) }
-    }
-  }
+  claim if not result { leaves_out_fewest(@made) }
 
   // The replay ends with the stays that are on the calendar.
   claim if result {
@@ -46,6 +42,8 @@ pub fn Trading.step(edit self) -> Bool {
 }
 
 fn next_moves(made: Division, may_trade: Bool) -> List<Move>? {
+  claim if result is none { leaves_out_fewest(made) }
+
   market = Market(made)
   queue = worst_off_first(made)
   var offered = List<Offer>()
