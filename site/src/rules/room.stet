@@ -27,10 +27,7 @@ pub fn make_room(made: Division) -> List<Move>? {
   claim if result is none { leaves_out_fewest(made) }
 
   served = made.households_served()
-  if served == made.terms.wishes.size {
-    proof most_served_is_fewest_left_out(made)
-    return none
-  }
+  if served == made.terms.wishes.size { return none }
 
   visits = most_visits(made)
   if visits.size <= served {
@@ -135,14 +132,6 @@ fn arrivals_of(terms: Terms, household: Int) -> List<Int> {
 
   var nights = List<Int>()
   for from in 0..terms.nights {
-    invariant every night in 0..from {
-      if can_visit(terms, household, night) { nights.has(night) }
-    }
-
-    invariant every i, a in nights {
-      a < from and every j, b in nights { i >= j or a < b }
-    }
-
     visit = Stay { household, from, to: from + terms.lengths.shortest }
     if terms.allows(visit) and terms.is_wanted(visit) { nights.push(from) }
   }

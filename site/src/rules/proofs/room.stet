@@ -152,6 +152,8 @@ proof fn most_served_is_fewest_left_out(made: Division) {
     if other.terms == made.terms { left_out(made) <= left_out(other) }
   } by {
     served_or_left_out(made)
+
+    // Both divisions have the same households that want something.
     served_or_left_out(other)
   }
 }
