@@ -1,5 +1,5 @@
 import json
-import test_tabs { BrowserTab, css }
+import test_tabs { BrowserTab, css, wait }
 import ../families { ann_and_bo, open_with }
 
 with test_tabs
@@ -87,4 +87,24 @@ test "the cabin can be renamed, but not to nothing" {
 
   expect tab.texts(css("h1")) == ["Seaview 2027"]
   expect tab.is_visible("A name needs from 1 to 30 characters.")
+}
+
+const cabin_field = "The cabin's name"
+
+test "a cabin's name that's still being typed is there after a reload" {
+  tab = open_with(Plan("Hut", 2027, ["Ann"]))
+  tab.type(cabin_field, "Pine Lodge")
+  wait(1s)
+  tab.reload()
+  expect tab.value(cabin_field) == "Pine Lodge"
+}
+
+test "a cabin's name that's deleted letter by letter is refused, and stays as it was" {
+  tab = open_with(Plan("Hut", 2027, ["Ann"]))
+  for left in ["Hu", "H", ""] { tab.type(cabin_field, left) }
+  tab.press("enter")
+  expect tab.is_visible("A name needs from 1 to 30 characters.")
+  expect tab.texts(css("h1")) == ["Hut 2027"] and tab.is_disabled("Undo")
+  tab.reload()
+  expect tab.value(cabin_field) == "Hut"
 }
