@@ -1,5 +1,5 @@
 import json
-import test_tabs { BrowserTab, css, wait }
+import test_tabs { BrowserTab, css, open_tab, wait }
 import ../families { ann_and_bo, open_with }
 
 with test_tabs
@@ -107,4 +107,32 @@ test "a cabin's name that's deleted letter by letter is refused, and stays as it
   expect tab.texts(css("h1")) == ["Hut 2027"] and tab.is_disabled("Undo")
   tab.reload()
   expect tab.value(cabin_field) == "Hut"
+}
+
+type Ending = enter | click_away | reload | close
+
+test "however typing ends, the cabin has the last name typed, or the old one if that's refused" {
+  set_time_limit(120s)
+  (typed, name) =
+    each((" Pine Lodge ", "Pine Lodge"), ("Hut", "Hut"), (" ", "Hut"), ("x".repeat(31), "Hut"))
+  ending = each(Ending.enter, Ending.click_away, Ending.reload, Ending.close)
+  var tab = open_with(Plan("Hut", 2027, ["Ann"]))
+  for text in ["Seaview", typed] { tab.type(cabin_field, text) }
+  expect tab.value(cabin_field) == typed
+  match ending {
+    :enter => tab.press("enter")
+    :click_away => tab.click("Calendar")
+    :reload => tab.reload()
+    :close => {
+      tab.close()
+      tab = open_tab("/")
+    }
+  }
+
+  expect tab.texts(css("h1")) == ["{name} 2027"] and tab.value(cabin_field) == name
+
+  // All of that typing is one step of Undo, or none if it changed nothing.
+  if name != "Hut" and ending is :enter | :click_away { tab.click("Undo") }
+  expect tab.is_disabled("Undo")
+  expect ending is :reload | :close or tab.value(cabin_field) == "Hut"
 }
