@@ -6,7 +6,7 @@ import extra/undo
 import widgets/toasts
 import ../rules/dates { Year }
 import ../rules/example { example_cabin, example_plan }
-import ../rules/plans { Color, Plan }
+import ../rules/plans { Color, Name, Plan, name_from }
 
 // From September on, a family is more likely to be planning next year than this one.
 fn year_to_plan() -> Year {
@@ -36,7 +36,7 @@ pub live plan: Plan = @saved.value
 pub live is_unreadable =
   @saved.is_unreadable or (@saved.found is none and @earlier_text is not none and @earlier is none)
 
-pub live is_example = @plan.cabin == example_cabin
+pub live is_example = @cabin_before == example_cabin
 pub live is_untouched = @is_example and @plan == example_plan(@plan.year)
 pub live can_undo = @history.can_undo()
 pub live can_redo = @history.can_redo()
@@ -50,20 +50,31 @@ pub fn choose(household: Int) { @chosen_color = @plan.households[household].colo
 // A tab that the browser had frozen hasn't heard what the others saved meanwhile.
 pub fn catch_up() { @saved.read_again() }
 
-// Whether the page was showing an older plan than the saved one. What was meant for that plan can't
-// be done to the newer one, in which the same row may be another household.
-fn was_behind() -> Bool {
+fn finds_a_newer_plan() -> Bool {
   shown = copy @plan
   catch_up()
-  if @plan == shown { return false }
-  toasts.show("The plan had been changed in another tab. This is the latest, so try that again.")
+  @plan != shown
+}
+
+const try_again = "The plan had been changed in another tab. This is the latest, so try that again."
+
+// Returns false if the page was showing an older plan than the saved one. What was meant for that
+// plan can't be done to the newer one, in which the same row may be another household.
+fn begin_step() -> Bool {
+  if finds_a_newer_plan() {
+    toasts.show(try_again)
+    return false
+  }
+
+  // A name that's still being typed is a step of its own.
+  finish_renaming()
   true
 }
 
 // Makes a change as one step, and saves it. If it fails, nothing changes. Returns false if the
 // change wasn't made because this tab was behind.
 pub fn change<E>(make_change: fn(edit Plan) fails E) -> ignorable Bool fails E {
-  if was_behind() { return false }
+  if not begin_step() { return false }
   var next = copy @plan
   make_change(edit next)
   if next != @plan {
@@ -77,13 +88,53 @@ pub fn change<E>(make_change: fn(edit Plan) fails E) -> ignorable Bool fails E {
 pub fn replace_with(other: Plan) -> ignorable Bool { change(plan => plan = other) }
 
 pub fn step_back() {
-  if was_behind() { return }
+  if not begin_step() { return }
   var next = copy @plan
   if @history.undo(edit next) { @saved.set(next) }
 }
 
 pub fn step_forward() {
-  if was_behind() { return }
+  if not begin_step() { return }
   var next = copy @plan
   if @history.redo(edit next) { @saved.set(next) }
+}
+
+// The cabin's name is saved at every key, so that a reload can't lose it, and becomes one step when
+// the typing ends. If this tab turns out to have been behind, the rest of that typing isn't saved.
+data Renaming { before: Name, typed: Text, was_behind: Bool }
+
+fn Renaming.name(self) -> Name {
+  if @was_behind { return @before }
+  name_from(@typed) catch _ { @before }
+}
+
+var renaming: Renaming? = none
+
+pub live cabin_as_typed: Text = @renaming?.typed else "{@plan.cabin}"
+
+// The name from before the typing began, unless another tab has given the cabin one since.
+live cabin_before: Name = if @renaming is some(renaming) and renaming.name() == @plan.cabin {
+  renaming.before
+} else {
+  @plan.cabin
+}
+
+pub fn type_cabin(typed: Str) {
+  was_behind = finds_a_newer_plan() or (@renaming?.was_behind else false)
+  now = Renaming { before: @cabin_before, typed, was_behind }
+  if now.name() != @plan.cabin { @saved.set(Plan { ..@plan, cabin: now.name() }) }
+  @renaming = now
+}
+
+pub fn finish_renaming() {
+  // Another tab may have saved since the last key.
+  type_cabin(copy @renaming?.typed else return)
+  ended = @renaming.take() else return
+  if ended.was_behind {
+    toasts.show(try_again)
+    return
+  }
+
+  _ = name_from(ended.typed) catch e { toasts.show(e.message, kind: :error) }
+  if ended.before != @plan.cabin { @history.record(Plan { ..@plan, cabin: ended.before }) }
 }

@@ -50,6 +50,66 @@ test "a dialog stays open while its tab catches up, and works at the second try"
   expect tab.texts(css(".household b")) == ["Ann"] and tab.has_text(css("body"), "Removed")
 }
 
+const cabin_field = "The cabin's name"
+
+test "a tab that has fallen behind doesn't rename the newer plan until the second try" {
+  tab = open_with(Plan("Old", 2027, ["Bo", "Ann"]))
+  save_unheard(tab, ann_and_bo())
+  tab.type(cabin_field, "Seaview")
+  tab.press("enter")
+  expect tab.stored(:unsent, "plan") == json.encode(ann_and_bo())
+  expect tab.is_visible(behind) and tab.value(cabin_field) == "The Hut"
+  tab.type(cabin_field, "Seaview")
+  tab.press("enter")
+  expect tab.texts(css("h1")) == ["Seaview 2027"] and longed_for(tab) == 2
+}
+
+test "what another tab saves while a name is typed outlasts a refusal, and Undo" {
+  // The other tab has painted, and has kept the half-typed name or given its own.
+  (theirs, expected) = each(("Sea", "Old"), ("The Hut", "The Hut"))
+  typed = each("", "Seaview")
+  tab = open_with(Plan("Old", 2027, ["Ann", "Bo"]))
+  tab.type(cabin_field, "Sea")
+  tab.store(:unsent, "plan", json.encode(Plan { ..ann_and_bo(), cabin: Name(theirs) }))
+  expect tab.value(cabin_field) == "Sea"
+  tab.type(cabin_field, typed)
+  tab.press("enter")
+  if typed != "" { tab.click("Undo") }
+  expect tab.texts(css("h1")) == ["{expected} 2027"] and longed_for(tab) == 2
+  expect tab.is_disabled("Undo")
+}
+
+test "a refused name leaves Redo as it was" {
+  tab = open_with(Plan("Hut", 2027, ["Ann"]))
+  for label in ["Easter", "Undo"] { tab.click(label) }
+  for left in ["Hu", ""] { tab.type(cabin_field, left) }
+  tab.press("enter")
+  tab.click("Redo")
+  expect tab.texts(css("h1")) == ["Hut 2027"] and longed_for(tab) == 4
+}
+
+test "a night that's tapped while a name is typed is a step of its own" {
+  tab = open_blank_tab()
+  tab.add_touch_screen()
+  tab.visit("/")
+  tab.store(:unsent, "plan", json.encode(Plan("Hut", 2027, ["Ann"])))
+  tab.type(cabin_field, "Seaview")
+  tab.tap(css("#night-3"))
+  expect longed_for(tab) == 1
+  tab.click("Undo")
+  expect tab.texts(css("h1")) == ["Seaview 2027"] and longed_for(tab) == 0
+  tab.click("Undo")
+  expect tab.texts(css("h1")) == ["Hut 2027"] and tab.is_disabled("Undo")
+}
+
+test "the example's banner stays until its new name has been typed, so the field doesn't jump" {
+  tab = open_tab("/")
+  tab.type(cabin_field, "Seaview")
+  expect tab.is_visible("Start your own")
+  tab.press("enter")
+  expect not tab.is_visible("Start your own")
+}
+
 test "painting and Undo go on working when the browser can't save" {
   tab = open_with(Plan("The Hut", 2027, ["Ann"]))
   tab.set_storage_full(true)

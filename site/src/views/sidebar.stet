@@ -1,8 +1,7 @@
 // The households with how each is doing, and the rules that they've agreed.
 import icons { Icon }
-import widgets/toasts
 import ../rules/division { Lengths, StayLength }
-import ../rules/plans { Plan, name_from }
+import ../rules/plans { Plan }
 import ../rules/wishes { full_points }
 import ../state/family
 import ../state/outcome
@@ -47,16 +46,18 @@ pub view Sidebar(plan: Plan, on.choose: Int) {
     }
     <h2>"House rules"</h2>
     <HouseRules lengths={plan.lengths}/>
-    <label>"The cabin's name" <input value="{plan.cabin}" on.change={rename_cabin(value)}/></label>
+    <label>
+      "The cabin's name"
+      <input
+        value={family.cabin_as_typed}
+        on.input={family.type_cabin(value)}
+        on.change={family.finish_renaming()}
+        on.blur={family.finish_renaming()}
+      />
+    </label>
   </aside>
   if @editing is some(subject) {
     <HouseholdDialog subject={subject} on.add={on.choose(value)} on.close={@editing = none}/>
-  }
-}
-
-fn rename_cabin(typed: Str) {
-  family.change(plan => plan.cabin = name_from(typed)) catch e {
-    toasts.show(e.message, kind: :error)
   }
 }
 
