@@ -70,7 +70,7 @@ pub view EnvyCircle(plan: Plan, seen: List<Valuation>) {
             transform="rotate(-90)"
           />
           <text class="points" y="5">{valued.own.with_commas()}</text>
-          <text y={if at.y < -1.0 { -39 } else { 48 }}>
+          <text class="name" y={if at.y < -1.0 { -39 } else { 48 }}>
             {household.name}
           </text>
         </g>
