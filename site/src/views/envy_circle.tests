@@ -28,6 +28,10 @@ fn are_apart(a: BoundingBox, b: BoundingBox) -> Bool {
   a.x + a.width < b.x or b.x + b.width < a.x or a.y + a.height < b.y or b.y + b.height < a.y
 }
 
+fn is_within(a: BoundingBox, b: BoundingBox) -> Bool {
+  b.x <= a.x and a.x + a.width <= b.x + b.width and b.y <= a.y and a.y + a.height <= b.y + b.height
+}
+
 // The names that touch a ring or another name, or that aren't twice as near their own ring as any
 // other.
 fn misleading(tab: BrowserTab, households: Int) -> List<Text> {
@@ -59,4 +63,22 @@ const cousins = [
 
 test "with eight households, each name is plainly by its own ring" {
   expect misleading(open_circle(cousins), 8) == []
+}
+
+test "the widest names keep to their own rings, in any family, on a phone and in print" {
+  set_time_limit(120s)
+  (households, rest) = (each(1..=8), each("W".repeat(29), " WWWWWWWWW".repeat(3)[..29]))
+  names: List<Text> = List.filled_by(households, it => "{it}{rest}")
+  tab = open_circle(names.map(name => name[..]))
+  for (width, is_printing) in [(1280, false), (360, false), (1047, true)] {
+    tab.resize(width, 800)
+    if is_printing {
+      tab.click("Calendar")
+      tab.set_printing(true)
+    }
+
+    expect misleading(tab, households) == []
+    drawing = tab.bounding_box(css(".findings svg"))
+    expect boxes(tab, ".name", households).all(name => is_within(name, drawing))
+  }
 }
