@@ -6,13 +6,24 @@ import ../rules/wishes { full_points }
 
 const circle_radius = 112.0
 const badge_radius = 27.0
+const half_width = 255.0
+const name_offset = badge_radius + 8.0
+
+// There's room for three lines of a name above or below a ring, and for seven beside it.
+const name_height = 52.0
+const name_height_beside = 116.0
 
 data Point { x: F64, y: F64 }
+
+type Side = left | right | above | below
+
+// A large family's circle is stretched upward, since the room at its sides is for the names.
+fn half_height(households: Int) -> F64 { max(circle_radius, 21.0 * F64(households)) }
 
 // The first seat is at the top, and they go on clockwise.
 fn seat(household: Int, households: Int) -> Point {
   angle = math.tau * F64(household) / F64(households)
-  Point { x: 1.35 * circle_radius * angle.sin(), y: -circle_radius * angle.cos() }
+  Point { x: circle_radius * angle.sin(), y: -half_height(households) * angle.cos() }
 }
 
 // An arrow keeps to one side, so that two households that envy each other have one each.
@@ -27,8 +38,10 @@ fn arrow(from: Point, to: Point) -> (Point, Point) {
 }
 
 pub view EnvyCircle(plan: Plan, seen: List<Valuation>) {
+  top = half_height(seen.size) + name_offset + name_height
+
   <svg
-    viewBox="-240 -170 480 340"
+    viewBox="{-half_width} {-top} {2.0 * half_width} {2.0 * top}"
     role="img"
     aria-label="Each household's points, with an arrow to any that it envies"
   >
@@ -70,11 +83,36 @@ pub view EnvyCircle(plan: Plan, seen: List<Valuation>) {
             transform="rotate(-90)"
           />
           <text class="points" y="5">{valued.own.with_commas()}</text>
-          <text class="name" y={if at.y < -1.0 { -39 } else { 48 }}>
-            {household.name}
-          </text>
+          <Label name={household.name} at={at}/>
         </g>
       </g>
     }
   </svg>
+}
+
+fn side_of(at: Point) -> Side {
+  if at.x < -1.0 { return :left }
+  if at.x > 1.0 { return :right }
+  if at.y < 0.0 { :above } else { :below }
+}
+
+// A name goes on the outside of its ring, where there are no other rings or arrows. It's HTML, so
+// that the browser wraps it, and its box has room for the widest name that's allowed.
+view Label(name: Str, at: Point) {
+  side = side_of(at)
+  (width, height) = match side {
+    :left | :right => (half_width - at.x.abs() - name_offset, name_height_beside)
+    :above | :below => (half_width, name_height)
+  }
+
+  corner = match side {
+    :left => Point { x: -name_offset - width, y: -height / 2.0 }
+    :right => Point { x: name_offset, y: -height / 2.0 }
+    :above => Point { x: -width / 2.0, y: -name_offset - height }
+    :below => Point { x: -width / 2.0, y: name_offset }
+  }
+
+  <foreignObject x={corner.x} y={corner.y} width={width} height={height}>
+    <div class="label {side.name}"><span class="name">{name}</span></div>
+  </foreignObject>
 }

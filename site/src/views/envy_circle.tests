@@ -79,6 +79,9 @@ test "the widest names keep to their own rings, in any family, on a phone and in
 
     expect misleading(tab, households) == []
     drawing = tab.bounding_box(css(".findings svg"))
-    expect boxes(tab, ".name", households).all(name => is_within(name, drawing))
+    labels = boxes(tab, ".label", households)
+    for at, name in boxes(tab, ".name", households) {
+      expect is_within(name, drawing) and is_within(name, labels[at])
+    }
   }
 }
