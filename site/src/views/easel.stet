@@ -18,6 +18,10 @@ pub view Easel(plan: Plan, painter: Int) {
         "Pick a brush and drag across the nights. Every household has the same 1,000 points, so "
         "the more you paint, the less each night counts."
       </p>
+      <p>
+        "The page evens out points, not nights, so a household that paints few nights gets few. "
+        "If other nights would do, mark them as welcome."
+      </p>
     </hgroup>
   </header>
   <div class="brushes" role="group" aria-label="Brush">

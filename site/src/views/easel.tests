@@ -8,6 +8,12 @@ test "each brush says how many nights it has painted, and what each is worth" {
     == ["2 nights × 357.1 points", "4 nights × 71.4 points", "2 nights", "357 nights"]
 }
 
+test "cousins are told before they paint that points are evened out, and not nights" {
+  expect open_with(Plan("The Hut", 2027, ["Ann"])).is_visible(
+    "The page evens out points, not nights, so a household that paints few nights gets few. If other nights would do, mark them as welcome."
+  )
+}
+
 test "longing for the whole year is worth the same as welcoming it" {
   tab = open_with(Plan("The Hut", 2027, ["Ann"]))
   tab.click("The whole year")
