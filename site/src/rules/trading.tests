@@ -17,6 +17,12 @@ test "a third household gets the middle of Easter, when the other two can move o
   expect outcome(List.filled(3, "..LLLL..")) == ".BBCCAA."
 }
 
+// README.md gives this as its example of how ties are settled.
+test "of four households that want only Easter, the third gets the most and the fourth nothing" {
+  made = settled(terms_of(List.filled(4, "..LLLL.."), longest: 10)).made
+  expect valuations(made).map(seen => seen.own) == [250, 250, 500, 0]
+}
+
 test "two households that stay for a week change over in the middle of Easter" {
   terms = terms_of(List.filled(2, "........LLLL........"), shortest: 7, longest: 7)
   expect valuations(settled(terms).made).map(seen => seen.own) == [500, 500]

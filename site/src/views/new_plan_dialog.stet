@@ -31,6 +31,9 @@ pub view NewPlanDialog(on.start, on.close) {
       <label>
         "Households, one on each line" <textarea rows="4" value={edit @names}></textarea>
       </label>
+      <p class="muted">
+        "The order of the names settles ties, so you may want to change it from year to year."
+      </p>
       if not family.is_untouched {
         <p class="muted">
           "This takes the place of your plan for {family.plan.year}. To keep that one too, first "

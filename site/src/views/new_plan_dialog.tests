@@ -26,6 +26,12 @@ test "next year's plan keeps the names, and Undo brings this year's back" {
   expect tab.texts(css("h1")) == ["The Hut 2027"] and tab.is_visible("Envies Bo")
 }
 
+test "the dialog says that the order of the names settles ties" {
+  tab = open_with(ann_and_bo())
+  tab.click("New plan")
+  expect tab.has_text(css("dialog"), "The order of the names settles ties")
+}
+
 test "starting afresh warns of the work that it replaces, even in the example" {
   tab = open_tab("/")
   warning = "This takes the place of your plan for 2027."
