@@ -17,7 +17,8 @@ pub view NewPlanDialog(on.start, on.close) {
 
   fn start() {
     chosen_year = @year else return
-    fresh = Plan(@cabin, chosen_year, @names.lines().filter(line => not line.is_blank()))
+    var fresh = Plan(@cabin, chosen_year, @names.lines().filter(line => not line.is_blank()))
+    if not family.is_example { fresh.lengths = family.plan.lengths }
     if not family.replace_with(fresh) { return }
     on.start()
     on.close()

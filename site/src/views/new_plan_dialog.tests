@@ -1,4 +1,4 @@
-import test_tabs { css, open_tab }
+import test_tabs { BrowserTab, css, open_tab }
 import ../families { ann_and_bo, open_with }
 
 with test_tabs
@@ -24,6 +24,36 @@ test "next year's plan keeps the names, and Undo brings this year's back" {
   expect tab.texts(css(".household b")) == ["Ann", "Bo"]
   tab.click("Undo")
   expect tab.texts(css("h1")) == ["The Hut 2027"] and tab.is_visible("Envies Bo")
+}
+
+fn house_rules(tab: BrowserTab) -> (Text, Text) {
+  (tab.value("Shortest stay"), tab.value("Longest stay"))
+}
+
+test "a new plan keeps the house rules, whatever its year" {
+  var plan = ann_and_bo()
+  plan.set_shortest(7)
+  plan.set_longest(14)
+  tab = open_with(plan)
+  tab.click("New plan")
+  year = each(2028, 2027, 2040)
+  if year != 2028 { tab.type("Year", "{year}") }
+  tab.click("Start painting")
+  expect tab.texts(css("h1")) == ["The Hut {year}"] and house_rules(tab) == ("7", "14")
+  expect tab.texts(css(".household b")) == ["Ann", "Bo"]
+  expect tab.texts(css(".standing small")) == List.filled(2, "Hasn't wished for a night yet")
+  tab.click("Undo")
+  expect tab.texts(css("h1")) == ["The Hut 2027"] and house_rules(tab) == ("7", "14")
+  expect tab.count(css(".night.wish-longed_for")) == 2
+}
+
+test "a family's first plan has stays of 2 to 10 nights, whatever was tried in the example" {
+  tab = open_tab("/")
+  tab.type("Shortest stay", "14 nights")
+  tab.click("Start your own")
+  tab.type("Households, one on each line", "Ann")
+  tab.click("Start painting")
+  expect tab.texts(css(".household b")) == ["Ann"] and house_rules(tab) == ("2", "10")
 }
 
 test "the dialog says that the order of the names settles ties" {
