@@ -81,6 +81,19 @@ test "the arrow runs from the envious household, which is at the top, to the env
   expect tab.attribute(css(".color-lake .ring"), "stroke-dasharray") == "286 1000"
 }
 
+test "a household that there's no room for is shown to envy all of those who come" {
+  var plan = Plan("The Hut", 2027, ["Ann", "Bo", "Cy", "Di"])
+  for household in 0..4 {
+    plan.paint(household, [Span { from: 0, to: 365 }], :impossible)
+    plan.paint(household, [days(7, 10, 15)], :longed_for)
+  }
+
+  tab = open_envy(plan)
+  expect tab.texts(css(".worth.own b")) == ["333", "333", "333", "0"]
+  expect tab.texts(css(".standing .envious")) == ["Envies Ann, Bo and Cy"]
+  expect tab.count(css(".color-plum .arrow")) == 3 and tab.count(css(".grudge")) == 3
+}
+
 test "a wish that no stay can reach is left free, and isn't envy" {
   var plan = Plan("The Hut", 2027, ["Ann", "Bo"])
   plan.paint(0, [days(5, 1, 3)], :impossible)
