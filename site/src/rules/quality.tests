@@ -1,5 +1,5 @@
-// How good a division is, beside the best that there could be. No claim covers that, since an empty
-// calendar would keep them all.
+// How good a division is, beside the best that there could be. No claim covers that, since one
+// short stay for each household would keep them all.
 import ./division { Division, Lengths, Stay, StayLength, Terms }
 import ./envy { stay_weight, valuations }
 import ./sketches { drawn_year, settled, terms_of }

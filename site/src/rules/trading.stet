@@ -1,6 +1,7 @@
 // The search for a fair division. Households pick free stays, the worst off first, and when there's
 // nothing left to pick they trade. Nothing here is random, so the same wishes always give the same
-// calendar. It's a local search, which may stop short of the fairest division that there is.
+// calendar. It lets in as many households as could come. Beyond that it's a local search, which may
+// stop short of the fairest division that there is.
 import ./division { Division, Stay, Terms, leaves_out_fewest }
 import ./envy { valuations }
 import ./fairness { Move, is_fairer, lots, traded }
