@@ -10,8 +10,8 @@ pub data Lengths { shortest: StayLength, longest: StayLength } where shortest <=
 pub Lengths is Json
 
 // All that a division depends on. Households and nights are both numbered from 0.
-pub data Terms { nights: Size, lengths: Lengths, wishes: List<List<Wish>> }
-  where wishes.all(painted => painted.size == nights)
+pub data Terms { nights: Size, lengths: Lengths, wishes: List<List<Wish>>, agreed: List<Stay> = [] }
+  where wishes.all(painted => painted.size == nights) and keep_the_rules(agreed, lengths, wishes)
 
 // A household sleeps at the cabin from the night `from`, and leaves on the morning of `to`.
 pub data Stay { household: Int, from: Int, to: Int }
@@ -31,11 +31,33 @@ pub fn Stay.clashes_with(self, other: Stay) -> Bool {
   }
 }
 
-pub fn Terms.allows(self, stay: Stay) -> Bool {
-  0 <= stay.household < @wishes.size
-    and 0 <= stay.from < stay.to <= @nights
-    and @lengths.shortest <= stay.nights() <= @lengths.longest
-    and not @wishes[stay.household][stay.from..stay.to].has(:impossible)
+pub fn Stay.fits(self, lengths: Lengths, wishes: [List<Wish>]) -> Bool {
+  0 <= @household < wishes.size
+    and 0 <= @from < @to <= wishes[@household].size
+    and lengths.shortest <= @nights() <= lengths.longest
+    and not wishes[@household][@from..@to].has(:impossible)
+}
+
+// Whether these stays could all be on one calendar.
+pub fn keep_the_rules(stays: [Stay], lengths: Lengths, wishes: [List<Wish>]) -> Bool {
+  claim result
+    == ((every stay in stays { stay.fits(lengths, wishes) }) and every i, a in stays {
+      every j, b in stays { i == j or not a.clashes_with(b) }
+    })
+
+  for at, stay in stays {
+    if not stay.fits(lengths, wishes) { return false }
+    if stays[..at].any(earlier => earlier.clashes_with(stay)) { return false }
+  }
+
+  true
+}
+
+pub fn Terms.allows(self, stay: Stay) -> Bool { stay.fits(@lengths, @wishes) }
+
+// Whether a stay could be added without disturbing any that's agreed.
+pub fn Terms.has_room_for(self, stay: Stay) -> Bool {
+  @allows(stay) and not @agreed.any(other => stay.clashes_with(other))
 }
 
 // Whether a stay has a night that its household wants.
@@ -48,8 +70,9 @@ pub type Division { pub readonly terms: Terms, pub readonly stays: List<Stay> }
   claim every i, a in @stays {
     every j, b in @stays { i == j or not a.clashes_with(b) }
   }
+  claim every stay in @terms.agreed { @stays.has(stay) }
 
-pub fn Division.new(take terms: Terms) -> Division { Division { terms, stays: [] } }
+pub fn Division.new(take terms: Terms) -> Division { Division { stays: terms.agreed, terms } }
 
 // Returns false, and changes nothing, if the stay would break a rule.
 pub fn Division.add(edit self, stay: Stay) -> Bool {
@@ -63,13 +86,14 @@ pub fn Division.add(edit self, stay: Stay) -> Bool {
   true
 }
 
-// Returns false if there's no such stay.
+// Returns false if there's no such stay, or if it's agreed.
 pub fn Division.remove(edit self, stay: Stay) -> Bool {
-  claim result == (old @stays).has(stay)
+  claim result == ((old @stays).has(stay) and not @terms.agreed.has(stay))
   claim if result { is_permutation(@stays + [stay], old @stays) } else { @stays == old @stays }
-  claim not @stays.has(stay)
+  claim @stays.has(stay) == @terms.agreed.has(stay)
   claim @terms == old @terms
 
+  if @terms.agreed.has(stay) { return false }
   at = @stays.find(stay) else return false
   _ = @stays.swap_remove(at)
   true
@@ -141,6 +165,16 @@ pub proof fn nobody_is_let_down(division: Division, night: Int) {
   // Nobody drives all that way for less than was agreed, or stays for more.
   claim every stay in division.stays {
     division.terms.lengths.shortest <= stay.to - stay.from <= division.terms.lengths.longest
+  }
+
+  // Whoever has booked flights for an agreed stay has each of its nights, and nobody else does.
+  claim every booked in division.terms.agreed {
+    if booked.from <= night < booked.to {
+      (any stay in division.stays { stay.from <= night < stay.to })
+        and every stay in division.stays {
+          if stay.from <= night < stay.to { stay == booked }
+        }
+    }
   }
 
   // Nobody gets round the longest stay by having two in a row.

@@ -1,4 +1,4 @@
-import ./sketches { divided, sketch_of, terms_of }
+import ./sketches { agreeing, divided, sketch_of, terms_of }
 
 fn example() -> Division {
   divided(terms_of(["wwwwwwwwww", "wwwwwwwwwx"]), "..AA......")
@@ -32,4 +32,10 @@ test "a stay can be removed once" {
   expect made.remove(Stay { household: 0, from: 2, to: 4 })
   expect not made.remove(Stay { household: 0, from: 2, to: 4 })
   expect sketch_of(made) == ".........."
+}
+
+test "an agreed stay is there from the start, and can't be removed" {
+  var made = Division(agreeing(example().terms, "..AA......"))
+  expect not made.remove(Stay { household: 0, from: 2, to: 4 })
+  expect sketch_of(made) == "..AA......"
 }

@@ -1,8 +1,11 @@
 // A household is left out if it wants some night, and gets no night that it wants.
 import ./dates { Span, night_of }
-import ./division { Division, Lengths, StayLength, Terms }
+import ./division { Division, Lengths, Stay, StayLength, Terms }
 import ./envy { share_weight, valuations }
-import ./sketches { drawn_crowd, drawn_year, how_many_come, most_who_could_come, settled, terms_of }
+import ./sketches {
+  agreeing, drawn_crowd, drawn_year, how_many_come, most_who_could_come, settled, terms_of,
+  with_drawn_stays,
+}
 import ./wishes { Wish }
 
 fn july(first: Int, last: Int) -> Span {
@@ -96,5 +99,37 @@ test "in a crowded holiday, as many households come as in any division of it" {
 test "in a year with few places for a stay, as many come as in any division of it" {
   shortest = StayLength(each(14, 21, 28))
   terms = drawn_year(each(0..10), 8, 4, Lengths { shortest, longest: 28 })
+  expect how_many_come(settled(terms).made) == most_who_could_come(terms)
+}
+
+// Four households long for 10 to 15 July, and the first has these nights agreed.
+fn around(agreed: Span) -> Division {
+  settled(Terms {
+    nights: 365,
+    lengths: Lengths { shortest: 2, longest: 10 },
+    wishes: List.filled(4, longing_for(july(10, 15))),
+    agreed: [Stay { household: 0, from: agreed.from, to: agreed.to }],
+  }).made
+}
+
+test "the others are fitted in on both sides of an agreed stay" {
+  made = around(july(11, 12))
+  expect spans(made) == [july(9, 10), july(11, 12), july(13, 14), july(15, 16)]
+  expect valuations(made)[0].own == 333 and ranked_points(made) == [167, 167, 333, 333]
+}
+
+test "an agreed stay isn't shortened, even to let a household in" {
+  made = around(july(11, 13))
+  expect spans(made) == [july(9, 10), july(11, 13), july(14, 15)]
+  expect valuations(made)[0].own == 500 and ranked_points(made) == [0, 167, 333, 500]
+}
+
+expect most_who_could_come(agreeing(terms_of(List.filled(4, ".LLLLLL.")), "..AAA...")) == 3
+expect most_who_could_come(agreeing(terms_of(["..LLx"]), "AA...")) == 0
+expect most_who_could_come(agreeing(terms_of(["..LL."]), "AA...")) == 1
+
+test "around agreed stays, as many households come as in any division that has them" {
+  seed = each(0..1000)
+  terms = with_drawn_stays(drawn_crowd(seed), seed + 1000, each(1, 4))
   expect how_many_come(settled(terms).made) == most_who_could_come(terms)
 }

@@ -12,7 +12,8 @@ pub fn Offer.gain(self) -> Int { @gains[@taker()] }
 
 // A division, laid out so that thousands of offers can be priced quickly. `weight_before[h][n]` is
 // the weight of household h's wishes for all the nights before n. With `may_push`, a stay that has
-// to move over pushes the next one along. Without it, that stay is lost.
+// to move over pushes the next one along. Without it, that stay is lost. Its `terms` are those for
+// the rest of the year, so no offer disturbs an agreed stay.
 pub type Market {
   terms: Terms,
   stay_on: List<Stay?>,
@@ -23,10 +24,22 @@ pub type Market {
 pub fn Market.new(made: Division, may_push: Bool = false) -> Market {
   Market {
     may_push,
-    terms: made.terms,
+    terms: rest_of_year(made.terms),
     stay_on: List.filled_by(made.terms.nights, night => made.stay_on(night)),
     weight_before: made.terms.wishes.map(painted => running_weights(painted)),
   }
+}
+
+// To any other stay, an agreed one's nights are as good as impossible. To its own household, so is
+// the night on either side.
+fn rest_of_year(terms: Terms) -> Terms {
+  var wishes = copy terms.wishes
+  for stay in terms.agreed {
+    for edit painted in wishes { painted[stay.from..stay.to].fill(:impossible) }
+    wishes[stay.household][max(stay.from - 1, 0)..min(stay.to + 1, terms.nights)].fill(:impossible)
+  }
+
+  Terms { ..terms, wishes, agreed: [] }
 }
 
 fn running_weights(painted: [Wish]) -> List<Int> {

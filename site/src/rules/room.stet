@@ -2,7 +2,8 @@
 //
 // A household that could come at all could come for a shortest stay with a night that it wants,
 // which is here called a visit. And if a group can all visit, they can do so one after another,
-// each as early as it can. So it's enough to know how early each group could be done.
+// each as early as it can. So it's enough to know how early each group could be done. Visits keep
+// clear of the agreed stays, and a household that one of those serves needs none.
 import ./division { Division, Stay, Terms, gets_a_wanted_night, leaves_out_fewest, left_out }
 import ./fairness { Move, moved }
 import ./offers { Market }
@@ -30,7 +31,7 @@ pub fn make_room(made: Division) -> List<Move>? {
   if served == made.terms.wishes.size { return none }
 
   visits = most_visits(made)
-  if visits.size <= served {
+  if Division(made.terms).households_served() + visits.size <= served {
     proof most_served_is_fewest_left_out(made)
     return none
   }
@@ -50,7 +51,7 @@ pub fn make_room(made: Division) -> List<Move>? {
 // those who have a stay now.
 fn most_visits(made: Division) -> List<Stay> {
   claim every other: Division {
-    if other.terms == made.terms { how_many_served(other) <= result.size }
+    if other.terms == made.terms { how_many_let_in(other) <= result.size }
   }
 
   earliest = earliest_visits(made.terms)
@@ -65,7 +66,7 @@ fn most_visits(made: Division) -> List<Stay> {
   }
 
   prove every other: Division {
-    if other.terms == made.terms { how_many_served(other) <= best.size }
+    if other.terms == made.terms { how_many_let_in(other) <= best.size }
   } by {
     some_group_is_as_large(other, earliest)
   }
@@ -130,10 +131,11 @@ fn arrivals_of(terms: Terms, household: Int) -> List<Int> {
   require 0 <= household < terms.wishes.size
   claim are_arrivals(terms, household, result)
 
+  if terms.agreed.any(stay => stay.household == household and terms.is_wanted(stay)) { return [] }
   var nights = List<Int>()
   for from in 0..terms.nights {
     visit = Stay { household, from, to: from + terms.lengths.shortest }
-    if terms.allows(visit) and terms.is_wanted(visit) { nights.push(from) }
+    if terms.has_room_for(visit) and terms.is_wanted(visit) { nights.push(from) }
   }
 
   nights

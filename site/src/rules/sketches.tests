@@ -35,6 +35,23 @@ pub fn divided(terms: Terms, sketch: Str) -> Division {
   made
 }
 
+// The same terms, with the stays of a sketch agreed.
+pub fn agreeing(terms: Terms, sketch: Str) -> Terms {
+  Terms { ..terms, agreed: divided(terms, sketch).stays }
+}
+
+// The same terms, with up to `most` stays agreed wherever a seed puts them, wanted or not.
+pub fn with_drawn_stays(terms: Terms, seed: Int, most: Int) -> Terms {
+  var rng = random.new(seed), made = Division(terms)
+  for _ in 0..most {
+    (household, from) = (rng.below(terms.wishes.size), rng.below(terms.nights))
+    to = from + rng.between(terms.lengths.shortest, terms.lengths.longest)
+    _ = made.add(Stay { household, from, to })
+  }
+
+  Terms { ..terms, agreed: made.stays }
+}
+
 pub fn sketch_of(made: Division) -> Text {
   var sketch = ""
   for night in 0..made.terms.nights {
@@ -102,15 +119,26 @@ pub fn drawn_crowd(seed: Int) -> Terms {
 
 // A slow model of the most households that could each have a night that they want. For each morning
 // it finds every set of them, as bits, that could have come and gone by then, in stays of any
-// length.
+// length. Those who want a night of their own agreed stays come in any case.
 pub fn most_who_could_come(terms: Terms) -> Int {
-  var gone_by: List<Set<Int>> = [Set.of([0])]
+  var booked = 0
+  for stay in terms.agreed {
+    nights = terms.wishes[stay.household][stay.from..stay.to]
+    if nights.has(:longed_for) or nights.has(:welcome) { booked |= 1 << stay.household }
+  }
+
+  var gone_by: List<Set<Int>> = [Set.of([booked])]
   for to in 1..=terms.nights {
     var sets = copy gone_by[to - 1]
     for household, painted in terms.wishes {
       for from in max(0, to - terms.lengths.longest)..=to - terms.lengths.shortest {
         nights = painted[from..to]
         if nights.has(:impossible) or not (nights.has(:longed_for) or nights.has(:welcome)) {
+          continue
+        }
+
+        if terms.agreed.any(it => it.from < to and from < it.to) { continue }
+        if terms.agreed.any(it => it.household == household and (it.to == from or it.from == to)) {
           continue
         }
 

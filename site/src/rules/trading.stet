@@ -1,7 +1,7 @@
 // The search for a fair division. Households pick free stays, the worst off first, and when there's
 // nothing left to pick they trade. Nothing here is random, so the same wishes always give the same
 // calendar. It lets in as many households as could come. Beyond that it's a local search, which may
-// stop short of the fairest division that there is.
+// stop short of the fairest division that there is. The agreed stays are there from the start.
 import ./division { Division, Stay, Terms, leaves_out_fewest }
 import ./envy { valuations }
 import ./fairness { Move, is_fairer, lots, traded }
@@ -71,7 +71,8 @@ fn best_trade(made: Division, offered: [Offer], queue: [Int]) -> List<Move>? {
   market = Market(made, may_push: true)
   for household in queue {
     if bargain?.first()?.taken.household == household { break }
-    if household != worst and made.stays_of(household).size > 1 { continue }
+    to_bargain_with = made.stays_of(household).count(stay => not made.terms.agreed.has(stay))
+    if household != worst and to_bargain_with > 1 { continue }
     if best_bargain(made, market.offers_to(household), queue) is some(push) { return push }
   }
 

@@ -1,6 +1,8 @@
 import ./division { Lengths, StayLength }
 import ./example { example_plan }
-import ./sketches { drawn_crowd, drawn_summer, drawn_year, settled, sketch_of, terms_of }
+import ./sketches {
+  agreeing, drawn_crowd, drawn_summer, drawn_year, settled, sketch_of, terms_of, with_drawn_stays,
+}
 import ./wishes { Wish }
 
 fn outcome(sketches: [Str]) -> Text { sketch_of(settled(terms_of(sketches)).made) }
@@ -191,4 +193,74 @@ test "the last trades go to lifting the worst off in a row, before those who are
 test "the example's worst-off household comes within 3% of the most that it could have" {
   made = settled(example_plan(2027).terms()).made
   expect valuations(made).all(seen => seen.own >= 509)
+}
+
+fn outcome_around(sketches: [Str], agreed: Str) -> Text {
+  sketch_of(settled(agreeing(terms_of(sketches), agreed)).made)
+}
+
+test "an agreed stay counts, so its household gets less of the rest" {
+  expect outcome_around(List.filled(2, "LLLL..LLLL"), "AAAA......") == "AAAA..BBBB"
+}
+
+test "an agreed stay isn't traded, lengthened or run on from, however much that would help" {
+  expect outcome_around(["wwxLL", "LLxww"], "AA.BB") == "AA.BB"
+  expect outcome_around(["LLLx"], "AA..") == "AA.."
+  expect outcome_around(["LLLLL"], "AA...") == "AA.AA"
+}
+
+test "a household whose other stays are all agreed may push a row along, as if it had no others" {
+  holiday = ".".repeat(7) + "L".repeat(21) + ".".repeat(7)
+  wishes = List.filled(4, holiday + ".".repeat(64)) + ["x".repeat(98) + "L"]
+  var terms = terms_of(wishes, shortest: 7, longest: 14)
+
+  // The last household is the worst off for good, so the others don't get to push as that.
+  terms.wishes[4] = sketches.painted("x".repeat(35) + "w".repeat(64))
+  agreed = ".".repeat(36) + "AAAAAAABBBBBBBCCCCCCCDDDDDDD".repeat(2) + "EEEEEEE"
+  points = valuations(settled(agreeing(terms, agreed)).made).map(seen => seen.own)
+  expect points.sorted() == [109, 143, 190, 333, 333]
+}
+
+test "any family's agreed stays are in every step, and no wanted stay is left free around them" (
+  seed: u16,
+  households: Households,
+  stroke: Stroke,
+  lengths: Lengths,
+) {
+  set_time_limit(120s)
+  terms = with_drawn_stays(drawn_year(seed, households, stroke, lengths), seed, 40)
+  search = settled(terms)
+  expect search.steps.all(step => terms.agreed.all(stay => step.stays.has(stay)))
+  expect left_free(search.made) == []
+}
+
+test "around agreed stays too, as many come as could when the trades have run out" {
+  seed = each(0..300)
+  terms = with_drawn_stays(drawn_crowd(seed), seed + 1000, 3)
+  made = after_trades(300, Division(terms)).made
+  expect sketches.how_many_come(made) == sketches.most_who_could_come(terms)
+  expect left_free(made) == []
+}
+
+// The figures are those of the page from before stays could be agreed.
+test "with nothing agreed, every pick and trade is as it always was" {
+  expect fingerprint(example_plan(2027).terms()) == 824143812
+  expect List.filled_by(300, seed => fingerprint(drawn_crowd(seed))).sum() == 131180788487
+  years = List.filled_by(6, it => drawn_year(it, 3 + it, 14, Lengths {
+    shortest: StayLength(1 + it),
+    longest: 12,
+  }))
+
+  expect years.sum(terms => fingerprint(terms)) == 2471170357
+}
+
+fn fingerprint(terms: Terms) -> Int {
+  var sum = 0
+  for step in settled(terms).steps {
+    for stay in step.stays {
+      sum = (sum * 31 + stay.household + 8 * stay.from + 3000 * stay.to) % 1_000_000_007
+    }
+  }
+
+  sum
 }

@@ -2,6 +2,19 @@
 // its stays are. So no division serves more than the largest group that can visit.
 part of room
 
+spec fn is_served_as_agreed(terms: Terms, household: Int) -> Bool {
+  any stay in terms.agreed { stay.household == household and terms.is_wanted(stay) }
+}
+
+// Whether a division serves a household that the agreed stays alone wouldn't.
+spec fn is_let_in(made: Division, household: Int) -> Bool {
+  gets_a_wanted_night(made, household) and not is_served_as_agreed(made.terms, household)
+}
+
+spec fn how_many_let_in(made: Division) -> Int {
+  range_list(0, made.terms.wishes.size).count(it => is_let_in(made, it))
+}
+
 spec fn can_visit(terms: Terms, household: Int, from: Int) -> Bool {
   to = from + terms.lengths.shortest
   0 <= from
