@@ -211,14 +211,14 @@ test "an agreed stay isn't traded, lengthened or run on from, however much that 
 
 test "a household whose other stays are all agreed may push a row along, as if it had no others" {
   holiday = ".".repeat(7) + "L".repeat(21) + ".".repeat(7)
-  wishes = List.filled(4, holiday + ".".repeat(64)) + ["x".repeat(98) + "L"]
-  var terms = terms_of(wishes, shortest: 7, longest: 14)
 
   // The last household is the worst off for good, so the others don't get to push as that.
-  terms.wishes[4] = sketches.painted("x".repeat(35) + "w".repeat(64))
+  hopeless = "x".repeat(35) + "w".repeat(64) + "xL".repeat(60)
+  year = holiday.pad_end(hopeless.size, '.')
+  terms = terms_of(List.filled(4, year) + [hopeless], shortest: 7, longest: 14)
   agreed = ".".repeat(36) + "AAAAAAABBBBBBBCCCCCCCDDDDDDD".repeat(2) + "EEEEEEE"
   points = valuations(settled(agreeing(terms, agreed)).made).map(seen => seen.own)
-  expect points.sorted() == [109, 143, 190, 333, 333]
+  expect points.sorted() == [19, 143, 190, 333, 333]
 }
 
 test "any family's agreed stays are in every step, and no wanted stay is left free around them" (
