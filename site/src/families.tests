@@ -2,13 +2,27 @@
 import json
 import test_tabs { BrowserTab, open_tab }
 import ./rules/dates { Span, night_of }
-import ./rules/division { Lengths }
+import ./rules/division { Lengths, Stay }
 import ./rules/plans { Plan }
 import ./rules/sketches { drawn_year }
 
 pub fn days(month: Int, first: Int, last: Int) -> Span {
   Span.between(night_of(2027, month, first), night_of(2027, month, last))
 }
+
+pub fn stay_of(household: Int, nights: Span) -> Stay {
+  Stay { household, from: nights.from, to: nights.to }
+}
+
+// Ann and Bo long for 10 to 23 July, and for nothing else.
+pub fn one_fortnight() -> Plan {
+  var plan = Plan("The Hut", 2027, ["Ann", "Bo"])
+  for household in 0..2 { plan.paint(household, [days(7, 10, 23)], :longed_for) }
+  plan
+}
+
+// The same, with 10 to 19 July agreed for Ann.
+pub fn ann_has_booked() -> Plan { Plan { ..one_fortnight(), agreed: [stay_of(0, days(7, 10, 19))] } }
 
 // Ann and Bo long for the same two nights of Easter, which can't be split. Ann's wishes weigh 14
 // and Bo's 12, so it's fairer for Bo to have them, and Ann is left with 4 out of 14.

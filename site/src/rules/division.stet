@@ -15,6 +15,7 @@ pub data Terms { nights: Size, lengths: Lengths, wishes: List<List<Wish>>, agree
 
 // A household sleeps at the cabin from the night `from`, and leaves on the morning of `to`.
 pub data Stay { household: Int, from: Int, to: Int }
+pub Stay is Json
 
 pub fn Stay.nights(self) -> Int { @to - @from }
 

@@ -2,14 +2,24 @@
 import codec
 import json { Json }
 import ./dates { Year, nights_in }
-import ./division { Lengths }
+import ./division { Lengths, Stay, keep_the_rules }
 import ./plans { Color, Household, Name, Plan, are_distinct }
 import ./wishes { Wish }
 
 data PackedHousehold { color: Color, name: Name, wishes: List<u8> }
 PackedHousehold is Json
 
-data PackedPlan { cabin: Name, year: Year, lengths: Lengths, households: List<PackedHousehold> }
+// A stay without the names of its fields, since a link may have a hundred of them.
+type PackedStay = (Int, Int, Int)
+
+data PackedPlan {
+  cabin: Name,
+  year: Year,
+  lengths: Lengths,
+  households: List<PackedHousehold>,
+  agreed: List<PackedStay> = [],
+}
+
 PackedPlan is Json
 
 // Links that have been sent depend on these two, so they mustn't change.
@@ -44,6 +54,16 @@ fn unpacked(bytes: [u8], nights: Size) -> List<Wish>? {
   List.filled_by(nights, night => wish_at(bytes, night))
 }
 
+fn packed_stays(stays: [Stay]) -> List<PackedStay> {
+  claim unpacked_stays(result) == stays
+
+  stays.map(stay => (stay.household, stay.from, stay.to))
+}
+
+fn unpacked_stays(sent: [PackedStay]) -> List<Stay> {
+  sent.map(((household, from, to)) => Stay { household, from, to })
+}
+
 fn packed_plan(plan: Plan) -> PackedPlan {
   claim unpacked_plan(result) == plan
 
@@ -57,7 +77,13 @@ fn packed_plan(plan: Plan) -> PackedPlan {
     unpacked(households[at].wishes, nights_in(plan.year)) == household.wishes
   }
 
-  PackedPlan { cabin: plan.cabin, year: plan.year, lengths: plan.lengths, households }
+  PackedPlan {
+    cabin: plan.cabin,
+    year: plan.year,
+    lengths: plan.lengths,
+    households,
+    agreed: packed_stays(plan.agreed),
+  }
 }
 
 fn unpacked_households(sent: [PackedHousehold], nights: Size) -> List<Household>? {
@@ -82,7 +108,9 @@ fn unpacked_households(sent: [PackedHousehold], nights: Size) -> List<Household>
 fn unpacked_plan(sent: PackedPlan) -> Plan? {
   households = try unpacked_households(sent.households, nights_in(sent.year))
   if households.is_empty() or not are_distinct(households) { return none }
-  Plan { cabin: sent.cabin, year: sent.year, lengths: sent.lengths, households }
+  agreed = unpacked_stays(sent.agreed)
+  if not keep_the_rules(agreed, sent.lengths, households.map(it => it.wishes)) { return none }
+  Plan { cabin: sent.cabin, year: sent.year, lengths: sent.lengths, households, agreed }
 }
 
 pub fn write_link(plan: Plan) -> Text {
@@ -107,7 +135,8 @@ pub fn news_in(sent: Plan, here: Plan) -> List<Household> {
 // Takes one household's wishes from a plan for the same year, and adds the household if it's new.
 pub fn take_wishes(edit here: Plan, sent: Household) {
   // Nobody else's wishes are touched, and nor are the house rules.
-  claim identical(here, Plan { ..old here, households: here.households })
+  claim here.cabin == old here.cabin and here.year == old here.year
+  claim here.lengths == old here.lengths
   claim every at, household in old here.households {
     if old here.find(sent.name) != at { here.households[at] == household }
   }
@@ -124,5 +153,5 @@ pub fn take_wishes(edit here: Plan, sent: Household) {
 
   if here.find(sent.name) is none { here.add_household(sent.name) }
   at = here.find(sent.name) else panic("the household has just been added")
-  here.households[at].wishes = sent.wishes
+  here.set_wishes(at, sent.wishes)
 }

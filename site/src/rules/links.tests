@@ -1,6 +1,7 @@
+import ../families { ann_has_booked, days, one_fortnight, stay_of }
 import ./dates { Span }
 import ./example { example_plan }
-import ./sketches { drawn_year }
+import ./sketches { drawn_year, with_drawn_stays }
 
 test "wishes are unpacked as they were packed" (painted: List<Wish>) {
   expect unpacked(packed(painted), painted.size) == painted
@@ -29,7 +30,8 @@ test "any plan is read back from its link" (
   }
 
   if households.is_empty() { return }
-  plan = Plan { cabin, year, lengths, households }
+  var plan = Plan { cabin, year, lengths, households }
+  plan.agreed = with_drawn_stays(plan.terms(), seed, 40).agreed
   expect read_link(write_link(plan)) == plan
 }
 
@@ -85,4 +87,40 @@ test "a ninth household's wishes are refused, and change nothing" {
   before = copy here
   expect take_wishes(edit here, Plan("Hut", 2027, ["9"]).households[0]) fails :too_many
   expect here == before
+}
+
+// Bo can't come on 1 August, which is night 212. Ann's agreed stay is from night 190 until 200.
+fn read_with(more: Str) -> Plan? {
+  var plan = ann_has_booked()
+  plan.paint(1, [days(8, 1, 1)], :impossible)
+  sent = (codec.from_base64(write_link(plan)) else []).utf8_lossy()
+  read_link(codec.base64_url(sent.replace("[0,190,200]", "[0,190,200],{more}")))
+}
+
+test "a link whose agreed stays break a rule is refused" {
+  expect read_with("[1,200,202]")?.agreed.size == 2
+  broken = each(
+    "[1,199,202]",  // It shares a night.
+    "[0,190,200]",  // It's there twice.
+    "[0,200,202]",  // It runs on from the same household's.
+    "[1,200,201]",  // It's too short.
+    "[1,200,211]",  // It's too long.
+    "[1,211,213]",  // Its last night is impossible.
+    "[1,364,366]",  // It ends after the year does.
+    "[1,-1,1]",     // It starts before the year does.
+    "[1,302,300]",  // It ends before it starts.
+    "[2,300,302]",  // There's no such household.
+    "[1,-9223372036854775807,9223372036854775807]",
+  )
+  expect read_with(broken) is none
+}
+
+test "taking a cousin's wishes takes no agreed stay, and releases those that don't fit them" {
+  var here = ann_has_booked()
+  var sent = Plan { ..one_fortnight(), agreed: [stay_of(1, days(11, 5, 6))] }
+  for household in 0..2 { sent.paint(household, [days(7, 12, 12)], :impossible) }
+  take_wishes(edit here, sent.households[1])
+  expect here.agreed == ann_has_booked().agreed
+  take_wishes(edit here, sent.households[0])
+  expect here.agreed == []
 }

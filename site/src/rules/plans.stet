@@ -2,7 +2,7 @@
 import json { Json }
 import unicode
 import ./dates { Span, Year, nights_in }
-import ./division { Lengths, StayLength, Terms }
+import ./division { Lengths, Stay, StayLength, Terms, keep_the_rules }
 import ./wishes { Wish }
 
 pub const longest_name = 30
@@ -22,10 +22,18 @@ pub fn Household.nights_painted(self) -> Int { @wishes.size - @count(:blank) }
 
 pub fn Household.wants_anything(self) -> Bool { @wishes.any(wish => wish.weight > 0) }
 
-pub data Plan { cabin: Name, year: Year, lengths: Lengths, households: List<Household> }
+// The agreed stays are in the order of the year.
+pub data Plan {
+  cabin: Name,
+  year: Year,
+  lengths: Lengths,
+  households: List<Household>,
+  agreed: List<Stay> = [],
+}
   where not households.is_empty()
     and are_distinct(households)
     and households.all(household => household.wishes.size == nights_in(year))
+    and keep_the_rules(agreed, lengths, households.map(household => household.wishes))
 
 pub Plan is Json
 
@@ -66,8 +74,24 @@ fn unpainted(name: Name, color: Color, year: Year) -> Household {
 
 pub fn Plan.terms(self) -> Terms {
   claim result.lengths == @lengths and result.wishes == @households.map(it => it.wishes)
+  claim result.agreed == @agreed
 
-  Terms { nights: nights_in(@year), lengths: @lengths, wishes: @households.map(it => it.wishes) }
+  wishes = @households.map(it => it.wishes)
+  Terms { nights: nights_in(@year), lengths: @lengths, wishes, agreed: @agreed }
+}
+
+// Changes the house rules and the wishes, and releases the agreed stays that don't fit the new
+// ones.
+fn Plan.revise(edit self, lengths: Lengths, take households: List<Household>) {
+  wishes = households.map(it => it.wishes)
+  agreed = @agreed.filter(stay => stay.fits(lengths, wishes))
+  self = Plan { ..self, lengths, households, agreed }
+}
+
+pub fn Plan.set_wishes(edit self, household: Int, painted: [Wish]) {
+  var households = copy @households
+  households[household].wishes = painted
+  @revise(@lengths, households)
 }
 
 pub fn Plan.find(self, name: Str) -> Size? {
@@ -95,7 +119,19 @@ pub fn Plan.rename_household(edit self, household: Int, typed: Str) {
 
 pub fn Plan.remove_household(edit self, household: Int) {
   if @households.size == 1 { fail Refusal.too_few }
-  _ = @households.remove(household)
+  var households = copy @households
+  _ = households.remove(household)
+
+  // The households after it each move up one place, and their agreed stays go with them.
+  agreed = @agreed
+    .filter(stay => stay.household != household)
+    .map(stay => if stay.household > household {
+      Stay { ..stay, household: stay.household - 1 }
+    } else {
+      stay
+    })
+
+  self = Plan { ..self, households, agreed }
 }
 
 pub fn Plan.paint(edit self, household: Int, spans: [Span], wish: Wish) {
@@ -120,16 +156,18 @@ pub fn Plan.paint(edit self, household: Int, spans: [Span], wish: Wish) {
   spec painter = old @households[household]
   claim @households[household].name == painter.name
     and @households[household].color == painter.color
-  claim identical(self, Plan { ..old self, households: @households })
+  claim @cabin == old @cabin and @year == old @year and @lengths == old @lengths
 
-  for span in spans { @households[household].wishes[span.from..span.to].fill(wish) }
+  var painted = copy @households[household].wishes
+  for span in spans { painted[span.from..span.to].fill(wish) }
+  @set_wishes(household, painted)
 }
 
 // Each limit pushes the other along, so that whichever was chosen last is what holds.
 pub fn Plan.set_shortest(edit self, nights: StayLength) {
-  @lengths = Lengths { shortest: nights, longest: max(nights, @lengths.longest) }
+  @revise(Lengths { shortest: nights, longest: max(nights, @lengths.longest) }, @households)
 }
 
 pub fn Plan.set_longest(edit self, nights: StayLength) {
-  @lengths = Lengths { shortest: min(nights, @lengths.shortest), longest: nights }
+  @revise(Lengths { shortest: min(nights, @lengths.shortest), longest: nights }, @households)
 }
