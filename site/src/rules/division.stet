@@ -100,6 +100,8 @@ pub fn Division.remove(edit self, stay: Stay) -> Bool {
   true
 }
 
+pub fn Division.has_all(self, stays: [Stay]) -> Bool { stays.all(stay => @stays.has(stay)) }
+
 // The stay that a night is part of, or none if the cabin is free.
 pub fn Division.stay_on(self, night: Int) -> Stay? {
   claim every stay in @stays { stay.covers(night) == (result == stay) }

@@ -3,7 +3,7 @@ import codec
 import json { Json }
 import ./dates { Year, nights_in }
 import ./division { Lengths, Stay, keep_the_rules }
-import ./plans { Color, Household, Name, Plan, are_distinct }
+import ./plans { Color, Household, Name, Plan, are_distinct, is_part_of }
 import ./wishes { Wish }
 
 data PackedHousehold { color: Color, name: Name, wishes: List<u8> }
@@ -18,6 +18,7 @@ data PackedPlan {
   lengths: Lengths,
   households: List<PackedHousehold>,
   agreed: List<PackedStay> = [],
+  divided_around: List<PackedStay>? = none,
 }
 
 PackedPlan is Json
@@ -83,6 +84,7 @@ fn packed_plan(plan: Plan) -> PackedPlan {
     lengths: plan.lengths,
     households,
     agreed: packed_stays(plan.agreed),
+    divided_around: plan.divided_around.map(stays => packed_stays(stays)),
   }
 }
 
@@ -110,7 +112,16 @@ fn unpacked_plan(sent: PackedPlan) -> Plan? {
   if households.is_empty() or not are_distinct(households) { return none }
   agreed = unpacked_stays(sent.agreed)
   if not keep_the_rules(agreed, sent.lengths, households.map(it => it.wishes)) { return none }
-  Plan { cabin: sent.cabin, year: sent.year, lengths: sent.lengths, households, agreed }
+  divided_around = sent.divided_around.map(stays => unpacked_stays(stays))
+  if not is_part_of(divided_around, agreed) { return none }
+  Plan {
+    cabin: sent.cabin,
+    year: sent.year,
+    lengths: sent.lengths,
+    households,
+    agreed,
+    divided_around,
+  }
 }
 
 pub fn write_link(plan: Plan) -> Text {

@@ -124,3 +124,12 @@ test "taking a cousin's wishes takes no agreed stay, and releases those that don
   take_wishes(edit here, sent.households[0])
   expect here.agreed == []
 }
+
+test "a link that was divided around a stay that isn't agreed, or around one twice, is refused" {
+  plan = Plan { ..ann_has_booked(), divided_around: some([]) }
+  sent = (codec.from_base64(write_link(plan)) else []).utf8_lossy()
+  (stays, opens) =
+    each(("[0,190,200]", true), ("[1,190,200]", false), ("[0,190,200],[0,190,200]", false))
+  link = codec.base64_url(sent.replace(`"divided_around":[]`, "\"divided_around\":[{stays}]"))
+  expect (read_link(link) is not none) == opens
+}

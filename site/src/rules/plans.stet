@@ -22,18 +22,21 @@ pub fn Household.nights_painted(self) -> Int { @wishes.size - @count(:blank) }
 
 pub fn Household.wants_anything(self) -> Bool { @wishes.any(wish => wish.weight > 0) }
 
-// The agreed stays are in the order of the year.
+// The agreed stays are in the order of the year. If some were agreed just as the calendar showed
+// them, `divided_around` has the others, which that calendar was divided around (see agreed.stet).
 pub data Plan {
   cabin: Name,
   year: Year,
   lengths: Lengths,
   households: List<Household>,
   agreed: List<Stay> = [],
+  divided_around: List<Stay>? = none,
 }
   where not households.is_empty()
     and are_distinct(households)
     and households.all(household => household.wishes.size == nights_in(year))
     and keep_the_rules(agreed, lengths, households.map(household => household.wishes))
+    and is_part_of(divided_around, agreed)
 
 pub Plan is Json
 
@@ -41,6 +44,12 @@ pub fn are_distinct(households: [Household]) -> Bool {
   households.all(
     a => households.count(b => a.color == b.color or is_same_name(a.name, b.name)) == 1
   )
+}
+
+// Whether each of `some_stays` is one of `stays`, and none is there twice.
+pub fn is_part_of(some_stays: List<Stay>?, stays: [Stay]) -> Bool {
+  part = some_stays else return true
+  part.all(stay => stays.has(stay) and part.count(it => it == stay) == 1)
 }
 
 fn is_same_name(a: Str, b: Str) -> Bool { unicode.name_key(a) == unicode.name_key(b) }
@@ -83,9 +92,10 @@ pub fn Plan.terms(self) -> Terms {
 // Changes the house rules and the wishes, and releases the agreed stays that don't fit the new
 // ones.
 fn Plan.revise(edit self, lengths: Lengths, take households: List<Household>) {
+  if lengths == @lengths and households == @households { return }
   wishes = households.map(it => it.wishes)
   agreed = @agreed.filter(stay => stay.fits(lengths, wishes))
-  self = Plan { ..self, lengths, households, agreed }
+  self = Plan { ..self, lengths, households, agreed, divided_around: none }
 }
 
 pub fn Plan.set_wishes(edit self, household: Int, painted: [Wish]) {
@@ -121,17 +131,20 @@ pub fn Plan.remove_household(edit self, household: Int) {
   if @households.size == 1 { fail Refusal.too_few }
   var households = copy @households
   _ = households.remove(household)
+  self = Plan {
+    ..self,
+    households,
+    agreed: without_household(@agreed, household),
+    divided_around: @divided_around.map(stays => without_household(stays, household)),
+  }
+}
 
-  // The households after it each move up one place, and their agreed stays go with them.
-  agreed = @agreed
-    .filter(stay => stay.household != household)
-    .map(stay => if stay.household > household {
-      Stay { ..stay, household: stay.household - 1 }
-    } else {
-      stay
-    })
-
-  self = Plan { ..self, households, agreed }
+// The households after it each move up one place, and their stays go with them.
+fn without_household(stays: [Stay], household: Int) -> List<Stay> {
+  stays.filter(stay => stay.household != household).map(stay => Stay {
+    ..stay,
+    household: stay.household - (if stay.household > household { 1 } else { 0 }),
+  })
 }
 
 pub fn Plan.paint(edit self, household: Int, spans: [Span], wish: Wish) {

@@ -42,6 +42,22 @@ pub fn Trading.step(edit self) -> Bool {
   true
 }
 
+// A step of a search that may have begun with only some of the agreed stays in `terms`, and is
+// expected to arrive at the others. If it ends without them, it begins again with them all.
+pub fn Trading.step_toward(edit self, terms: Terms) -> Bool {
+  claim @made.terms == old @made.terms or @made.terms == terms
+  claim if not result { leaves_out_fewest(@made) }
+  claim if not result { every stay in terms.agreed { @made.stays.has(stay) } }
+
+  // A search that has arrived at them all is never begun again.
+  claim if (old @made).has_all(terms.agreed) { @made.terms == old @made.terms }
+
+  if @step() { return true }
+  if @made.has_all(terms.agreed) { return false }
+  self = Trading(terms)
+  true
+}
+
 fn next_moves(made: Division, may_trade: Bool) -> List<Move>? {
   claim if result is none { leaves_out_fewest(made) }
 

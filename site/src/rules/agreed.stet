@@ -1,0 +1,120 @@
+// Agreeing stays, and releasing them.
+//
+// The search is local, so if it began with one of its own stays in place, it would end somewhere
+// else. A stay that's agreed just as the calendar shows it is therefore kept from the search, which
+// is given what it was given before, and so ends on the same calendar, in any browser. At the next
+// change of wishes or house rules, the year is divided around all the agreed stays.
+import ./division { Division, Stay, Terms }
+import ./plans { Plan }
+
+// What the search for a plan's calendar begins with.
+pub fn first_terms(plan: Plan) -> Terms {
+  Terms { ..plan.terms(), agreed: plan.divided_around else plan.agreed }
+}
+
+// Whether a division is for a plan's wishes and house rules, has all its agreed stays, and was
+// divided around no others.
+pub fn is_for(made: Division, plan: Plan) -> Bool {
+  Terms { ..made.terms, agreed: [] } == Terms { ..plan.terms(), agreed: [] }
+    and made.has_all(plan.agreed)
+    and made.terms.agreed.all(stay => plan.agreed.has(stay))
+}
+
+// Why a stay can't be agreed. A case that has a stay names the agreed one that's in the way.
+pub type Objection =
+  | backward
+  | outside_the_year
+  | too_short
+  | too_long
+  | impossible_night(Int)
+  | already_agreed
+  | shares_a_night(Stay)
+  | back_to_back(Stay)
+
+fn objection_to(stay: Stay, terms: Terms) -> Objection? {
+  require 0 <= stay.household < terms.wishes.size
+  claim (result is none) == terms.has_room_for(stay)
+
+  if stay.to <= stay.from { return :backward }
+  if stay.from < 0 or stay.to > terms.nights { return :outside_the_year }
+  if stay.nights() < terms.lengths.shortest { return :too_short }
+  if stay.nights() > terms.lengths.longest { return :too_long }
+  if terms.wishes[stay.household][stay.from..stay.to].find(:impossible) is some(at) {
+    return :impossible_night(stay.from + at)
+  }
+
+  if terms.agreed.has(stay) { return :already_agreed }
+  if terms.agreed.first_where(it => stay.overlaps(it)) is some(other) {
+    return :shares_a_night(other)
+  }
+
+  :back_to_back(try terms.agreed.first_where(it => stay.clashes_with(it)))
+}
+
+// `shown` is the plan's calendar.
+pub fn agree(edit plan: Plan, stay: Stay, shown: Division) {
+  require is_for(shown, plan) and 0 <= stay.household < plan.households.size
+  claim succeeds == (old plan).terms().has_room_for(stay)
+  claim if fails {
+    identical(plan, old plan)
+  } else {
+    is_permutation(plan.agreed, old plan.agreed + [stay])
+  }
+
+  claim is_same_but_for_stays(plan, old plan)
+
+  // A stay that the calendar shows is never refused, and agreeing it moves no other.
+  claim if shown.stays.has(stay) and not (old plan).agreed.has(stay) {
+    succeeds and leads_to(plan, shown)
+  }
+
+  if objection_to(stay, plan.terms()) is some(objection) { fail objection }
+  plan = Plan {
+    ..plan,
+    agreed: (plan.agreed + [stay]).sorted_by(it => it.from),
+    divided_around: if shown.stays.has(stay) { shown.terms.agreed } else { none },
+  }
+}
+
+pub fn agree_all(edit plan: Plan, shown: Division) {
+  require is_for(shown, plan)
+  claim every stay: Stay { plan.agreed.has(stay) == shown.stays.has(stay) }
+  claim is_same_but_for_stays(plan, old plan)
+  claim identical(plan, old plan) or leads_to(plan, shown)
+
+  if shown.stays.all(stay => plan.agreed.has(stay)) { return }
+  plan = Plan {
+    ..plan,
+    agreed: shown.stays.sorted_by(it => it.from),
+    divided_around: shown.terms.agreed,
+  }
+}
+
+pub fn release(edit plan: Plan, stays: [Stay]) {
+  claim plan.agreed == (old plan).agreed.filter(stay => not stays.has(stay))
+  claim is_same_but_for_stays(plan, old plan)
+
+  // Nothing is left over from the stays that were once agreed.
+  claim if plan.agreed.is_empty() { plan.divided_around is none }
+
+  agreed = plan.agreed.filter(stay => not stays.has(stay))
+  var divided_around = copy plan.divided_around
+  if divided_around is some(around)
+      and (around.size >= agreed.size or around.any(it => stays.has(it))) {
+    divided_around = none
+  }
+
+  plan = Plan { ..plan, agreed, divided_around }
+}
+
+// The search is given just what it was given for `shown`, which has every agreed stay.
+spec fn leads_to(plan: Plan, shown: Division) -> Bool {
+  first_terms(plan) == shown.terms and every stay in plan.agreed { shown.stays.has(stay) }
+}
+
+spec fn is_same_but_for_stays(a: Plan, b: Plan) -> Bool {
+  a.cabin == b.cabin
+    and a.year == b.year
+    and a.lengths == b.lengths
+    and a.households == b.households
+}
