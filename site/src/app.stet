@@ -8,6 +8,7 @@ import ./views/calendar { Calendar }
 import ./views/easel { Easel }
 import ./views/envy_table { Envy }
 import ./views/masthead { Masthead }
+import ./views/release_dialog { ReleaseDialog }
 import ./views/replay { Replay }
 import ./views/sharing { LinkOpener }
 import ./views/sidebar { Sidebar }
@@ -65,6 +66,7 @@ view Page() {
       </main>
     </div>
     <LinkOpener/>
+    if family.proposal is some(proposal) { <ReleaseDialog proposal={proposal}/> }
     <toasts.ToastList/>
     <tooltips.Tooltips/>
   </div>

@@ -22,7 +22,9 @@ pub fn one_fortnight() -> Plan {
 }
 
 // The same, with 10 to 19 July agreed for Ann.
-pub fn ann_has_booked() -> Plan { Plan { ..one_fortnight(), agreed: [stay_of(0, days(7, 10, 19))] } }
+pub fn ann_has_booked() -> Plan {
+  Plan { ..one_fortnight(), agreed: [stay_of(0, days(7, 10, 19))] }
+}
 
 // Ann and Bo long for the same two nights of Easter, which can't be split. Ann's wishes weigh 14
 // and Bo's 12, so it's fairer for Bo to have them, and Ann is left with 4 out of 14.
@@ -72,3 +74,5 @@ pub fn open_with(plan: Plan) -> BrowserTab {
   tab.store(:unsent, "plan", json.encode(plan))
   tab
 }
+
+pub fn saved_in(tab: BrowserTab) -> Plan { json.decode<Plan>(tab.stored(:unsent, "plan") else "") }

@@ -107,6 +107,28 @@ pub fn release(edit plan: Plan, stays: [Stay]) {
   plan = Plan { ..plan, agreed, divided_around }
 }
 
+// The agreed stays that a change to a plan has released. A household is known by its color, which
+// it keeps when it's renamed or another is removed.
+pub fn released_by(before: Plan, after: Plan) -> List<Stay> {
+  claim every stay in result { before.agreed.has(stay) }
+  claim every stay in before.agreed {
+    result.has(stay) == not any kept in after.agreed {
+      kept.from == stay.from
+        and kept.to == stay.to
+        and after.households[kept.household].color == before.households[stay.household].color
+    }
+  }
+
+  before.agreed.filter(stay => {
+    color = before.households[stay.household].color
+    not after.agreed.any(
+      kept => kept.from == stay.from
+        and kept.to == stay.to
+        and after.households[kept.household].color == color
+    )
+  })
+}
+
 // The search is given just what it was given for `shown`, which has every agreed stay.
 spec fn leads_to(plan: Plan, shown: Division) -> Bool {
   first_terms(plan) == shown.terms and every stay in plan.agreed { shown.stays.has(stay) }

@@ -47,7 +47,9 @@ pub fn Trading.step(edit self) -> Bool {
 pub fn Trading.step_toward(edit self, terms: Terms) -> Bool {
   claim @made.terms == old @made.terms or @made.terms == terms
   claim if not result { leaves_out_fewest(@made) }
-  claim if not result { every stay in terms.agreed { @made.stays.has(stay) } }
+  claim if not result {
+    every stay in terms.agreed { @made.stays.has(stay) }
+  }
 
   // A search that has arrived at them all is never begun again.
   claim if (old @made).has_all(terms.agreed) { @made.terms == old @made.terms }

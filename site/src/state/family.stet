@@ -4,6 +4,7 @@ import locale
 import storage
 import extra/undo
 import widgets/toasts
+import ../rules/agreed { released_by }
 import ../rules/dates { Year }
 import ../rules/example { example_cabin, example_plan }
 import ../rules/plans { Color, Name, Plan, name_from }
@@ -71,21 +72,53 @@ fn begin_step() -> Bool {
   true
 }
 
-// Makes a change as one step, and saves it. If it fails, nothing changes. Returns false if the
-// change wasn't made because this tab was behind.
-pub fn change<E>(make_change: fn(edit Plan) fails E) -> ignorable Bool fails E {
+// A change that would release agreed stays, and that waits to hear whether it may.
+pub data Proposal { before: Plan, after: Plan, notice: Text? }
+
+pub var proposal: Proposal? = none
+
+// Makes a change as one step, saves it and shows the notice, or asks first if it would release an
+// agreed stay. If it fails, nothing changes. Returns false if it was dropped because this tab was
+// behind.
+pub fn change<E>(make_change: fn(edit Plan) fails E, notice: Text? = none) -> ignorable Bool
+    fails E {
   if not begin_step() { return false }
   var next = copy @plan
   make_change(edit next)
-  if next != @plan {
-    @history.record(@plan)
-    @saved.set(next)
+  if released_by(@plan, next).is_empty() {
+    save_step(next, notice)
+  } else {
+    @proposal = Proposal { before: @plan, after: next, notice }
   }
 
   true
 }
 
-pub fn replace_with(other: Plan) -> ignorable Bool { change(plan => plan = other) }
+pub fn accept_proposal() {
+  accepted = @proposal.take() else return
+  if not begin_step() { return }
+  if @plan == accepted.before {
+    save_step(accepted.after, accepted.notice)
+  } else {
+    toasts.show(try_again)
+  }
+}
+
+pub fn drop_proposal() { @proposal = none }
+
+// This asks nothing, since whoever chooses another plan has chosen its agreed stays.
+pub fn replace_with(other: Plan) -> ignorable Bool {
+  if not begin_step() { return false }
+  save_step(other, none)
+  true
+}
+
+fn save_step(next: Plan, notice: Text?) {
+  if next == @plan { return }
+  @history.record(@plan)
+  @saved.set(next)
+  if notice is some(words) { toasts.show(words) }
+}
 
 pub fn step_back() {
   if not begin_step() { return }

@@ -1,11 +1,12 @@
 // The division that follows from the plan. It's worked out again whenever the wishes or the rules
-// change, a little at a time, so that painting stays smooth.
-import ../rules/division { Division }
+// change, or the stays that it's divided around, a little at a time, so that painting stays smooth.
+import ../rules/agreed
+import ../rules/division { Division, Terms }
 import ../rules/envy { Valuation, valuations }
 import ../rules/trading { Step, Trading }
 import ./family
 
-pub data Outcome { made: Division, seen: List<Valuation>, steps: List<Step> }
+pub data Outcome { first_terms: Terms, made: Division, seen: List<Valuation>, steps: List<Step> }
 
 // Says when the search has kept the page busy for long enough. It's a port because a test's clock
 // stands still while the page works, so that no test would otherwise see a division under way.
@@ -20,22 +21,35 @@ pub EveryFrame is Pace {
 }
 
 live terms = family.plan.terms()
+live first_terms = agreed.first_terms(family.plan)
 
 var latest: Outcome? = none
 
 // This is none until it has caught up, so that nobody sees or prints a calendar for other wishes.
-pub live current: Outcome? = if @latest?.made.terms == @terms { @latest } else { none }
+pub live current: Outcome? = if @is_up_to_date { @latest } else { none }
+
+// Whether the search would end where it last did, as it would once a stay is agreed as it's shown.
+live is_up_to_date = @latest is some(found)
+  and found.first_terms == @first_terms
+  and (found.made.terms == @terms
+    or (found.made.terms == @first_terms and found.made.has_all(@terms.agreed)))
 
 task divide {
-  restart on @terms
+  restart on @terms, @first_terms
 
-  var search = Trading(@terms)
+  if @is_up_to_date { return }
+  var search = Trading(@first_terms)
   var paused_at = Clock.monotonic()
-  while search.step() {
+  while search.step_toward(@terms) {
     if not Pace.should_pause(Clock.monotonic() - paused_at) { continue }
     await sleep(1ms)
     paused_at = Clock.monotonic()
   }
 
-  @latest = Outcome { made: search.made, seen: valuations(search.made), steps: search.steps }
+  @latest = Outcome {
+    first_terms: @first_terms,
+    made: search.made,
+    seen: valuations(search.made),
+    steps: search.steps,
+  }
 }

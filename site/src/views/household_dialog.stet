@@ -1,6 +1,5 @@
 // Adding, renaming and removing a household.
 import widgets/dialog
-import widgets/toasts
 import ../rules/plans { Name, Refusal }
 import ../state/family
 
@@ -26,10 +25,8 @@ pub view HouseholdDialog(subject: Subject, on.add: Int, on.close) {
   }
 
   fn remove(at: Int) {
-    name = copy family.plan.households[at].name
-    if not family.change(plan => plan.remove_household(at)) { return }
-    toasts.show("Removed {name}. Undo brings them back.")
-    on.close()
+    notice = "Removed {family.plan.households[at].name}. Undo brings them back."
+    if family.change(plan => plan.remove_household(at), notice: notice) { on.close() }
   }
 
   <dialog.Dialog aria-label={@title} on.close={on.close()}>

@@ -1,13 +1,11 @@
 // How the calendar came about, one pick or trade at a time.
 import icons { Icon }
-import ../rules/dates { Span }
-import ../rules/division { Stay }
 import ../rules/fairness { Move }
 import ../rules/plans { Plan }
 import ../rules/trading { Step }
 import ../rules/wishes { full_points }
 import ./replay_pictures { PointsChart, YearMap }
-import ./wording { names_of, span_dates }
+import ./wording { names_of, stay_nights }
 
 pub view Replay(plan: Plan, steps: List<Step>) {
   <header class="sheet-header">
@@ -120,7 +118,7 @@ fn told(plan: Plan, move: Move) -> Text {
     }
   }
 
-  given = "{nights_of(plan, taken)} went to {plan.households[taken.household].name}"
+  given = "{stay_nights(plan.year, taken)} went to {plan.households[taken.household].name}"
   var story = if givers.is_empty() {
     "{given}."
   } else {
@@ -128,12 +126,8 @@ fn told(plan: Plan, move: Move) -> Text {
   }
 
   for stay in move.moved_over() {
-    story.add(" {plan.households[stay.household].name} moved to {nights_of(plan, stay)}.")
+    story.add(" {plan.households[stay.household].name} moved to {stay_nights(plan.year, stay)}.")
   }
 
   story
-}
-
-fn nights_of(plan: Plan, stay: Stay) -> Text {
-  span_dates(plan.year, Span { from: stay.from, to: stay.to })
 }

@@ -16,6 +16,15 @@ pub fn span_dates(year: Year, span: Span) -> Text {
   written(year, span.from, if is_one_month { "%-d–" } else { "%-d %b – " }) + last
 }
 
+pub fn stay_nights(year: Year, stay: Stay) -> Text {
+  span_dates(year, Span { from: stay.from, to: stay.to })
+}
+
+// As in "Ann, 25–28 Mar".
+pub fn stay_name(plan: Plan, stay: Stay) -> Text {
+  "{plan.households[stay.household].name}, {stay_nights(plan.year, stay)}"
+}
+
 // A line for each part of a holiday, which says who has it.
 pub fn holiday_sharing(plan: Plan, made: Division, span: Span) -> List<Text> {
   var lines = List<Text>(), from = span.from

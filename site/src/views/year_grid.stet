@@ -2,6 +2,7 @@
 import page
 import ../rules/dates { Span, Year, holiday_on, months, nights_in, weekday_of, written }
 import ../rules/plans { Plan }
+import ../state/family
 import ../state/outcome
 import ../state/painting
 
@@ -55,6 +56,8 @@ pub view YearGrid(plan: Plan, painter: Int) {
     on.pointermove={extend(event)}
     on.pointerup={finish(event)}
     on.pointercancel={@stroke = none}
+    // A tap's click comes after it has painted, and would answer a question that's now under it.
+    on.touchend={if family.proposal is not none { event.prevent_default() }}
     on.keydown.escape={@stroke = none}
   >
     for index, month in months(plan.year) key index {
