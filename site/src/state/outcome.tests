@@ -1,5 +1,6 @@
 import test_tabs { BrowserTab, css, wait }
-import ../families { ann_and_bo, open_with }
+import ../rules/plans
+import ../families { ann_and_bo, ann_has_booked, open_with }
 
 // A device so slow that the search pauses after every step.
 data EveryStep {}
@@ -48,6 +49,30 @@ test "a change in the middle of a search gives the calendar for the latest plan"
   tab.type("Longest stay", "4 nights")
   wait(1s)
   expect stays(tab) == ["Tue 29 Jun → Sat 3 Jul 4 nights", "Wed 29 Dec → Sat 1 Jan 3 nights"]
+}
+
+test "a stay is agreed from the keyboard without a wait, since nothing has to be divided again" {
+  tab = open_divided("Calendar")
+  tab.press_in("Agree Bo, 26–27 Mar", "enter")
+  expect tab.is_focused("Release Bo, 26–27 Mar") and not tab.is_visible("Dividing the year…")
+}
+
+test "after a release, the keyboard goes on from the same list once the year is divided again" {
+  tab = open_with(ann_has_booked())
+  tab.click("Calendar")
+  wait(1s)
+  tab.press_in("Release Ann, 10–19 Jul", "space")
+  expect tab.is_visible("Dividing the year…")
+  wait(1s)
+  expect tab.is_focused(css(".stay-lists .color-lake"))
+}
+
+test "a plan that wrongly expects the search to find its agreed stay never shows without it" {
+  tab = open_with(plans.Plan { ..ann_has_booked(), divided_around: some([]) })
+  tab.click("Calendar")
+  booked: List<Text> = ["Sat 10 Jul → Tue 20 Jul 10 nights", "Tue 20 Jul → Sat 24 Jul 4 nights"]
+  always(() => stays(tab) == [] or stays(tab) == booked, () => wait(1s))
+  expect stays(tab) == booked
 }
 
 expect EveryFrame {}.should_pause(16ms) and not EveryFrame {}.should_pause(1ms)

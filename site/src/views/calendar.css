@@ -5,7 +5,7 @@
 .planner-month h3 { grid-column: 1 / -1; font-size: 1rem }
 .planner-month h3 + .planner-night { grid-column-start: calc(var(--offset) + 1) }
 
-.planner-night { height: 2.9rem; display: grid; grid-template: 1.05rem 1.6rem / minmax(0, 1fr) }
+.planner-night { position: relative; height: 2.9rem; display: grid; grid-template: 1.05rem 1.6rem / minmax(0, 1fr) }
 .weekend { background: var(--wash) }
 .date { font-size: .66rem; line-height: 1.1rem; text-align: center; color: var(--muted-foreground) }
 .holiday .date { color: var(--festive); font-weight: 700; text-decoration: underline }
@@ -19,6 +19,20 @@
   padding: 0 1px 0 4px; overflow: hidden; align-content: safe center; pointer-events: none;
   color: white; font-size: .62rem; line-height: .78rem; font-weight: 600;
 }
+
+/* An agreed stay's frame takes in its dates. It's a border, so it prints even if backgrounds don't. */
+.planner-night:has(.bar) { cursor: pointer }
+.planner-night.agreed::after {
+  content: ""; position: absolute; z-index: 1; inset: 0 0 auto; height: 2.7rem;
+  border: solid var(--foreground); border-width: 2px 0; pointer-events: none;
+}
+.planner-night.agreed:has(.first)::after { border-left-width: 2px; border-top-left-radius: 6px; border-bottom-left-radius: 6px }
+.planner-night.agreed:has(.last)::after { border-right-width: 2px; border-top-right-radius: 6px; border-bottom-right-radius: 6px }
+.agreed .date { display: flex; justify-content: center; align-items: center; padding-top: 2px }
+.agreed .date:has(svg) { justify-content: start; padding-left: 3px }
+.agreed .date :global(svg) { flex: none; width: .6rem; height: .6rem; stroke-width: 3; color: var(--foreground) }
+
+.key { display: flex; align-items: center; gap: .5rem; margin-block: -.4rem; font-size: .8rem; color: var(--muted-foreground) }
 
 @container (width > 46rem) {
   .planner { display: block }
@@ -43,14 +57,17 @@
 .stay-lists p { padding-bottom: .4rem; border-bottom: 2px solid var(--household); font-size: .8rem }
 .stay-lists ul { margin: 0; padding: 0; list-style: none }
 .stay-lists li {
-  display: flex; justify-content: space-between; align-items: baseline; gap: .25rem;
-  margin: 0; padding: .25rem 0; border-bottom: 1px solid var(--border); font-size: .8rem;
+  display: grid; grid-template-columns: 1fr auto; align-items: center; gap: 0 .25rem;
+  margin: 0; padding: .2rem 0; border-bottom: 1px solid var(--border); font-size: .8rem; line-height: 1.25;
 }
-.stay-lists small { font-size: .72rem; white-space: nowrap; color: var(--muted-foreground) }
+.stay-lists li.agreed { font-weight: 600 }
+.stay-lists small { grid-area: 2 / 1; font-weight: 400; font-size: .72rem; white-space: nowrap; color: var(--muted-foreground) }
 
 @media print {
   .planner-night { height: 2.75rem }
+  .key { margin-block: -.25rem }
   .holidays { break-before: page }
   .stay-lists section { break-inside: avoid }
-  .stay-lists li { padding: .05rem 0 }
+  .stay-lists li { display: flex; padding: .05rem 0; line-height: inherit }
+  .stay-lists small { margin-left: auto }
 }

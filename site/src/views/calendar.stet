@@ -1,23 +1,36 @@
 // The result, laid out as a wall planner to print and pin up in the cabin.
 import icons { Icon }
-import ../rules/dates { Holiday, Span, holiday_on, months, weekday_of, written }
+import ../rules/dates { Holiday, Span, date_of, holiday_on, months, weekday_of, written }
 import ../rules/division { Division, Stay }
 import ../rules/plans { Plan }
+import ./agreeing { AgreeButtons, Padlock, StayDialog }
 import ./wording { holiday_sharing, span_dates, stay_dates }
 
 // A month that starts on a Sunday needs six empty columns, and then one for each of its nights.
 const columns = 37
 
 pub view Calendar(plan: Plan, made: Division) {
+  var opened: Stay? = none
+
   <header class="sheet-header">
     <hgroup>
       <h2>"{plan.cabin}, {plan.year}"</h2>
       <p>"Each date is a night at the cabin. You leave on the morning after your last one."</p>
     </hgroup>
     <div class="row no-print">
+      <AgreeButtons plan={plan} made={made}/>
       <button class="primary" on.click={Window.print()}><Icon name={icons.printer}/>"Print"</button>
     </div>
   </header>
+  <p class="key" class.no-print={plan.agreed.is_empty()}>
+    <span class="agreed-key"><Icon name={icons.lock}/></span>
+    <span>
+      "A padlock and a frame mark an agreed stay, which won't move. Other stays may. "
+      <span class="no-print">
+        "To agree or release one, choose its bar, or its padlock in the lists."
+      </span>
+    </span>
+  </p>
   <div class="planner">
     <div class="planner-weekdays" aria-hidden="true">
       for column in 0..columns {
@@ -25,9 +38,12 @@ pub view Calendar(plan: Plan, made: Division) {
       }
     </div>
     for month in months(plan.year) key month.from {
-      <PlannerMonth plan={plan} made={made} month={month}/>
+      <PlannerMonth plan={plan} made={made} month={month} on.open={@opened = value}/>
     }
   </div>
+  if @opened is some(stay) and made.stays.has(stay) {
+    <StayDialog plan={plan} made={made} stay={stay} on.close={@opened = none}/>
+  }
   <dl class="holidays">
     for holiday in Holiday.all {
       span = holiday.span(plan.year)
@@ -39,27 +55,43 @@ pub view Calendar(plan: Plan, made: Division) {
   </dl>
   <div class="stay-lists">
     for at, household in plan.households {
-      <section class="color-{household.color.name}">
+      <section id="stays-{at}" class="color-{household.color.name}" tabindex="-1">
         <h3><span class="dot"></span>{household.name}</h3>
-        <StayList plan={plan} stays={made.stays_of(at)}/>
+        <StayList plan={plan} made={made} stays={made.stays_of(at)}/>
       </section>
     }
   </div>
 }
 
-view PlannerMonth(plan: Plan, made: Division, month: Span) {
-  <section class="planner-month" style.--offset={weekday_of(plan.year, month.from)}>
+view PlannerMonth(plan: Plan, made: Division, month: Span, on.open: Stay) {
+  <section
+    id="planner-{date_of(plan.year, month.from).month}"
+    class="planner-month"
+    tabindex="-1"
+    style.--offset={weekday_of(plan.year, month.from)}
+  >
     <h3>{written(plan.year, month.from, "%b")}</h3>
     for night in month.from..month.to {
       weekday = weekday_of(plan.year, night)
+      held = made.stay_on(night)
+      is_agreed = held is some(stay) and plan.agreed.has(stay)
       <div
         class="planner-night"
+        class.agreed={is_agreed}
         class.weekend={weekday >= 5}
         class.holiday={holiday_on(plan.year, night) is not none}
         data-night={night}
+        // The keyboard has the padlocks in the lists.
+        role="presentation"
+        on.click={if held is some(stay) { on.open(stay) }}
       >
-        <span class="date">"{night - month.from + 1}"</span>
-        if made.stay_on(night) is some(stay) {
+        <span class="date">
+          if is_agreed and (night == month.from or night == held?.from) {
+            <Icon name={icons.lock}/>
+          }
+          "{night - month.from + 1}"
+        </span>
+        if held is some(stay) {
           <Bar plan={plan} stay={stay} night={night} month={month}/>
         }
       </div>
@@ -72,12 +104,13 @@ view PlannerMonth(plan: Plan, made: Division, month: Span) {
 view Bar(plan: Plan, stay: Stay, night: Int, month: Span) {
   household = plan.households.get(stay.household) else return
   left_in_month = min(stay.to, month.to) - night
+  note = if plan.agreed.has(stay) { ", agreed" } else { "" }
 
   <span
     class="bar color-{household.color.name}"
     class.first={night == stay.from}
     class.last={night == stay.to - 1}
-    data-tip="{household.name}: {stay_dates(plan.year, stay)}"
+    data-tip="{household.name}: {stay_dates(plan.year, stay)}{note}"
   >
     if night == max(stay.from, month.from) {
       <b
@@ -90,7 +123,7 @@ view Bar(plan: Plan, stay: Stay, night: Int, month: Span) {
   </span>
 }
 
-view StayList(plan: Plan, stays: List<Stay>) {
+view StayList(plan: Plan, made: Division, stays: List<Stay>) {
   if stays.is_empty() {
     <p class="muted">"No stays this year."</p>
     return
@@ -101,9 +134,10 @@ view StayList(plan: Plan, stays: List<Stay>) {
   </p>
   <ul>
     for stay in stays key stay.from {
-      <li>
+      <li class.agreed={plan.agreed.has(stay)}>
         <span>"{stay_dates(plan.year, stay)} "</span>
         <small>{stay.nights().with_noun("night", "nights")}</small>
+        <Padlock plan={plan} made={made} stay={stay}/>
       </li>
     }
   </ul>

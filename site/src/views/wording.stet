@@ -32,7 +32,8 @@ pub fn holiday_sharing(plan: Plan, made: Division, span: Span) -> List<Text> {
     stay = made.stay_on(from)
     if to < span.to and made.stay_on(to) == stay { continue }
     holder = if stay is some(held) { "{plan.households[held.household].name}" } else { "free" }
-    lines.push("{span_dates(plan.year, Span { from, to })}: {holder}")
+    note = if stay is some(held) and plan.agreed.has(held) { " (agreed)" } else { "" }
+    lines.push("{span_dates(plan.year, Span { from, to })}: {holder}{note}")
     from = to
   }
 

@@ -1,0 +1,97 @@
+// The controls in Calendar that agree stays and release them.
+import icons { Icon }
+import page
+import widgets/dialog
+import ../rules/dates { date_of }
+import ../rules/division { Division, Stay }
+import ../rules/plans { Plan }
+import ../state/agreeing
+import ../state/family
+import ../state/outcome
+import ./wording { stay_dates, stay_name }
+
+// The calendar is taken away while the year is divided again, and the focus goes with it. This
+// brings it back, to the first of these elements that's there.
+action keep_place(ids: List<HtmlName>) {
+  restart if running
+
+  if outcome.current is not none { return }
+  await until outcome.current is not none
+  await next_draw()
+  if ids.first_where(id => page.exists(page.id_selector(id))) is some(id) { Window.focus(id) }
+}
+
+fn toggle(stay: Stay, shown: Division) {
+  if family.plan.agreed.has(stay) {
+    agreeing.release([stay])
+  } else {
+    agreeing.agree(stay, shown) catch _ { panic("a stay on the calendar can always be agreed") }
+  }
+}
+
+pub view AgreeButtons(plan: Plan, made: Division) {
+  <button disabled={plan.agreed.size == made.stays.size} on.click={agreeing.agree_all(made)}>
+    "Agree all"
+  </button>
+  <button
+    disabled={plan.agreed.is_empty()}
+    on.click={
+      agreeing.release(plan.agreed)
+      keep_place(["agree-a-stay"])
+    }
+  >
+    "Release all"
+  </button>
+}
+
+// A stay's mark in a list, which is also the button that agrees it or releases it.
+pub view Padlock(plan: Plan, made: Division, stay: Stay) {
+  live is_agreed = plan.agreed.has(stay)
+  live verb = if @is_agreed { "Release" } else { "Agree" }
+  live id: HtmlName = "stay-{stay.household}-{stay.from}"
+
+  <button
+    id={@id}
+    class="plain padlock"
+    class.agreed={@is_agreed}
+    aria-label="{@verb} {stay_name(plan, stay)}"
+    data-tip="{@verb} this stay"
+    on.click={
+      toggle(stay, made)
+      keep_place([@id, "stays-{stay.household}"])
+    }
+  >
+    <Icon name={if @is_agreed { icons.lock } else { icons.lock_open }}/>
+  </button>
+}
+
+// What a click on a bar opens. A bar is small, so one slip of a finger mustn't release its stay.
+pub view StayDialog(plan: Plan, made: Division, stay: Stay, on.close) {
+  is_agreed = plan.agreed.has(stay)
+
+  <dialog.Dialog aria-label={stay_name(plan, stay)} on.close={on.close()}>
+    <form
+      on.submit={
+        toggle(stay, made)
+        keep_place(["planner-{date_of(plan.year, stay.from).month}"])
+        on.close()
+      }
+    >
+      <h2>{plan.households[stay.household].name}</h2>
+      <p>"{stay_dates(plan.year, stay)}, {stay.nights().with_noun("night", "nights")}"</p>
+      <p class="muted">
+        if is_agreed {
+          "This stay is agreed. If you release it, it and other stays may move."
+        } else {
+          "This stay may move when anyone's wishes change. Once it's agreed, it won't."
+        }
+      </p>
+      <footer>
+        <button type="button" on.click={on.close()}>"Cancel"</button>
+        <button class="primary" autofocus>
+          if is_agreed { "Release" } else { "Agree" }
+        </button>
+      </footer>
+    </form>
+  </dialog.Dialog>
+}

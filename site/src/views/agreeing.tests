@@ -1,0 +1,104 @@
+import json
+import test_tabs { BrowserTab, css, open_blank_tab, open_tab }
+import ../families { ann_has_booked, days, one_fortnight, open_with, saved_in, stay_of }
+import ../rules/example { example_plan }
+import ../rules/links { write_link }
+
+with test_tabs
+
+fn open_calendar(plan: Plan) -> BrowserTab {
+  tab = open_with(plan)
+  tab.click("Calendar")
+  tab
+}
+
+fn stays(tab: BrowserTab) -> List<Text> { tab.texts(css(".stay-lists section")) }
+
+fn agreed(tab: BrowserTab) -> List<Text> { tab.texts(css(".stay-lists li.agreed span")) }
+
+test "agreeing a stay of the example moves none, after a reload or in a link, and nor does Agree all" {
+  set_time_limit(120s)
+  tab = open_calendar(example_plan(2027))
+  before = stays(tab)
+  expect tab.count(css(".stay-lists li")) == 63
+  tab.click("Agree Astrid & Jon, 5–14 Jul")
+  expect stays(tab) == before and agreed(tab) == ["Mon 5 Jul → Thu 15 Jul"]
+
+  tab.reload()
+  cousin = open_tab("/#plan={write_link(saved_in(tab))}", browser: "phone")
+  for it in [tab, cousin] {
+    it.press_in("Calendar", "enter")
+    expect stays(it) == before and agreed(it) == ["Mon 5 Jul → Thu 15 Jul"]
+  }
+
+  tab.click("Agree all")
+  expect stays(tab) == before and agreed(tab).size == 63 and tab.is_disabled("Agree all")
+  others = agreed(tab).filter(stay => stay != "Tue 4 May → Fri 14 May")
+  for target in ["Paint for Cousin Pim", "Impossible", css("#night-123")] { tab.click(target) }
+  expect tab.texts(css(".misfits li")) == ["Cousin Pim, 4–13 May"]
+  for label in ["Release and go on", "Calendar"] { tab.click(label) }
+  expect agreed(tab) == others and others.size == 62
+}
+
+test "Agree all and Release all are each one step of Undo" {
+  tab = open_calendar(one_fortnight())
+  expect tab.is_disabled("Release all")
+  for label in ["Agree all", "Release all"] { tab.click(label) }
+  expect saved_in(tab) == one_fortnight() and agreed(tab) == []
+  tab.click("Undo")
+  expect agreed(tab).size == 3
+  tab.click("Undo")
+  expect agreed(tab) == [] and tab.is_disabled("Undo")
+}
+
+test "an agreed stay is marked on just its own nights, and in print the mark is explained" {
+  plan = Plan {
+    ..ann_has_booked(),
+    agreed: ann_has_booked().agreed + [stay_of(1, days(12, 30, 31))],
+  }
+
+  tab = open_calendar(plan)
+  tab.set_printing(each(false, true))
+  expect tab.texts(css(".planner-night.agreed .date")).join(" ")
+    == "10 11 12 13 14 15 16 17 18 19 30 31"
+  expect tab.texts(css(".date:has(svg)")) == ["10", "30"]
+  expect tab.texts(css(".holidays dd")).last() == "30–31 Dec: Bo (agreed)"
+  expect tab.has_text(css(".key"), "A padlock and a frame mark an agreed stay")
+  expect tab.count(css(".padlock.agreed")) == 2
+}
+
+test "on paper only an agreed stay has a padlock, and a calendar with none has no key" {
+  tab = open_calendar(ann_has_booked())
+  (anns, bos) = (css(".color-lake .padlock"), css(".color-pine .padlock"))
+  expect tab.is_visible(bos)
+  tab.set_printing(true)
+  expect tab.is_visible(anns) and not tab.is_visible(bos) and tab.is_visible(css(".agreed-key"))
+  tab.store(:unsent, "plan", json.encode(one_fortnight()))
+  expect not tab.is_visible(css(".agreed-key"))
+}
+
+test "a finger agrees and releases a stay, by its bar or by its padlock" {
+  set_time_limit(120s)
+  tab = open_blank_tab()
+  tab.add_touch_screen()
+  tab.resize(390, 844)
+  tab.visit("/")
+  tab.store(:unsent, "plan", json.encode(ann_has_booked()))
+  for target in ["Calendar", css("[data-night='201'] .bar"), "Agree"] { tab.tap(target) }
+  expect agreed(tab) == ["Sat 10 Jul → Tue 20 Jul", "Tue 20 Jul → Sat 24 Jul"]
+  for target in ["Release Bo, 20–23 Jul", css("[data-night='195'] .bar"), "Cancel"] {
+    tab.tap(target)
+  }
+
+  expect saved_in(tab) == ann_has_booked()
+  for target in [css("[data-night='195'] .bar"), "Release"] { tab.tap(target) }
+  expect saved_in(tab) == one_fortnight()
+}
+
+test "a tab that has fallen behind neither agrees nor releases anything" {
+  tab = open_calendar(ann_has_booked())
+  newer = Plan { ..ann_has_booked(), agreed: [stay_of(0, days(7, 12, 21))] }
+  tab.store(:unsent, "plan", json.encode(newer), is_heard: false)
+  tab.click(each("Agree Bo, 20–23 Jul", "Release Ann, 10–19 Jul", "Agree all", "Release all"))
+  expect saved_in(tab) == newer and agreed(tab) == ["Mon 12 Jul → Thu 22 Jul"]
+}
