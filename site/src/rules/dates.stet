@@ -20,6 +20,11 @@ pub fn night_of(year: Year, month: Int, day: Int) -> Int {
   (Date.of(year, month, day) else panic("there's no such date")).day_of_year() - 1
 }
 
+// A date in another year gives a night that's before the first or after the last.
+pub fn night_on(year: Year, date: Date) -> Int {
+  Int(date.day_number()) - date_of(year, 0).day_number()
+}
+
 pub fn date_of(year: Year, night: Int) -> Date {
   Date.from_day_number(Date { year, month: 1, day: 1 }.day_number() + night)
 }

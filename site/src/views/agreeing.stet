@@ -8,6 +8,7 @@ import ../rules/plans { Plan }
 import ../state/agreeing
 import ../state/family
 import ../state/outcome
+import ./new_stay_dialog { NewStayDialog }
 import ./wording { stay_dates, stay_name }
 
 // The calendar is taken away while the year is divided again, and the focus goes with it. This
@@ -30,6 +31,9 @@ fn toggle(stay: Stay, shown: Division) {
 }
 
 pub view AgreeButtons(plan: Plan, made: Division) {
+  var is_asking = false
+
+  <button id="agree-a-stay" on.click={@is_asking = true}>"Agree a stay"</button>
   <button disabled={plan.agreed.size == made.stays.size} on.click={agreeing.agree_all(made)}>
     "Agree all"
   </button>
@@ -42,6 +46,17 @@ pub view AgreeButtons(plan: Plan, made: Division) {
   >
     "Release all"
   </button>
+  if @is_asking {
+    <NewStayDialog
+      plan={plan}
+      made={made}
+      on.agree={
+        @is_asking = false
+        keep_place(["agree-a-stay"])
+      }
+      on.close={@is_asking = false}
+    />
+  }
 }
 
 // A stay's mark in a list, which is also the button that agrees it or releases it.

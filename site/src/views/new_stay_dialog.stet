@@ -1,0 +1,87 @@
+// Agreeing a stay by its dates, whether or not the calendar has it.
+import time { Date }
+import widgets/dialog
+import ../rules/agreed { Objection }
+import ../rules/dates { date_of, night_on, nights_in, written }
+import ../rules/division { Division, Stay }
+import ../rules/plans { Plan }
+import ../state/agreeing
+import ../state/family
+import ./wording { stay_nights }
+
+pub view NewStayDialog(plan: Plan, made: Division, on.agree, on.close) {
+  // The household is kept by its color, since another tab may move it while the dialog is open.
+  var color = family.plan.households[family.chosen].color
+  var first: Date? = none
+  var last: Date? = none
+  var refusal: Text? = none
+
+  fn agree() {
+    (some(household), some(first_date), some(last_date)) = (
+      plan.households.find_where(it => it.color == @color),
+      @first,
+      @last,
+    ) else {
+      @refusal = "Choose a household, and its first and last night."
+      return
+    }
+
+    stay = Stay {
+      household,
+      from: night_on(plan.year, first_date),
+      to: night_on(plan.year, last_date) + 1,
+    }
+
+    is_agreed = agreeing.agree(stay, made) catch objection {
+      @refusal = reason(plan, stay, objection)
+      return
+    }
+
+    if is_agreed { on.agree() }
+  }
+
+  (earliest, latest) = (date_of(plan.year, 0), date_of(plan.year, nights_in(plan.year) - 1))
+
+  <dialog.Dialog aria-label="Agree a stay" on.close={on.close()}>
+    // The limits make a date picker open in the right year. The page gives its own reasons.
+    <form novalidate on.submit={agree()}>
+      <h2>"Agree a stay"</h2>
+      <p class="muted">"Its nights needn't be painted. Stays that aren't agreed will make way."</p>
+      <label>
+        "Household"
+        <select autofocus value={edit @color}>
+          for household in plan.households {
+            <option value={household.color.name}>{household.name}</option>
+          }
+        </select>
+      </label>
+      <label>
+        "First night" <input type="date" min="{earliest}" max="{latest}" value={edit @first}/>
+      </label>
+      <label>
+        "Last night" <input type="date" min="{earliest}" max="{latest}" value={edit @last}/>
+      </label>
+      if @refusal is some(why) { <p class="danger" role="alert">{why}</p> }
+      <footer>
+        <button type="button" on.click={on.close()}>"Cancel"</button>
+        <button class="primary">"Agree"</button>
+      </footer>
+    </form>
+  </dialog.Dialog>
+}
+
+fn reason(plan: Plan, stay: Stay, objection: Objection) -> Text {
+  name = plan.households[stay.household].name
+  length = "That's {stay.nights().with_noun("night", "nights")}"
+  match objection {
+    :backward => "The last night can't be before the first."
+    :outside_the_year => "All of a stay's nights have to be in {plan.year}."
+    :too_short => "{length}, and the shortest stay is {plan.lengths.shortest}."
+    :too_long => "{length}, and the longest stay is {plan.lengths.longest}."
+    :impossible_night(night) => "{name} marked {written(plan.year, night, "%-d %B")} impossible."
+    :already_agreed => "That stay is already agreed."
+    :shares_a_night(other) => "That shares a night with {stay_nights(plan.year, other)}, which is agreed for {plan.households[other.household].name}."
+    :back_to_back(other) =>
+      "That's back to back with {stay_nights(plan.year, other)}, which is also agreed for {name}."
+  }
+}
