@@ -13,14 +13,24 @@ import ./room { make_room }
 // would go on for minutes, gaining crumbs.
 pub const most_trades = 300
 
-// The stays and each household's points are as they stood after the moves.
+// The stays and each household's points are as they stood after the moves. A first step with no
+// moves has the agreed stays.
 pub data Step { moves: List<Move>, stays: List<Stay>, points: List<Int> }
 
 pub fn Step.is_trade(self) -> Bool { @moves.any(move => not move.is_pick()) }
 
 pub type Trading { pub readonly made: Division, pub readonly steps: List<Step> }
 
-pub fn Trading.new(take terms: Terms) -> Trading { Trading { made: Division(terms), steps: [] } }
+pub fn Trading.new(take terms: Terms) -> Trading {
+  claim result.made.terms == terms and (result.steps.last()?.stays else []) == result.made.stays
+
+  made = Division(terms)
+  Trading { made, steps: if made.stays.is_empty() { [] } else { [step_to(made, [])] } }
+}
+
+fn step_to(made: Division, take moves: List<Move>) -> Step {
+  Step { moves, stays: made.stays, points: valuations(made).map(seen => seen.own) }
+}
 
 // Makes one pick or trade, and returns false if there's none that helps. That has to happen in the
 // end, since each division is fairer than all of those before it.
@@ -38,7 +48,7 @@ pub fn Trading.step(edit self) -> Bool {
 
   moves = next_moves(@made, @steps.count(it => it.is_trade()) < most_trades) else return false
   @made = traded(@made, moves) else panic("the search proposed a trade that isn't allowed")
-  @steps.push(Step { moves, stays: @made.stays, points: valuations(@made).map(seen => seen.own) })
+  @steps.push(step_to(@made, moves))
   true
 }
 

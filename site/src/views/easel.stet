@@ -32,6 +32,10 @@ pub view Easel(plan: Plan, painter: Int) {
   <p class="legend color-{household.color.name}">
     <span><i class="yours"></i>"Yours, as things stand"</span>
     <span><i class="wanted"></i>"Another household longs for it"</span>
+    <span>
+      <i class="agreed-key"><Icon name={icons.lock}/></i>
+      "Agreed, for the household of the padlock's color"
+    </span>
     <span><b>"24"</b>"A holiday"</span>
   </p>
 }

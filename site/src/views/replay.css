@@ -10,3 +10,4 @@
 .scores { display: flex; flex-wrap: wrap; justify-content: center; gap: .4rem 1.75rem; margin: 0; padding: 0; list-style: none }
 .scores li { display: flex; align-items: center; gap: .4rem; margin: 0 }
 .scores b { min-width: 2.2rem; font-variant-numeric: tabular-nums }
+.key { display: flex; justify-content: center; align-items: center; gap: .4rem; font-size: .8rem; color: var(--muted-foreground) }

@@ -12,6 +12,7 @@ pub view Replay(plan: Plan, steps: List<Step>) {
     <hgroup>
       <h2>"How the year was divided"</h2>
       <p class="summary">{summary(plan, steps)}</p>
+      if not plan.agreed.is_empty() { <p class="agreements">{agreements(plan, steps)}</p> }
     </hgroup>
   </header>
   if not steps.is_empty() { <Player plan={plan} steps={steps} key={steps.size}/> }
@@ -38,6 +39,9 @@ view Player(plan: Plan, steps: List<Step>) {
   }
 
   step = steps.get(@at) else return
+
+  // A stay that was agreed afterward is marked once it has reached its place for good.
+  agreed = plan.agreed.filter(stay => steps[@at..].all(later => later.stays.has(stay)))
 
   <div class="controls no-print">
     <button class="primary" on.click={if play.running { play.stop() } else { play() }}>
@@ -69,15 +73,18 @@ view Player(plan: Plan, steps: List<Step>) {
     </button>
   </div>
   <p class="story" role="status">
-    <small>
-      "Step {@at + 1} of {steps.size}: a {if step.is_trade() { "trade" } else { "pick" }}"
-    </small>
-    <span>{step.moves.map(move => told(plan, move)).join(" ")}</span>
+    <small>"Step {@at + 1} of {steps.size}: {kind_of(step)}"</small>
+    <span>{story_of(plan, step)}</span>
   </p>
   <div class="pictures">
-    <YearMap plan={plan} step={step}/>
+    <YearMap plan={plan} step={step} agreed={agreed}/>
     <PointsChart plan={plan} steps={steps} at={@at}/>
   </div>
+  if not plan.agreed.is_empty() {
+    <p class="key">
+      <Icon name={icons.lock}/>"A padlock marks an agreed stay, once it's in its place."
+    </p>
+  }
   <ul class="scores">
     for index, household in plan.households {
       points = step.points.get(index) else continue
@@ -90,14 +97,53 @@ view Player(plan: Plan, steps: List<Step>) {
 
 fn summary(plan: Plan, steps: [Step]) -> Text {
   last = steps.last() else return "No stay fits anyone's wishes yet, so there's nothing to divide."
+  if last.moves.is_empty() {
+    return "No other stay fits anyone's wishes around the agreed ones."
+  }
+
   picking = "The households took turns to pick free stays, the worst off first."
   first_trade = steps.find_where(step => step.is_trade())
     else return "{picking} No trade was found that would improve on that."
 
-  // The first step is always a pick, since there's nothing yet to trade.
+  // The first step is never a trade, since there's nothing yet to trade.
   (before, after) = (worst_points(plan, steps[first_trade - 1]), worst_points(plan, last))
   trades = steps.count(step => step.is_trade()).with_noun("trade", "trades")
   "{picking} That left the worst-off household with {before.with_noun("point", "points")}. After {trades}, the worst off has {after.with_commas()}."
+}
+
+fn agreements(plan: Plan, steps: [Step]) -> Text {
+  before = if steps.first() is some(first) and first.moves.is_empty() {
+    first.stays.size
+  } else {
+    0
+  }
+
+  after = plan.agreed.size - before
+  var sentences = List<Text>()
+  if before > 0 {
+    sentences.push("The year was divided around {before.with_noun("agreed stay", "agreed stays")}.")
+  }
+
+  if after > 0 {
+    sentences.push(
+      "{after.with_noun("stay was", "stays were")} agreed afterward, which changed nothing."
+    )
+  }
+
+  sentences.join(" ")
+}
+
+fn kind_of(step: Step) -> Str {
+  if step.moves.is_empty() { return "what was agreed" }
+  if step.is_trade() { "a trade" } else { "a pick" }
+}
+
+fn story_of(plan: Plan, step: Step) -> Text {
+  if step.moves.is_empty() {
+    return "The agreed stays were set down first, and no trade can touch them."
+  }
+
+  step.moves.map(move => told(plan, move)).join(" ")
 }
 
 fn worst_points(plan: Plan, step: Step) -> Int {

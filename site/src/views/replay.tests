@@ -1,5 +1,5 @@
 import test_tabs { BrowserTab, css, wait }
-import ../families { ann_and_bo, days, open_with }
+import ../families { ann_and_bo, ann_has_booked, days, open_with, stay_of }
 import ../rules/dates { Span }
 
 with test_tabs
@@ -91,4 +91,30 @@ test "a change of rules while it's playing shows the new division" {
 
 test "there's nothing to replay before anyone has painted" {
   expect open_replay(Plan("The Hut", 2027, ["Ann"])).has_text(css(".summary"), "nothing to divide")
+}
+
+test "an agreed stay is marked from the first step to the last, which is the calendar" {
+  tab = open_replay(ann_has_booked())
+  expect tab.texts(css(".agreements")) == ["The year was divided around 1 agreed stay."]
+  expect tab.texts(css(".story > *")) == ["Step 2 of 2: a pick", "20–23 Jul went to Bo."]
+  expect tab.texts(css(".scores li")) == ["Ann 714", "Bo 286"] and tab.count(css(".stay")) == 2
+  expect tab.attribute(css(".padlock"), "transform") == "translate({9 * 14 + 1} 4)"
+  tab.click("Previous step")
+  expect tab.texts(css(".story small")) == ["Step 1 of 2: what was agreed"]
+  expect tab.texts(css(".scores li")) == ["Ann 714", "Bo 0"] and tab.count(css(".padlock")) == 1
+}
+
+test "a stay that was agreed as it was shown leaves the steps alone, and is marked once it's there" {
+  tab = open_with(one_easter())
+  for label in ["Calendar", "Agree Ann, 27–28 Mar", "Trades"] { tab.click(label) }
+  expect tab.texts(css(".agreements")) == ["1 stay was agreed afterward, which changed nothing."]
+  expect tab.is_visible("Step 2 of 2: a trade") and tab.count(css(".padlock")) == 1
+  tab.click("Previous step")
+  expect tab.count(css(".padlock")) == 0
+}
+
+test "a calendar of nothing but agreed stays is still replayed" {
+  tab = open_replay(Plan { ..Plan("The Hut", 2027, ["Ann"]), agreed: [stay_of(0, days(11, 5, 6))] })
+  expect tab.has_text(css(".summary"), "No other stay fits")
+  expect tab.count(css(".stay")) == 1 and tab.count(css(".padlock")) == 1
 }

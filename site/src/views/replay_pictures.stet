@@ -1,5 +1,7 @@
 // The two drawings in the replay: who has each night, and how everyone's points have moved.
+import icons { Icon }
 import ../rules/dates { months, written }
+import ../rules/division { Stay }
 import ../rules/plans { Plan }
 import ../rules/trading { Step }
 import ../rules/wishes { full_points }
@@ -8,8 +10,9 @@ const left_margin = 38
 const night_width = 14
 const month_height = 25
 
-// A row for each month. The stays that have just been taken are outlined.
-pub view YearMap(plan: Plan, step: Step) {
+// A row for each month. The stays that have just been taken are outlined, and those in `agreed`
+// have a padlock.
+pub view YearMap(plan: Plan, step: Step, agreed: List<Stay>) {
   <svg viewBox="0 0 480 300" role="img" aria-label="Who has each night after this step">
     for row, month in months(plan.year) key row {
       <g transform="translate({left_margin} {row * month_height + 2})">
@@ -27,6 +30,11 @@ pub view YearMap(plan: Plan, step: Step) {
             height="20"
             rx="4"
           />
+          if agreed.has(stay) {
+            <g class="padlock" transform="translate({(from - month.from) * night_width + 1} 4)">
+              <Icon name={icons.lock}/>
+            </g>
+          }
         }
       </g>
     }

@@ -25,6 +25,15 @@ h3 button:hover { text-decoration: underline }
   border-radius: 50%; background: currentColor;
 }
 
+/* An agreed stay has a frame, as it does in the calendar, and a padlock in its household's color. */
+.agreed { position: absolute; z-index: 1; inset: -1px; border: solid var(--foreground); border-width: 2px 0; pointer-events: none }
+.agreed.first { border-left-width: 2px; border-top-left-radius: 6px; border-bottom-left-radius: 6px }
+.agreed.last { border-right-width: 2px; border-top-right-radius: 6px; border-bottom-right-radius: 6px }
+.agreed :global(svg) {
+  position: absolute; top: -4px; left: 0; width: .75rem; height: .75rem; padding: 1.5px;
+  border-radius: 3px; background: var(--household); color: white; stroke-width: 3;
+}
+
 @media (hover: hover) {
   .night:hover { box-shadow: inset 0 0 0 2px var(--foreground) }
 }

@@ -1,6 +1,7 @@
 // Twelve months to paint on, with a mouse, a finger or the keyboard.
+import icons { Icon }
 import page
-import ../rules/dates { Span, Year, holiday_on, months, nights_in, weekday_of, written }
+import ../rules/dates { Span, Year, date_of, holiday_on, months, nights_in, weekday_of, written }
 import ../rules/plans { Plan }
 import ../state/family
 import ../state/outcome
@@ -128,6 +129,12 @@ view Night(plan: Plan, painter: Int, night: Int, is_wet: Bool, ...button) {
   live dry = plan.households.get(painter)?.wishes.get(night) else :blank
   live wish = if is_wet { painting.brush } else { @dry }
   live longing = plan.households.count(household => household.wishes.get(night) == :longed_for)
+  live agreed = plan.agreed.first_where(stay => stay.covers(night))
+  live note = if @agreed is some(stay) {
+    ", agreed for {plan.households[stay.household].name}"
+  } else {
+    ""
+  }
 
   <button
     id="night-{night}"
@@ -135,11 +142,20 @@ view Night(plan: Plan, painter: Int, night: Int, is_wet: Bool, ...button) {
     class.holiday={holiday_on(plan.year, night) is not none}
     class.yours={outcome.current?.made.stay_on(night)?.household == painter}
     class.wanted={@longing > (if @dry == :longed_for { 1 } else { 0 })}
-    aria-label="{written(plan.year, night, "%A %-d %B")}: {@wish.label}"
+    aria-label="{written(plan.year, night, "%A %-d %B")}: {@wish.label}{@note}"
     // A click that no pointer made comes from the keyboard or a screen reader.
     on.click={if event.click_count == 0 { painting.paint([Span.between(night, night)]) }}
     ...
   >
     {written(plan.year, night, "%-d")}
+    if @agreed is some(stay) {
+      <span
+        class="agreed color-{plan.households[stay.household].color.name}"
+        class.first={night == stay.from}
+        class.last={night == stay.to - 1}
+      >
+        if night == stay.from or date_of(plan.year, night).day == 1 { <Icon name={icons.lock}/> }
+      </span>
+    }
   </button>
 }

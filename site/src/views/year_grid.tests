@@ -1,6 +1,6 @@
 import json
 import test_tabs { BrowserTab, css }
-import ../families { ann_and_bo, open_with }
+import ../families { ann_and_bo, ann_has_booked, open_with }
 
 with test_tabs
 
@@ -71,6 +71,16 @@ test "the nights that are yours are marked, and so are those that someone else l
   tab.click("Christmas")
   expect tab.texts(css(".night.yours")) == ["29", "30", "1", "2", "23", "24", "25", "26"]
   expect tab.texts(css(".night.wanted")) == ["26", "27"]
+}
+
+test "everyone who paints sees which nights are agreed, and for whom" {
+  tab = open_with(ann_has_booked())
+  tab.click(each("Paint for Ann", "Paint for Bo"))
+  expect tab.texts(css(".night:has(.agreed.color-lake)")).join(" ")
+    == "10 11 12 13 14 15 16 17 18 19"
+  expect tab.name_of(css("#night-199")) == "Monday 19 July: Longed for, agreed for Ann"
+  expect tab.name_of(css("#night-200")) == "Tuesday 20 July: Longed for"
+  expect tab.has_text(css(".legend"), "Agreed")
 }
 
 fn is_focus_covered(tab: BrowserTab) -> Bool {
