@@ -143,6 +143,14 @@ pub fn news_in(sent: Plan, here: Plan) -> List<Household> {
   sent.households.filter(it => it.nights_painted() > 0 and here.named(it.name)?.wishes != it.wishes)
 }
 
+// The stays that are agreed in one plan and not in the other. A household is known by its name.
+pub fn agreed_only_in(plan: Plan, other: Plan) -> List<Stay> {
+  plan.agreed.filter(stay => {
+    household = other.find(plan.households[stay.household].name) else return true
+    plan.year != other.year or not other.agreed.has(Stay { ..stay, household })
+  })
+}
+
 // Takes one household's wishes from a plan for the same year, and adds the household if it's new.
 pub fn take_wishes(edit here: Plan, sent: Household) {
   // Nobody else's wishes are touched, and nor are the house rules.

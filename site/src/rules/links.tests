@@ -133,3 +133,17 @@ test "a link that was divided around a stay that isn't agreed, or around one twi
   link = codec.base64_url(sent.replace(`"divided_around":[]`, "\"divided_around\":[{stays}]"))
   expect (read_link(link) is not none) == opens
 }
+
+test "an agreed stay is in both plans if it has the same name and dates, wherever its household is" {
+  here = ann_has_booked()
+  (year, names, household, nights, differs) = each(
+    (2027, ["Bo", "ANN"], 1, days(7, 10, 19), false),
+    (2027, ["Bo", "Ann"], 0, days(7, 10, 19), true),
+    (2027, ["Cy", "Bo"], 0, days(7, 10, 19), true),
+    (2027, ["Ann", "Bo"], 0, days(7, 10, 18), true),
+    (2029, ["Ann", "Bo"], 0, days(7, 10, 19), true),
+  )
+  sent = Plan { ..Plan("Hut", Year(year), names), agreed: [stay_of(household, nights)] }
+  expect agreed_only_in(here, sent) == if differs { here.agreed } else { [] }
+  expect agreed_only_in(sent, here) == if differs { sent.agreed } else { [] }
+}

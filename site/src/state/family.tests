@@ -1,6 +1,6 @@
 import json
 import test_tabs { BrowserTab, TabStorageArea, css, open_blank_tab, open_tab }
-import ../families { ann_and_bo, open_with }
+import ../families { ann_and_bo, ann_has_booked, one_fortnight, open_with }
 import ../rules/links { write_link }
 
 with test_tabs
@@ -167,4 +167,19 @@ test "whatever was saved, and wherever, the page shows it or says that it can't,
   tab.click("Paint all of November")
   expect not tab.has_text(css("body"), unreadable)
   expect text == good or tab.stored_keys(area).any(key => tab.stored(area, key) == text)
+}
+
+test "a plan that was saved before stays could be agreed opens with none" {
+  text = json.encode(one_fortnight())
+  older = text.replace(`,"agreed":[]`, "")
+  tab = open_with_text(:unsent, older)
+  expect older != text and longed_for(tab) == 14 and tab.count(css(".night .agreed")) == 0
+  expect not tab.has_text(css("body"), unreadable)
+}
+
+test "a saved plan whose agreed stay breaks a rule isn't shown" {
+  (to, is_broken) = each((200, false), (201, true))
+  tab = open_with_text(:unsent, json.encode(ann_has_booked()).replace(`"to":200`, "\"to\":{to}"))
+  expect tab.has_text(css("body"), unreadable) == is_broken
+  expect tab.count(css(".night .agreed")) == if is_broken { 0 } else { 10 }
 }

@@ -4,9 +4,10 @@ import router
 import widgets/dialog
 import widgets/toasts
 import ../rules/division { Lengths }
-import ../rules/links { news_in, read_link, take_wishes, write_link }
+import ../rules/links { agreed_only_in, news_in, read_link, take_wishes, write_link }
 import ../rules/plans { Household, Plan }
 import ../state/family
+import ./wording { stay_name }
 
 // The plan goes after the "#", which a browser never sends to the site.
 const link_prefix = "plan="
@@ -29,7 +30,9 @@ pub view ShareDialog(on.close) {
     <form on.submit={copy_link()}>
       <h2>"Share the plan"</h2>
       <ol>
-        <li>"Send this link to the cousins. It holds everyone's wishes as they are now."</li>
+        <li>
+          "Send this link to the cousins. It holds everyone's wishes and the agreed stays, as they are now."
+        </li>
         <li>"Each paints their own nights, and shares a new link back."</li>
         <li>"Open those here, and take their wishes."</li>
         <li>"Share once more. Everyone who uses that whole plan sees the same calendar."</li>
@@ -108,6 +111,7 @@ view ArrivalDialog(sent: Plan, on.close) {
           "Its stays last {range(sent.lengths)} nights, and yours {range(family.plan.lengths)}."
         </p>
       }
+      <AgreedApart sent={sent} here={family.plan}/>
       <footer>
         <button type="button" on.click={if family.replace_with(sent) { on.close() }}>
           "Replace my whole plan"
@@ -119,6 +123,21 @@ view ArrivalDialog(sent: Plan, on.close) {
 }
 
 fn range(lengths: Lengths) -> Text { "from {lengths.shortest} to {lengths.longest}" }
+
+view AgreedApart(sent: Plan, here: Plan) {
+  (yours, theirs) = (agreed_only_in(here, sent), agreed_only_in(sent, here))
+
+  if yours.is_empty() and theirs.is_empty() { return }
+
+  <p>
+    "The agreed stays differ. Taking wishes takes none of the link's. Replacing your whole plan "
+    "takes them all, in place of yours."
+  </p>
+  <ul class="apart" tabindex="0" aria-label="Agreed stays that differ">
+    for stay in yours key stay.from { <li>"{stay_name(here, stay)}: only in your plan"</li> }
+    for stay in theirs key stay.from { <li>"{stay_name(sent, stay)}: only in the link"</li> }
+  </ul>
+}
 
 view NewWishes(household: Household) {
   fn accept() {

@@ -1,6 +1,9 @@
+import codec
 import json
 import test_tabs { BrowserTab, css, open_tab }
-import ../families { ann_and_bo, days, eight_cousins, open_with }
+import ../families {
+  ann_and_bo, ann_has_booked, days, eight_cousins, one_fortnight, open_with, saved_in, stay_of,
+}
 import ../rules/division { Lengths }
 
 with test_tabs
@@ -139,4 +142,47 @@ test "a button in a link's dialog adds a household just when it says that it wil
   says_so = tab.texts(button) == ["Add"]
   tab.click(button)
   expect tab.count(css(".household")) == if says_so { 3 } else { 2 }
+}
+
+// Ann's stay has been released, she can't come on 12 July, and a stay is agreed for Bo.
+fn come_back() -> Plan {
+  var plan = Plan { ..one_fortnight(), agreed: [stay_of(1, days(11, 5, 6))] }
+  plan.paint(0, [days(7, 12, 12)], :impossible)
+  plan
+}
+
+test "a link's dialog lists the agreed stays that differ, and taking wishes takes none of them" {
+  tab = open_with(ann_has_booked())
+  tab.visit("/#plan={write_link(come_back())}")
+  expect tab.texts(css(".apart li"))
+    == ["Ann, 10–19 Jul: only in your plan", "Bo, 5–6 Nov: only in the link"]
+  tab.click("Take the wishes of Ann")
+  expect tab.texts(css(".misfits li")) == ["Ann, 10–19 Jul"]
+  tab.press("escape")
+  expect saved_in(tab) == ann_has_booked()
+  for label in ["Take the wishes of Ann", "Release and go on"] { tab.click(label) }
+  expect saved_in(tab) == Plan { ..come_back(), agreed: [] }
+  expect tab.texts(css(".apart li")) == ["Bo, 5–6 Nov: only in the link"]
+}
+
+test "replacing the whole plan takes just the link's agreed stays" {
+  tab = open_with(ann_has_booked())
+  tab.visit("/#plan={write_link(come_back())}")
+  tab.click("Replace my whole plan")
+  expect saved_in(tab) == come_back() and tab.count(css("dialog")) == 0
+}
+
+test "a link whose agreed stay breaks a rule is refused as damaged" {
+  tab = open_with(one_fortnight())
+  sent = (codec.from_base64(write_link(ann_has_booked())) else []).utf8_lossy()
+  tab.visit("/#plan={codec.base64_url(sent.replace("[0,190,200]", "[0,190,201]"))}")
+  expect tab.is_visible("That link is damaged or cut short. Ask for it again.")
+  expect saved_in(tab) == one_fortnight()
+}
+
+test "a link asks before it replaces an example in which a stay has been agreed" {
+  tab = open_tab("/")
+  for label in ["Calendar", "Agree Astrid & Jon, 5–14 Jul"] { tab.click(label) }
+  tab.visit("/#plan={write_link(ann_and_bo())}")
+  expect tab.texts(css(".apart li")) == ["Astrid & Jon, 5–14 Jul: only in your plan"]
 }
