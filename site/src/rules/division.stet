@@ -187,3 +187,16 @@ pub proof fn nobody_is_let_down(division: Division, night: Int) {
     }
   }
 }
+
+// A division that was made around only some agreed stays, and has the rest too, leaves out as few
+// as any that's made around them all.
+pub proof fn agreeing_more_lets_nobody_else_in(made: Division, other: Division) {
+  require leaves_out_fewest(made)
+  require other.terms == Terms { ..made.terms, agreed: other.terms.agreed }
+  require every stay in made.terms.agreed { other.terms.agreed.has(stay) }
+  claim left_out(made) <= left_out(other)
+
+  spec alike = Division { terms: made.terms, stays: other.stays }
+  prove left_out(made) <= left_out(alike)
+  prove left_out(alike) == left_out(other)
+}

@@ -160,6 +160,13 @@ pub fn take_wishes(edit here: Plan, sent: Household) {
     if old here.find(sent.name) != at { here.households[at] == household }
   }
 
+  // No stay comes to be agreed, and one is released only if it has a night that's now impossible.
+  claim every stay in here.agreed { (old here.agreed).has(stay) }
+  claim every stay in old here.agreed {
+    here.agreed.has(stay)
+      == not here.households[stay.household].wishes[stay.from..stay.to].has(:impossible)
+  }
+
   claim if succeeds { here.named(sent.name)?.wishes == sent.wishes }
 
   // A household that's already here is never refused, and never comes to be here twice.

@@ -92,6 +92,15 @@ pub fn Plan.terms(self) -> Terms {
 // Changes the house rules and the wishes, and releases the agreed stays that don't fit the new
 // ones.
 fn Plan.revise(edit self, lengths: Lengths, take households: List<Household>) {
+  claim @cabin == old @cabin
+    and @year == old @year
+    and @lengths == lengths
+    and @households == old households
+  claim every stay: Stay {
+    @agreed.has(stay)
+      == ((old @agreed).has(stay) and stay.fits(@lengths, @households.map(it => it.wishes)))
+  }
+
   if lengths == @lengths and households == @households { return }
   wishes = households.map(it => it.wishes)
   agreed = @agreed.filter(stay => stay.fits(lengths, wishes))
@@ -128,6 +137,14 @@ pub fn Plan.rename_household(edit self, household: Int, typed: Str) {
 }
 
 pub fn Plan.remove_household(edit self, household: Int) {
+  // Every other household keeps its agreed stays, and nobody inherits one.
+  claim if succeeds {
+    @agreed.map(stay => (@households[stay.household].color, stay.from, stay.to))
+      == (old @agreed)
+        .filter(stay => stay.household != household)
+        .map(stay => ((old @households)[stay.household].color, stay.from, stay.to))
+  }
+
   if @households.size == 1 { fail Refusal.too_few }
   var households = copy @households
   _ = households.remove(household)
@@ -171,6 +188,15 @@ pub fn Plan.paint(edit self, household: Int, spans: [Span], wish: Wish) {
     and @households[household].color == painter.color
   claim @cabin == old @cabin and @year == old @year and @lengths == old @lengths
 
+  // An agreed stay is released just when one of its own nights is painted impossible.
+  claim every stay: Stay {
+    @agreed.has(stay)
+      == ((old @agreed).has(stay)
+        and not (stay.household == household
+          and wish == :impossible
+          and any night in stay.from..stay.to { spans.any(span => span.from <= night < span.to) }))
+  }
+
   var painted = copy @households[household].wishes
   for span in spans { painted[span.from..span.to].fill(wish) }
   @set_wishes(household, painted)
@@ -178,9 +204,17 @@ pub fn Plan.paint(edit self, household: Int, spans: [Span], wish: Wish) {
 
 // Each limit pushes the other along, so that whichever was chosen last is what holds.
 pub fn Plan.set_shortest(edit self, nights: StayLength) {
+  claim every stay: Stay {
+    @agreed.has(stay) == ((old @agreed).has(stay) and stay.to - stay.from >= nights)
+  }
+
   @revise(Lengths { shortest: nights, longest: max(nights, @lengths.longest) }, @households)
 }
 
 pub fn Plan.set_longest(edit self, nights: StayLength) {
+  claim every stay: Stay {
+    @agreed.has(stay) == ((old @agreed).has(stay) and stay.to - stay.from <= nights)
+  }
+
   @revise(Lengths { shortest: min(nights, @lengths.shortest), longest: nights }, @households)
 }

@@ -31,7 +31,9 @@ pub fn make_room(made: Division) -> List<Move>? {
   if served == made.terms.wishes.size { return none }
 
   visits = most_visits(made)
-  if Division(made.terms).households_served() + visits.size <= served {
+  booked = Division(made.terms).households_served()
+  prove booked == how_many_served_as_agreed(made.terms)
+  if booked + visits.size <= served {
     proof most_served_is_fewest_left_out(made)
     return none
   }

@@ -21,6 +21,8 @@ spec fn can_visit(terms: Terms, household: Int, from: Int) -> Bool {
     and to <= terms.nights
     and (every night in from..to { terms.wishes[household][night] != :impossible })
     and (any night in from..to { terms.wishes[household][night].weight > 0 })
+    and (every other in terms.agreed { not Stay { household, from, to }.clashes_with(other) })
+    and not is_served_as_agreed(terms, household)
 }
 
 spec fn are_arrivals(terms: Terms, household: Int, nights: [Int]) -> Bool {
@@ -67,6 +69,8 @@ spec fn has_come_by(made: Division, household: Int, morning: Int) -> Bool {
 // A stay with a wanted night has a visit inside it.
 proof fn stay_holds_a_visit(terms: Terms, stay: Stay) {
   require terms.allows(stay) and terms.is_wanted(stay)
+  require not is_served_as_agreed(terms, stay.household)
+  require every other in terms.agreed { not stay.clashes_with(other) }
   claim any from in stay.from..=stay.to - terms.lengths.shortest {
     can_visit(terms, stay.household, from)
   }
@@ -83,6 +87,10 @@ proof fn visits_are_no_later(other: Division, found: [List<Stay>?], group: Group
   require morning >= 0
   require every household in 0..8 {
     if has(group, household) { has_come_by(other, household, morning) }
+  }
+
+  require every household in 0..8 {
+    if has(group, household) { not is_served_as_agreed(other.terms, household) }
   }
 
   claim is_over_by(found[group], morning)
@@ -122,23 +130,21 @@ proof fn visits_are_no_later(other: Division, found: [List<Stay>?], group: Group
   }
 }
 
-// Those of the first `households` that a division serves.
+// Those of the first `households` that a division lets in.
 spec fn group_served(made: Division, households: Int) -> Group {
   require 0 <= households <= 8
-  claim every it in 0..8 {
-    has(result, it) == (it < households and gets_a_wanted_night(made, it))
-  }
+  claim every it in 0..8 { has(result, it) == (it < households and is_let_in(made, it)) }
 
-  claim result.count_ones() == range_list(0, households).count(it => gets_a_wanted_night(made, it))
+  claim result.count_ones() == range_list(0, households).count(it => is_let_in(made, it))
 
   if households == 0 { return 0 }
   earlier = group_served(made, households - 1)
-  if gets_a_wanted_night(made, households - 1) { earlier | bit(households - 1) } else { earlier }
+  if is_let_in(made, households - 1) { earlier | bit(households - 1) } else { earlier }
 }
 
 proof fn some_group_is_as_large(other: Division, found: [List<Stay>?]) {
   require other.terms.wishes.size <= 8 and found.size == 256 and are_earliest(other.terms, found)
-  claim any visits in found { visits is some(all) and all.size == how_many_served(other) }
+  claim any visits in found { visits is some(all) and all.size == how_many_let_in(other) }
 
   spec group = group_served(other, other.terms.wishes.size)
   visits_are_no_later(other, found, group, other.terms.nights)
@@ -154,9 +160,19 @@ proof fn served_or_left_out(made: Division) {
     .count(it => made.terms.wishes[it].any(wish => wish.weight > 0))
 }
 
+spec fn how_many_served_as_agreed(terms: Terms) -> Int {
+  range_list(0, terms.wishes.size).count(it => is_served_as_agreed(terms, it))
+}
+
+proof fn served_as_agreed_or_let_in(made: Division) {
+  claim how_many_served(made) == how_many_served_as_agreed(made.terms) + how_many_let_in(made)
+}
+
 proof fn most_served_is_fewest_left_out(made: Division) {
   require every other: Division {
-    if other.terms == made.terms { how_many_served(other) <= how_many_served(made) }
+    if other.terms == made.terms {
+      how_many_served_as_agreed(made.terms) + how_many_let_in(other) <= how_many_served(made)
+    }
   }
 
   claim leaves_out_fewest(made)
@@ -164,6 +180,7 @@ proof fn most_served_is_fewest_left_out(made: Division) {
   prove every other: Division {
     if other.terms == made.terms { left_out(made) <= left_out(other) }
   } by {
+    served_as_agreed_or_let_in(other)
     served_or_left_out(made)
 
     // Both divisions have the same households that want something.
