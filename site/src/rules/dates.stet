@@ -45,10 +45,12 @@ pub fn months(year: Year) -> List<Span> {
 }
 
 // Friday and Saturday nights.
+pub fn is_weekend(weekday: Int) -> Bool { weekday is 4 | 5 }
+
 pub fn weekends(year: Year) -> List<Span> {
   var found = List<Span>()
   for night in 0..nights_in(year) {
-    if weekday_of(year, night) is 4 | 5 { found.push(Span.between(night, night)) }
+    if is_weekend(weekday_of(year, night)) { found.push(Span.between(night, night)) }
   }
 
   found

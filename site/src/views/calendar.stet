@@ -1,6 +1,8 @@
 // The result, laid out as a wall planner to print and pin up in the cabin.
 import icons { Icon }
-import ../rules/dates { Holiday, Span, date_of, holiday_on, months, weekday_of, written }
+import ../rules/dates {
+  Holiday, Span, date_of, holiday_on, is_weekend, months, weekday_of, written,
+}
 import ../rules/division { Division, Stay }
 import ../rules/plans { Plan }
 import ./agreeing { AgreeButtons, Padlock, StayDialog }
@@ -34,7 +36,7 @@ pub view Calendar(plan: Plan, made: Division) {
   <div class="planner">
     <div class="planner-weekdays" aria-hidden="true">
       for column in 0..columns {
-        <span class.weekend={column % 7 >= 5}>{"MTWTFSS"[column % 7..column % 7 + 1]}</span>
+        <span class.weekend={is_weekend(column % 7)}>{"MTWTFSS"[column % 7..column % 7 + 1]}</span>
       }
     </div>
     for month in months(plan.year) key month.from {
@@ -72,13 +74,12 @@ view PlannerMonth(plan: Plan, made: Division, month: Span, on.open: Stay) {
   >
     <h3>{written(plan.year, month.from, "%b")}</h3>
     for night in month.from..month.to {
-      weekday = weekday_of(plan.year, night)
       held = made.stay_on(night)
       is_agreed = held is some(stay) and plan.agreed.has(stay)
       <div
         class="planner-night"
         class.agreed={is_agreed}
-        class.weekend={weekday >= 5}
+        class.weekend={is_weekend(weekday_of(plan.year, night))}
         class.holiday={holiday_on(plan.year, night) is not none}
         data-night={night}
         // The keyboard has the padlocks in the lists.

@@ -74,3 +74,13 @@ test "a leap year with no wishes is an empty calendar" {
   expect tab.count(css(".planner-night")) == 366 and tab.count(css(".bar")) == 0
   expect tab.is_visible("No stays this year.")
 }
+
+test "the shaded nights are those that Every weekend paints, which are Fridays and Saturdays" {
+  tab = open_with(Plan("The Hut", 2027, ["Ann"]))
+  tab.click("Every weekend")
+  painted = tab.texts(css(".night.wish-longed_for"))
+  tab.click("Calendar")
+  expect tab.texts(css(".planner-night.weekend .date")) == painted
+    and painted[..3] == ["1", "2", "8"]
+  expect tab.texts(css(".planner-weekdays .weekend")).join("") == "FS".repeat(5)
+}
