@@ -13,12 +13,24 @@
 .bar { position: relative; background: var(--household) }
 .bar.first { margin-left: 1px; border-top-left-radius: 6px; border-bottom-left-radius: 6px }
 .bar.last { margin-right: 1px; border-top-right-radius: 6px; border-bottom-right-radius: 6px }
-.bar b {
+.label {
   --room: var(--week-room);
   position: absolute; z-index: 1; inset: 0 auto 0 0; width: calc(var(--room) * 100%);
-  padding: 0 1px 0 4px; overflow: hidden; align-content: safe center; pointer-events: none;
+  padding: 0 1px 0 3px; overflow: clip; pointer-events: none;
   color: white; font-size: .62rem; line-height: .78rem; font-weight: 600;
 }
+
+/* Only the browser knows whether a name fits, in its font and on its paper. One that needs a third
+   line makes .names taller than the bar, and so does a word that's too wide, which drops below the
+   strut. If it's taller at all, it slides up by its whole height, and the short name that hangs
+   under it comes into view. */
+.names {
+  position: relative; display: flex; flex-wrap: wrap; align-items: center;
+  translate: 0 clamp(-100%, (1.7rem - 100%) * 1000, 0%);
+}
+.names::before { content: ""; height: 1.6rem }
+.names b { flex: 1 0 min-content; font-weight: inherit; overflow-wrap: normal }
+.short { position: absolute; inset: 100% 0 auto; height: 1.6rem; display: grid; align-content: center; justify-content: start; overflow-wrap: anywhere }
 
 /* An agreed stay's frame takes in its dates. It's a border, so it prints even if backgrounds don't. */
 .planner-night:has(.bar) { cursor: pointer }
@@ -33,6 +45,7 @@
 .agreed .date :global(svg) { flex: none; width: .6rem; height: .6rem; stroke-width: 3; color: var(--foreground) }
 
 .key { display: flex; align-items: center; gap: .5rem; margin-block: -.4rem; font-size: .8rem; color: var(--muted-foreground) }
+.short-names { flex-wrap: wrap; gap: 0 .9rem; font-size: .72rem; overflow-wrap: anywhere }
 
 @container (width > 46rem) {
   .planner { display: block }
@@ -42,7 +55,7 @@
   .planner-month { border-top: 1px solid var(--border) }
   .planner-month h3 { grid-column: 1; align-self: center; font-size: .95rem }
   .planner-month h3 + .planner-night { grid-column-start: calc(var(--offset) + 2) }
-  .bar b { --room: var(--month-room) }
+  .label { --room: var(--month-room) }
 }
 
 .holidays, .stay-lists { display: grid; gap: 1rem; grid-template-columns: repeat(auto-fit, minmax(13rem, 1fr)) }

@@ -6,13 +6,14 @@ import ../rules/dates {
 import ../rules/division { Division, Stay }
 import ../rules/plans { Plan }
 import ./agreeing { AgreeButtons, Padlock, StayDialog }
-import ./wording { holiday_sharing, span_dates, stay_dates }
+import ./wording { holiday_sharing, short_names, span_dates, stay_dates }
 
 // A month that starts on a Sunday needs six empty columns, and then one for each of its nights.
 const columns = 37
 
 pub view Calendar(plan: Plan, made: Division) {
   var opened: Stay? = none
+  live short = short_names(plan)
 
   <header class="sheet-header">
     <hgroup>
@@ -40,9 +41,13 @@ pub view Calendar(plan: Plan, made: Division) {
       }
     </div>
     for month in months(plan.year) key month.from {
-      <PlannerMonth plan={plan} made={made} month={month} on.open={@opened = value}/>
+      <PlannerMonth plan={plan} made={made} short={@short} month={month} on.open={@opened = value}/>
     }
   </div>
+  <p class="key short-names">
+    "Where a name doesn't fit:"
+    for at, household in plan.households { <span><b>{@short[at]}</b>" {household.name}"</span> }
+  </p>
   if @opened is some(stay) and made.stays.has(stay) {
     <StayDialog plan={plan} made={made} stay={stay} on.close={@opened = none}/>
   }
@@ -65,7 +70,7 @@ pub view Calendar(plan: Plan, made: Division) {
   </div>
 }
 
-view PlannerMonth(plan: Plan, made: Division, month: Span, on.open: Stay) {
+view PlannerMonth(plan: Plan, made: Division, short: List<Text>, month: Span, on.open: Stay) {
   <section
     id="planner-{date_of(plan.year, month.from).month}"
     class="planner-month"
@@ -93,7 +98,7 @@ view PlannerMonth(plan: Plan, made: Division, month: Span, on.open: Stay) {
           "{night - month.from + 1}"
         </span>
         if held is some(stay) {
-          <Bar plan={plan} stay={stay} night={night} month={month}/>
+          <Bar plan={plan} short={short} stay={stay} night={night} month={month}/>
         }
       </div>
     }
@@ -101,8 +106,9 @@ view PlannerMonth(plan: Plan, made: Division, month: Span, on.open: Stay) {
 }
 
 // One night's piece of a stay's bar. The first piece in a month has the name, which runs on over
-// the others. On a phone a month wraps into weeks, so there it has only the rest of the week.
-view Bar(plan: Plan, stay: Stay, night: Int, month: Span) {
+// the others. On a phone a month wraps into weeks, so there it has only the rest of the week. If
+// the name doesn't fit there, the styles show the short one instead.
+view Bar(plan: Plan, short: List<Text>, stay: Stay, night: Int, month: Span) {
   household = plan.households.get(stay.household) else return
   left_in_month = min(stay.to, month.to) - night
   note = if plan.agreed.has(stay) { ", agreed" } else { "" }
@@ -114,12 +120,16 @@ view Bar(plan: Plan, stay: Stay, night: Int, month: Span) {
     data-tip="{household.name}: {stay_dates(plan.year, stay)}{note}"
   >
     if night == max(stay.from, month.from) {
-      <b
+      <span
+        class="label"
         style.--month-room={left_in_month}
         style.--week-room={min(left_in_month, 7 - weekday_of(plan.year, night))}
       >
-        {household.name}
-      </b>
+        <span class="names">
+          <b>{household.name}</b>
+          <span class="short" aria-hidden="true"><span>{short[stay.household]}</span></span>
+        </span>
+      </span>
     }
   </span>
 }

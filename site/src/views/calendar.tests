@@ -1,6 +1,7 @@
-import test_tabs { BrowserTab, css }
-import ../families { ann_and_bo, eight_cousins, open_with }
+import test_tabs { BoundingBox, BrowserTab, css }
+import ../families { ann_and_bo, days, eight_cousins, open_with, stay_of }
 import ../rules/division { Lengths }
+import ../rules/example { example_plan }
 import ../rules/sketches { settled }
 
 with test_tabs
@@ -83,4 +84,57 @@ test "the shaded nights are those that Every weekend paints, which are Fridays a
   expect tab.texts(css(".planner-night.weekend .date")) == painted
     and painted[..3] == ["1", "2", "8"]
   expect tab.texts(css(".planner-weekdays .weekend")).join("") == "FS".repeat(5)
+}
+
+fn is_within(a: BoundingBox, b: BoundingBox) -> Bool {
+  (right, bottom) = (b.x + b.width + 0.1, b.y + b.height + 0.1)
+  b.x <= a.x and a.x + a.width <= right and b.y <= a.y + 0.1 and a.y + a.height <= bottom
+}
+
+// What each label shows: all of the "name" and nothing else, or all of the "short" one, or a "cut".
+fn labels(tab: BrowserTab, place: Str) -> List<Text> {
+  rooms = tab.bounding_boxes(css("{place} .label"))
+  names = tab.bounding_boxes(css("{place} .label b"))
+  shorts = tab.bounding_boxes(css("{place} .short span"))
+  List.filled_by(rooms.size, at => {
+    (room, name, short) = (rooms[at], names[at], shorts[at])
+    if is_within(name, room) and short.y >= room.y + room.height - 0.1 { return "name" }
+    if is_within(short, room) and name.y + name.height <= room.y + 0.1 { "short" } else { "cut" }
+  })
+}
+
+test "a one-night piece of a bar has initials, which are explained, and a longer one has the name" {
+  tab = open_calendar(example_plan(2027))
+  (first_of_august, twenty_sixth_of_july) = ("[data-night='212']", "[data-night='206']")
+  expect labels(tab, first_of_august) == ["short"] and labels(tab, twenty_sixth_of_july) == ["name"]
+  expect tab.texts(css("{first_of_august} .short")) == ["CP"]
+  expect tab.has_text(css(".short-names"), "CP Cousin Pim")
+  expect labels(tab, ".planner").count(it => it == "short") == 2
+}
+
+test "no label is cut, whatever the name and the length of the stay, on any screen or in print" {
+  set_time_limit(120s)
+  var plan = Plan("The Hut", 2027, [
+    "Bo",
+    "Featherstonehaughs",
+    "Wilhelmina, Bo and the twins",
+    "W".repeat(30),
+  ])
+  plan.set_shortest(1)
+  for month in 1..=8 {
+    for it in 0..4 {
+      plan.agreed.push(stay_of(it, days(month, 1 + 7 * it, 7 * it + min(month, 7))))
+    }
+  }
+
+  tab = open_calendar(plan)
+  for (width, is_printing) in [
+    (360, false), (800, false), (1100, false), (1600, false), (1047, true),
+  ] {
+    tab.resize(width, 800)
+    tab.set_printing(is_printing)
+    shown = labels(tab, ".planner")
+    expect shown.size == 32 and not shown.has("cut") and shown.has("short")
+    expect labels(tab, ".bar.color-lake") == List.filled(8, "name")
+  }
 }

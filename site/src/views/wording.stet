@@ -1,4 +1,5 @@
 // Dates and outcomes, put into words.
+import unicode
 import ../rules/dates { Span, Year, date_of, written }
 import ../rules/division { Division, Stay }
 import ../rules/plans { Plan }
@@ -45,4 +46,33 @@ pub fn names_of(plan: Plan, households: [Int]) -> Text {
   var names = households.map(household => "{plan.households[household].name}")
   last = names.pop() else return "nobody"
   if names.is_empty() { last } else { "{names.join(", ")} and {last}" }
+}
+
+// Two characters for each household, for where its name doesn't fit. Those that would have the same
+// initials get their places in the plan instead, since colors don't tell them apart on every
+// printer.
+pub fn short_names(plan: Plan) -> List<Text> {
+  all = plan.households.map(household => initials(household.name))
+  List.filled_by(all.size, at => {
+    is_plain = not all[at].is_empty()
+      and all.count(other => unicode.equals_no_case(other.join(""), all[at].join(""))) == 1
+    if is_plain { all[at].join("") } else { "{all[at].first() else ""}{at + 1}" }
+  })
+}
+
+// The first letters of the first two words, or the first two letters of a single word.
+fn initials(name: Str) -> List<Text> {
+  words = name.words().list().map(word => letters_of(word)).filter(word => not word.is_empty())
+  var letters = if words.size == 1 { copy words[0] } else { words.map(word => word[0]) }
+  letters.truncate(2)
+  letters
+}
+
+fn letters_of(word: Str) -> List<Text> {
+  var letters = List<Text>()
+  for letter in unicode.graphemes(word) {
+    if letter.chars.any(it => unicode.is_letter(it)) { letters.push(letter) }
+  }
+
+  letters
 }
