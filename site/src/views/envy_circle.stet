@@ -13,6 +13,19 @@ const name_offset = badge_radius + 8.0
 const name_height = 52.0
 const name_height_beside = 116.0
 
+// A word of ten letters fits beside any ring. Where the page has room, the names get this much more
+// for each further letter of the family's longest word.
+const letter_width = 10
+
+fn extra_width(plan: Plan) -> Int {
+  var longest = 10
+  for household in plan.households {
+    for word in household.name.words() { longest = max(longest, word.char_count()) }
+  }
+
+  (longest - 10) * letter_width
+}
+
 data Point { x: F64, y: F64 }
 
 type Side = left | right | above | below
@@ -42,6 +55,9 @@ pub view EnvyCircle(plan: Plan, seen: List<Valuation>) {
 
   <svg
     viewBox="{-half_width} {-top} {2.0 * half_width} {2.0 * top}"
+    style.--width={2.0 * half_width}
+    style.--height={2.0 * top}
+    style.--wanted={extra_width(plan)}
     role="img"
     aria-label="Each household's points, with an arrow to any that it envies"
   >

@@ -85,3 +85,21 @@ test "the widest names keep to their own rings, in any family, on a phone and in
     }
   }
 }
+
+test "a long surname isn't broken on a wide screen or in print, whichever seat it has" {
+  set_time_limit(120s)
+  households = each(4, 8)
+  names: List<Text> = List.filled_by(households, it => "Featherstonehaugh{"sabcdefg"[it..it + 1]}")
+  tab = open_circle(names.map(name => name[..]))
+  for (width, is_printing) in [(1280, false), (768, false), (1047, true)] {
+    tab.resize(width, 800)
+    if is_printing {
+      tab.click("Calendar")
+      tab.set_printing(true)
+    }
+
+    // One line is 16 pixels high, and the drawing has kept nearly its full size.
+    expect boxes(tab, ".name", households).all(name => 14.0 < name.height < 17.0)
+    expect misleading(tab, households) == []
+  }
+}

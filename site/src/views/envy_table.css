@@ -15,6 +15,7 @@
 .own b, .envied b { font-weight: 700 }
 .free { background: none; color: var(--muted-foreground) }
 
-.findings { display: grid; align-items: center; gap: 1rem 2rem; grid-template-columns: repeat(auto-fit, minmax(min(20rem, 100%), 1fr)); break-inside: avoid }
+.findings { display: flex; flex-wrap: wrap; justify-content: center; align-items: center; gap: 1rem 2rem; break-inside: avoid }
+.findings .stack { flex: 1 1 14rem; min-width: 0; overflow-wrap: anywhere }
 .findings h3 { font-size: 1.3rem }
 .grudge { padding: .6rem .8rem; border-radius: 8px; background: var(--wash) }
