@@ -75,8 +75,18 @@ h1, h2, h3 { font-family: var(--font-heading); letter-spacing: 0; overflow-wrap:
 @media screen and (width < 56rem) {
   .masthead { padding-bottom: 3.5rem; background-size: auto 4rem, auto }
   .masthead h1 { font-size: 1.6rem }
-  .workspace { grid-template-columns: minmax(0, 1fr) }
+  .workspace { grid-template-columns: minmax(0, 1fr); gap: 0; padding-top: .5rem }
+  .workspace [role="tablist"] { margin-bottom: .5rem }
   .sheet { padding: 1rem }
+}
+
+/* On a phone, all that's above the year has to leave room for January on the first screen. */
+@media screen and (width < 30rem) {
+  .masthead { row-gap: .25rem; padding-block: .6rem 2.4rem; background-size: auto 2.75rem, auto }
+  .masthead p { display: none }
+  .welcome { flex-wrap: nowrap; gap: .6rem; margin: 0; font-size: .8rem; line-height: 1.3 }
+  .welcome button { flex: none; font-size: inherit }
+  .sheet { padding-top: .75rem; gap: 1rem }
 }
 
 /* The calendar is printed with the envy table after it. */

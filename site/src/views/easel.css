@@ -26,3 +26,13 @@
   .brush small { grid-column: span 2; font-size: .7rem }
   .swatch { grid-row: auto; width: 1.5rem; height: 1.5rem; font-size: .8rem }
 }
+
+/* These too leave room for January on a phone's first screen. */
+@container (width < 28rem) {
+  .sheet-header h2 { font-size: 1.15rem }
+  .sheet-header p { font-size: .8rem; line-height: 1.3 }
+  .brushes { font-size: .85rem }
+  .brush { padding-block: .2rem }
+  .stencils { flex-wrap: nowrap; overflow-x: auto; margin: -.5rem -1rem; padding: 3px 1rem }
+  .stencils > * { flex: none }
+}

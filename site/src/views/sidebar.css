@@ -23,3 +23,18 @@ p { font-size: .8rem }
 .add { border: 1px dashed var(--muted-foreground) }
 .house-rules { display: grid; grid-template-columns: 1fr 1fr; gap: .5rem }
 select, input { min-width: 0; width: 100%; background-color: var(--paper) }
+.rules { display: grid; gap: .6rem }
+.unfold, .how-many { display: none }
+
+/* Above the year, the households are one row that scrolls sideways, of the same height for any family. */
+@media screen and (width < 56rem) {
+  aside { grid-template-columns: minmax(0, 1fr) auto; align-items: center; gap: .3rem .6rem }
+  h2, .several, .rules.folded { display: none }
+  .households { grid-column: 1 / -1; display: flex; overflow-x: auto; margin-inline: -1rem; padding: 3px 1rem }
+  .households li { flex: none; min-width: 10.5rem }
+  .household { gap: .25rem; padding-block: .4rem; white-space: nowrap }
+  p { margin: 0 }
+  .how-many { display: inline }
+  .unfold { display: inline-flex }
+  .rules { grid-column: 1 / -1 }
+}

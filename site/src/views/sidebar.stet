@@ -10,6 +10,7 @@ import ./wording { names_of }
 
 pub view Sidebar(plan: Plan, on.choose: Int) {
   var editing: Subject? = none
+  var is_unfolded = false
 
   <aside class="no-print">
     <h2>"Households"</h2>
@@ -44,17 +45,28 @@ pub view Sidebar(plan: Plan, on.choose: Int) {
         <Icon name={icons.plus}/>"Add a household"
       </button>
     }
-    <h2>"House rules"</h2>
-    <HouseRules lengths={plan.lengths}/>
-    <label>
-      "The cabin's name"
-      <input
-        value={family.cabin_as_typed}
-        on.input={family.type_cabin(value)}
-        on.change={family.finish_renaming()}
-        on.blur={family.finish_renaming()}
-      />
-    </label>
+    // On a phone the rules are folded away, so that the year begins on the first screen.
+    <button
+      class="ghost unfold"
+      aria-expanded={@is_unfolded}
+      aria-controls="rules"
+      on.click={@is_unfolded = not @is_unfolded}
+    >
+      "House rules"<Icon name={if @is_unfolded { icons.chevron_up } else { icons.chevron_down }}/>
+    </button>
+    <div id="rules" class="rules" class.folded={not @is_unfolded}>
+      <h2>"House rules"</h2>
+      <HouseRules lengths={plan.lengths}/>
+      <label>
+        "The cabin's name"
+        <input
+          value={family.cabin_as_typed}
+          on.input={family.type_cabin(value)}
+          on.change={family.finish_renaming()}
+          on.blur={family.finish_renaming()}
+        />
+      </label>
+    </div>
   </aside>
   if @editing is some(subject) {
     <HouseholdDialog subject={subject} on.add={on.choose(value)} on.close={@editing = none}/>
@@ -70,7 +82,10 @@ view Standing(plan: Plan, household: Int) {
   } else if seen is some(valued) {
     <small>"Gets {valued.own.with_commas()} of its 1,000 points"</small>
     <small class.envious={not valued.envied.is_empty()}>
-      "Envies {names_of(plan, valued.envied)}"
+      <span class.several={valued.envied.size > 1}>"Envies {names_of(plan, valued.envied)}"</span>
+      if valued.envied.size > 1 {
+        <span class="how-many">"Envies {valued.envied.size} households"</span>
+      }
     </small>
   } else {
     <small>"Dividing…"</small>

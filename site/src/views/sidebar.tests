@@ -1,6 +1,6 @@
 import json
-import test_tabs { BrowserTab, css, open_tab, wait }
-import ../families { ann_and_bo, open_with }
+import test_tabs { BrowserTab, css, open_blank_tab, open_tab, wait }
+import ../families { ann_and_bo, days, open_with }
 
 with test_tabs
 
@@ -135,4 +135,36 @@ test "however typing ends, the cabin has the last name typed, or the old one if 
   if name != "Hut" and ending is :enter | :click_away { tab.click("Undo") }
   expect tab.is_disabled("Undo")
   expect ending is :reload | :close or tab.value(cabin_field) == "Hut"
+}
+
+// Eight households with long names all long for one week, so that some envy most of the others.
+fn open_on_phone(cabin: Str) -> BrowserTab {
+  names: List<Text> = List.filled_by(8, it => "The Featherstonehaughs, no. {it + 1}")
+  var plan = Plan(cabin, 2027, names.map(name => name[..]))
+  for household in 0..8 { plan.paint(household, [days(7, 10, 16)], :longed_for) }
+  tab = open_blank_tab()
+  tab.add_touch_screen()
+  tab.resize(390, 844)
+  tab.visit("/")
+  tab.store(:unsent, "plan", json.encode(plan))
+  tab
+}
+
+test "on a phone with eight households, January's first nights are on the first screen" {
+  // The example's name brings its banner too.
+  tab = open_on_phone(each("The Hut", "Great-Grandma Solveig's Cabin", "Loon Lake Cabin"))
+  first = tab.bounding_box(css("#night-0"))
+  expect first.y + first.height <= 844.0
+  expect not tab.overflows_horizontally(css("html"))
+}
+
+test "on a phone, the last household and the house rules are still in reach, and envy still shows" {
+  tab = open_on_phone("The Hut")
+  tab.tap("Paint for The Featherstonehaughs, no. 8")
+  expect tab.is_visible("The Featherstonehaughs, no. 8, when would you like to go?")
+  expect standings(tab).last() == "Envies 4 households"
+  expect not tab.is_visible("Longest stay")
+  tab.tap(css(".unfold"))
+  tab.type("Longest stay", "7 nights")
+  expect tab.is_visible("Longest stay") and tab.value("Longest stay") == "7"
 }
