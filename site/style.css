@@ -69,8 +69,8 @@ h1, h2, h3 { font-family: var(--font-heading); letter-spacing: 0; overflow-wrap:
   padding: 1.25rem 1.5rem 1.5rem; border: 1px solid var(--border); border-radius: 14px; background: var(--paper);
 }
 .sheet-header { display: flex; flex-wrap: wrap; align-items: center; justify-content: space-between; gap: .75rem 1.5rem }
-.sheet-header h2 { font-size: 1.5rem }
-.sheet-header p { max-width: 46rem; color: var(--muted-foreground) }
+.sheet-header :where(hgroup) h2 { font-size: 1.5rem }
+.sheet-header :where(hgroup) p { max-width: 46rem; color: var(--muted-foreground) }
 
 @media screen and (width < 56rem) {
   .masthead { padding-bottom: 3.5rem; background-size: auto 4rem, auto }

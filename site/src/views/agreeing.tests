@@ -1,8 +1,9 @@
 import json
 import test_tabs { BrowserTab, css, open_blank_tab, open_tab }
 import ../families { ann_has_booked, days, one_fortnight, open_with, saved_in, stay_of }
+import ../rules/dates { Span }
 import ../rules/example { example_plan }
-import ../rules/links { write_link }
+import ../rules/links { read_link, write_link }
 
 with test_tabs
 
@@ -101,4 +102,21 @@ test "a tab that has fallen behind neither agrees nor releases anything" {
   tab.store(:unsent, "plan", json.encode(newer), is_heard: false)
   tab.click(each("Agree Bo, 20–23 Jul", "Release Ann, 10–19 Jul", "Agree all", "Release all"))
   expect saved_in(tab) == newer and agreed(tab) == ["Mon 12 Jul → Thu 22 Jul"]
+}
+
+test "a leap year of one-night stays among eight households can all be agreed, shared and released" {
+  set_time_limit(120s)
+  var plan = Plan("The Hut", 2028, ["Ann", "Bo", "Cy", "Di", "Ed", "Flo", "Gus", "Hal"])
+  plan.set_longest(1)
+  for night in 0..366 {
+    plan.paint(night % 8, [Span.between(night, night)], :welcome)
+  }
+
+  tab = open_calendar(plan)
+  tab.click("Agree all")
+  expect saved_in(tab).agreed.size == 366 and read_link(write_link(saved_in(tab))) == saved_in(tab)
+  tab.type("Shortest stay", "2 nights")
+  expect tab.count(css(".misfits li")) == 366
+  for label in ["Cancel", "Release all"] { tab.click(label) }
+  expect saved_in(tab) == plan
 }

@@ -41,7 +41,6 @@
 .planner-night.agreed:has(.first)::after { border-left-width: 2px; border-top-left-radius: 6px; border-bottom-left-radius: 6px }
 .planner-night.agreed:has(.last)::after { border-right-width: 2px; border-top-right-radius: 6px; border-bottom-right-radius: 6px }
 .agreed .date { display: flex; justify-content: center; align-items: center; padding-top: 2px }
-.agreed .date:has(svg) { justify-content: start; padding-left: 3px }
 .agreed .date :global(svg) { flex: none; width: .6rem; height: .6rem; stroke-width: 3; color: var(--foreground) }
 
 .key { display: flex; align-items: center; gap: .5rem; margin-block: -.4rem; font-size: .8rem; color: var(--muted-foreground) }
