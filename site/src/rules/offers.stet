@@ -95,25 +95,32 @@ fn Market.latest_end(self, household: Int, from: Int) -> Int {
 }
 
 pub fn Market.offer(self, taken: Stay) -> Offer {
-  var move = Move { taken, gone: [], kept: [] }
+  // In a browser, adding to these is several times faster than adding to the lists in a Move.
+  var gone = List<Stay>(), kept = List<Stay>()
   for night in max(taken.from - 1, 0)..min(taken.to + 1, @terms.nights) {
     stay = @stay_on[night] else continue
-    if stay.clashes_with(taken) and not move.gone.has(stay) { @make_way(edit move, stay, taken) }
+    if stay.clashes_with(taken) and not gone.has(stay) {
+      @make_way(edit gone, edit kept, stay, taken)
+    }
   }
 
   var gains = List.filled(@terms.wishes.size, 0)
   gains[taken.household] += @weight(taken)
-  for stay in move.kept { gains[stay.household] += @weight(stay) }
-  for stay in move.gone { gains[stay.household] -= @weight(stay) }
-  Offer { move, gains }
+  for stay in kept { gains[stay.household] += @weight(stay) }
+  for stay in gone { gains[stay.household] -= @weight(stay) }
+  Offer { move: Move { taken, gone, kept }, gains }
 }
 
-// Adds to a move that `stay` makes way for `comer`, and keeps what it can on either side.
-fn Market.make_way(self, edit move: Move, stay: Stay, comer: Stay) {
-  move.gone.push(stay)
+// Adds to `gone` and `kept` that `stay` makes way for `comer`, and keeps what it can on either
+// side.
+fn Market.make_way(self, edit gone: List<Stay>, edit kept: List<Stay>, stay: Stay, comer: Stay) {
+  gone.push(stay)
   gap = if stay.household == comer.household { 1 } else { 0 }
-  if @part_before(stay, comer.from - gap) is some(part) { @salvage(edit move, part, stay) }
-  if @part_after(stay, comer.to + gap) is some(part) { @salvage(edit move, part, stay) }
+  if @part_before(stay, comer.from - gap) is some(part) {
+    @salvage(edit gone, edit kept, part, stay)
+  }
+
+  if @part_after(stay, comer.to + gap) is some(part) { @salvage(edit gone, edit kept, part, stay) }
 }
 
 // What's left of a stay that has to end by `to`. If that's too short, it begins earlier.
@@ -130,18 +137,18 @@ fn Market.part_after(self, stay: Stay, from: Int) -> Stay? {
 
 // Keeps `part`, unless it isn't worth having or has no room where it reaches past `whole`. It
 // reaches past by less than a shortest stay, so only one other can be in its way.
-fn Market.salvage(self, edit move: Move, part: Stay, whole: Stay) {
+fn Market.salvage(self, edit gone: List<Stay>, edit kept: List<Stay>, part: Stay, whole: Stay) {
   if not @terms.allows(part) or @weight(part) == 0 { return }
   for night in max(part.from - 1, 0)..min(part.to + 1, @terms.nights) {
     if whole.covers(night) { continue }
     other = @stay_on[night] else continue
     if not other.clashes_with(part) { continue }
     if not @may_push { return }
-    @make_way(edit move, other, part)
+    @make_way(edit gone, edit kept, other, part)
     break
   }
 
-  move.kept.push(@trimmed(part))
+  kept.push(@trimmed(part))
 }
 
 // The stay without the blank nights at its ends, as far as it can spare them.
