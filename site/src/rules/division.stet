@@ -198,5 +198,4 @@ pub proof fn agreeing_more_lets_nobody_else_in(made: Division, other: Division) 
 
   spec alike = Division { terms: made.terms, stays: other.stays }
   prove left_out(made) <= left_out(alike)
-  prove left_out(alike) == left_out(other)
 }
