@@ -26,6 +26,19 @@ pub fn ann_has_booked() -> Plan {
   Plan { ..one_fortnight(), agreed: [stay_of(0, days(7, 10, 19))] }
 }
 
+// The same fortnight with nothing agreed, and 10 to 13 July closed.
+pub fn partly_closed() -> Plan { Plan { ..one_fortnight(), closed: [days(7, 10, 13)] } }
+
+// Ann longs for 1 to 4 March, and Bo for 10 to 13 July.
+pub fn march_and_july() -> Plan {
+  var plan = Plan("The Hut", 2027, ["Ann", "Bo"])
+  plan.paint(0, [days(3, 1, 4)], :longed_for)
+  plan.paint(1, [days(7, 10, 13)], :longed_for)
+  plan
+}
+
+pub fn until_may() -> Span { Span.between(0, night_of(2027, 4, 30)) }
+
 // Ann and Bo long for the same two nights of Easter, which can't be split. Ann's wishes weigh 14
 // and Bo's 12, so it's fairer for Bo to have them, and Ann is left with 4 out of 14.
 pub fn ann_and_bo() -> Plan {

@@ -1,4 +1,5 @@
 // The nights of a year, numbered from 0. A night has the date of its evening.
+import json { Json }
 import time { Date, Month }
 import zone
 
@@ -6,6 +7,7 @@ pub type Year = Int where 2000 <= it <= 2999, "Choose a year from 2000 to 2999."
 
 // The nights from `from` up to, but not including, `to`.
 pub data Span { from: Int, to: Int }
+pub Span is Json
 
 pub fn Span.covers(self, night: Int) -> Bool { @from <= night < @to }
 

@@ -1,6 +1,7 @@
 // All that a family has entered. The calendar isn't part of it, since that follows from the rest.
 import json { Json }
 import unicode
+import ./closed { are_runs, counted, joined }
 import ./dates { Span, Year, nights_in }
 import ./division { Lengths, Stay, StayLength, Terms, keep_the_rules }
 import ./wishes { Wish }
@@ -24,6 +25,7 @@ pub fn Household.wants_anything(self) -> Bool { @wishes.any(wish => wish.weight 
 
 // The agreed stays are in the order of the year. If some were agreed just as the calendar showed
 // them, `divided_around` has the others, which that calendar was divided around (see agreed.stet).
+// The wishes are as they were painted, even on the nights that are `closed`.
 pub data Plan {
   cabin: Name,
   year: Year,
@@ -31,12 +33,15 @@ pub data Plan {
   households: List<Household>,
   agreed: List<Stay> = [],
   divided_around: List<Stay>? = none,
+  closed: List<Span> = [],
 }
   where not households.is_empty()
     and are_distinct(households)
     and households.all(household => household.wishes.size == nights_in(year))
     and keep_the_rules(agreed, lengths, households.map(household => household.wishes))
     and is_part_of(divided_around, agreed)
+    and are_runs(closed, nights_in(year))
+    and agreed.all(stay => is_open_for(stay, closed))
 
 pub Plan is Json
 
@@ -50,6 +55,11 @@ pub fn are_distinct(households: [Household]) -> Bool {
 pub fn is_part_of(some_stays: List<Stay>?, stays: [Stay]) -> Bool {
   part = some_stays else return true
   part.all(stay => stays.has(stay) and part.count(it => it == stay) == 1)
+}
+
+// Whether none of a stay's nights is closed.
+pub fn is_open_for(stay: Stay, closed: [Span]) -> Bool {
+  closed.all(run => run.to <= stay.from or stay.to <= run.from)
 }
 
 fn is_same_name(a: Str, b: Str) -> Bool { unicode.name_key(a) == unicode.name_key(b) }
@@ -82,35 +92,49 @@ fn unpainted(name: Name, color: Color, year: Year) -> Household {
 }
 
 pub fn Plan.terms(self) -> Terms {
-  claim result.lengths == @lengths and result.wishes == @households.map(it => it.wishes)
-  claim result.agreed == @agreed
+  claim result.lengths == @lengths and result.agreed == @agreed
+  claim result.wishes == @households.map(it => counted(it.wishes, @closed))
 
-  wishes = @households.map(it => it.wishes)
+  // With nothing closed, the year is divided by the wishes just as they're painted.
+  claim if @closed.is_empty() { result.wishes == @households.map(it => it.wishes) }
+
+  wishes = @households.map(it => counted(it.wishes, @closed))
   Terms { nights: nights_in(@year), lengths: @lengths, wishes, agreed: @agreed }
 }
 
-// Changes the house rules and the wishes, and releases the agreed stays that don't fit the new
-// ones.
-fn Plan.revise(edit self, lengths: Lengths, take households: List<Household>) {
+// Changes the house rules, the wishes and the closed nights, and releases the agreed stays that
+// don't fit the new ones.
+fn Plan.revise(
+  edit self,
+  lengths: Lengths,
+  take households: List<Household>,
+  take closed: List<Span>,
+) {
   claim @cabin == old @cabin
     and @year == old @year
     and @lengths == lengths
     and @households == old households
+    and @closed == old closed
   claim every stay: Stay {
     @agreed.has(stay)
-      == ((old @agreed).has(stay) and stay.fits(@lengths, @households.map(it => it.wishes)))
+      == ((old @agreed).has(stay)
+        and stay.fits(@lengths, @households.map(it => it.wishes))
+        and is_open_for(stay, @closed))
   }
 
-  if lengths == @lengths and households == @households { return }
   wishes = households.map(it => it.wishes)
-  agreed = @agreed.filter(stay => stay.fits(lengths, wishes))
-  self = Plan { ..self, lengths, households, agreed, divided_around: none }
+  agreed = @agreed.filter(stay => stay.fits(lengths, wishes) and is_open_for(stay, closed))
+  var revised = Plan { ..self, lengths, households, closed, agreed, divided_around: none }
+
+  // A change that doesn't count, such as painting a closed night, leaves the calendar as it is.
+  if revised.terms() == @terms() { revised.divided_around = @divided_around }
+  self = revised
 }
 
 pub fn Plan.set_wishes(edit self, household: Int, painted: [Wish]) {
   var households = copy @households
   households[household].wishes = painted
-  @revise(@lengths, households)
+  @revise(@lengths, households, @closed)
 }
 
 pub fn Plan.find(self, name: Str) -> Size? {
@@ -208,7 +232,11 @@ pub fn Plan.set_shortest(edit self, nights: StayLength) {
     @agreed.has(stay) == ((old @agreed).has(stay) and stay.to - stay.from >= nights)
   }
 
-  @revise(Lengths { shortest: nights, longest: max(nights, @lengths.longest) }, @households)
+  @revise(
+    Lengths { shortest: nights, longest: max(nights, @lengths.longest) },
+    @households,
+    @closed,
+  )
 }
 
 pub fn Plan.set_longest(edit self, nights: StayLength) {
@@ -216,5 +244,22 @@ pub fn Plan.set_longest(edit self, nights: StayLength) {
     @agreed.has(stay) == ((old @agreed).has(stay) and stay.to - stay.from <= nights)
   }
 
-  @revise(Lengths { shortest: min(nights, @lengths.shortest), longest: nights }, @households)
+  @revise(
+    Lengths { shortest: min(nights, @lengths.shortest), longest: nights },
+    @households,
+    @closed,
+  )
+}
+
+// Why some nights can't be closed.
+pub type BadDates = backward | outside_the_year
+
+pub fn Plan.close(edit self, nights: Span) {
+  if nights.to <= nights.from { fail BadDates.backward }
+  if nights.from < 0 or nights.to > nights_in(@year) { fail BadDates.outside_the_year }
+  @revise(@lengths, @households, joined(@closed, nights))
+}
+
+pub fn Plan.reopen(edit self, run: Span) {
+  @revise(@lengths, @households, @closed.filter(it => it != run))
 }

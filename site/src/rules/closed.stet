@@ -1,0 +1,50 @@
+// The nights on which the cabin is closed to everyone, which are kept as runs.
+import ./dates { Span }
+import ./wishes { Wish }
+
+// Whether these are in a year of so many nights, in its order, with an open night between any two.
+pub fn are_runs(runs: [Span], nights: Int) -> Bool {
+  claim result
+    == ((every run in runs { 0 <= run.from < run.to <= nights }) and every i, a in runs {
+      every j, b in runs { i >= j or a.to < b.from }
+    })
+
+  for at, run in runs {
+    if not (0 <= run.from < run.to <= nights) { return false }
+    if at > 0 and run.from <= runs[at - 1].to { return false }
+  }
+
+  true
+}
+
+pub fn is_closed(runs: [Span], night: Int) -> Bool {
+  claim result == any run in runs { run.from <= night < run.to }
+
+  runs.any(run => run.covers(night))
+}
+
+// The runs once `more` is closed too. Any that it touches or overlaps become one with it.
+pub fn joined(runs: [Span], more: Span) -> List<Span> {
+  var whole = more
+  for run in runs {
+    if run.to < more.from or more.to < run.from { continue }
+    whole = Span { from: min(whole.from, run.from), to: max(whole.to, run.to) }
+  }
+
+  runs.filter(run => run.to < more.from) + [whole] + runs.filter(run => more.to < run.from)
+}
+
+// A household's wishes as they count. A closed night is as good as impossible, whatever is painted
+// on it, so it goes to nobody and is worth nothing.
+pub fn counted(painted: [Wish], runs: [Span]) -> List<Wish> {
+  claim result.size == painted.size
+  claim every night, wish in result {
+    wish == if is_closed(runs, night) { Wish.impossible } else { painted[night] }
+  }
+
+  List.filled_by(painted.size, night => if is_closed(runs, night) {
+    Wish.impossible
+  } else {
+    painted[night]
+  })
+}
