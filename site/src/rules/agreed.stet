@@ -3,7 +3,8 @@
 // The search is local, so if it began with one of its own stays in place, it would end somewhere
 // else. A stay that's agreed just as the calendar shows it is therefore kept from the search, which
 // is given what it was given before, and so ends on the same calendar, in any browser. At the next
-// change of wishes or house rules, the year is divided around all the agreed stays.
+// change of wishes, house rules or closed nights, the year is divided around all the agreed stays.
+import ./closed { is_closed }
 import ./division { Division, Stay, Terms }
 import ./plans { Plan }
 
@@ -26,21 +27,28 @@ pub type Objection =
   | outside_the_year
   | too_short
   | too_long
+  | closed_night(Int)
   | impossible_night(Int)
   | already_agreed
   | shares_a_night(Stay)
   | back_to_back(Stay)
 
-fn objection_to(stay: Stay, terms: Terms) -> Objection? {
-  require 0 <= stay.household < terms.wishes.size
-  claim (result is none) == terms.has_room_for(stay)
+fn objection_to(stay: Stay, plan: Plan) -> Objection? {
+  require 0 <= stay.household < plan.households.size
+  claim (result is none) == plan.terms().has_room_for(stay)
 
+  terms = plan.terms()
   if stay.to <= stay.from { return :backward }
   if stay.from < 0 or stay.to > terms.nights { return :outside_the_year }
   if stay.nights() < terms.lengths.shortest { return :too_short }
   if stay.nights() > terms.lengths.longest { return :too_long }
   if terms.wishes[stay.household][stay.from..stay.to].find(:impossible) is some(at) {
-    return :impossible_night(stay.from + at)
+    night = stay.from + at
+    return if is_closed(plan.closed, night) {
+      :closed_night(night)
+    } else {
+      :impossible_night(night)
+    }
   }
 
   if terms.agreed.has(stay) { return :already_agreed }
@@ -68,7 +76,7 @@ pub fn agree(edit plan: Plan, stay: Stay, shown: Division) {
     succeeds and leads_to(plan, shown)
   }
 
-  if objection_to(stay, plan.terms()) is some(objection) { fail objection }
+  if objection_to(stay, plan) is some(objection) { fail objection }
   plan = Plan {
     ..plan,
     agreed: (plan.agreed + [stay]).sorted_by(it => it.from),
@@ -139,4 +147,5 @@ spec fn is_same_but_for_stays(a: Plan, b: Plan) -> Bool {
     and a.year == b.year
     and a.lengths == b.lengths
     and a.households == b.households
+    and a.closed == b.closed
 }

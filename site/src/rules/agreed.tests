@@ -1,6 +1,6 @@
 import json
 import random
-import ../families { ann_has_booked, days, one_fortnight, stay_of }
+import ../families { ann_has_booked, days, one_fortnight, stay_of, until_may }
 import ./dates { Span }
 import ./envy { valuations }
 import ./example { example_plan }
@@ -48,6 +48,7 @@ test "the household that has Easter agreed leaves the summer to the other" {
 test "a stay that breaks a rule is refused with its reason, and changes nothing" {
   var plan = ann_has_booked()
   plan.paint(1, [days(8, 1, 1)], :impossible)
+  plan.close(days(10, 5, 5))
   (before, august) = (copy plan, days(8, 1, 1).from)
   (stay, reason) = each(
     (stay_of(1, days(7, 19, 21)), Objection.shares_a_night(anns)),
@@ -56,12 +57,13 @@ test "a stay that breaks a rule is refused with its reason, and changes nothing"
     (stay_of(1, days(7, 20, 20)), Objection.too_short),
     (stay_of(1, days(9, 1, 11)), Objection.too_long),
     (stay_of(1, Span.between(august - 1, august)), Objection.impossible_night(august)),
+    (stay_of(1, days(10, 4, 5)), Objection.closed_night(days(10, 5, 5).from)),
     (stay_of(1, Span.between(364, 365)), Objection.outside_the_year),
     (stay_of(1, Span.between(-1, 0)), Objection.outside_the_year),
     (Stay { household: 1, from: 5, to: 5 }, Objection.backward),
     (anns, Objection.already_agreed),
   )
-  expect objection_to(stay, plan.terms()) == reason
+  expect objection_to(stay, plan) == reason
   expect agree_now(edit plan, stay) fails _
   expect plan == before
 }
@@ -96,6 +98,16 @@ test "renaming, adding a household or painting what's already there moves no sta
   expect calendar(plan).stays == shown.stays
   plan.remove_household(4)
   expect calendar(plan).stays == shown.stays
+}
+
+test "nor does painting a closed night, or closing one again" {
+  var plan = example_plan(2027)
+  plan.close(until_may())
+  shown = calendar(plan)
+  agree(edit plan, shown.stays_of(0)[2], shown)
+  plan.paint(1, [days(3, 1, 31)], :longed_for)
+  plan.close(days(4, 1, 30))
+  expect first_terms(plan) == shown.terms and calendar(plan).stays == shown.stays
 }
 
 test "an agreed stay is on the calendar, even if a link wrongly says that the search will find it" {

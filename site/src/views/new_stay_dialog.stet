@@ -78,6 +78,7 @@ fn reason(plan: Plan, stay: Stay, objection: Objection) -> Text {
     :outside_the_year => "All of a stay's nights have to be in {plan.year}."
     :too_short => "{length}, and the shortest stay is {plan.lengths.shortest}."
     :too_long => "{length}, and the longest stay is {plan.lengths.longest}."
+    :closed_night(night) => "The cabin is closed on {written(plan.year, night, "%-d %B")}."
     :impossible_night(night) => "{name} marked {written(plan.year, night, "%-d %B")} impossible."
     :already_agreed => "That stay is already agreed."
     :shares_a_night(other) => "That shares a night with {stay_nights(plan.year, other)}, which is agreed for {plan.households[other.household].name}."

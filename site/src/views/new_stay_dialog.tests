@@ -39,6 +39,7 @@ test "a stay is agreed by its dates, the others make way, and releasing it bring
 test "a stay that breaks a rule is refused with its reason, and one that nobody painted isn't" {
   var plan = ann_has_booked()
   plan.paint(1, [days(8, 1, 1)], :impossible)
+  plan.close(days(10, 5, 6))
   tab = open_calendar(plan)
   tab.click("Agree a stay")
   for (household, first, last, expected) in [
@@ -57,6 +58,7 @@ test "a stay that breaks a rule is refused with its reason, and one that nobody 
     ("Bo", "2027-07-20", "2027-07-20", "That's 1 night, and the shortest stay is 2."),
     ("Bo", "2027-09-01", "2027-09-11", "That's 11 nights, and the longest stay is 10."),
     ("Bo", "2027-07-31", "2027-08-01", "Bo marked 1 August impossible."),
+    ("Bo", "2027-10-04", "2027-10-07", "The cabin is closed on 5 October."),
     ("Bo", "2027-12-31", "2028-01-01", "All of a stay's nights have to be in 2027."),
     ("Bo", "2026-03-01", "2026-03-02", "All of a stay's nights have to be in 2027."),
     ("Bo", "2027-03-02", "2027-03-01", "The last night can't be before the first."),
