@@ -1,9 +1,10 @@
 // A whole plan as text for a link, which is how cousins pass their wishes round without a server.
 import codec
 import json { Json }
-import ./dates { Year, nights_in }
+import ./closed { are_runs }
+import ./dates { Span, Year, nights_in }
 import ./division { Lengths, Stay, keep_the_rules }
-import ./plans { Color, Household, Name, Plan, are_distinct, is_part_of }
+import ./plans { Color, Household, Name, Plan, are_distinct, is_open_for, is_part_of }
 import ./wishes { Wish }
 
 data PackedHousehold { color: Color, name: Name, wishes: List<u8> }
@@ -19,6 +20,7 @@ data PackedPlan {
   households: List<PackedHousehold>,
   agreed: List<PackedStay> = [],
   divided_around: List<PackedStay>? = none,
+  closed: List<Span> = [],
 }
 
 PackedPlan is Json
@@ -85,6 +87,7 @@ fn packed_plan(plan: Plan) -> PackedPlan {
     households,
     agreed: packed_stays(plan.agreed),
     divided_around: plan.divided_around.map(stays => packed_stays(stays)),
+    closed: plan.closed,
   }
 }
 
@@ -114,6 +117,8 @@ fn unpacked_plan(sent: PackedPlan) -> Plan? {
   if not keep_the_rules(agreed, sent.lengths, households.map(it => it.wishes)) { return none }
   divided_around = sent.divided_around.map(stays => unpacked_stays(stays))
   if not is_part_of(divided_around, agreed) { return none }
+  if not are_runs(sent.closed, nights_in(sent.year)) { return none }
+  if not agreed.all(stay => is_open_for(stay, sent.closed)) { return none }
   Plan {
     cabin: sent.cabin,
     year: sent.year,
@@ -121,6 +126,7 @@ fn unpacked_plan(sent: PackedPlan) -> Plan? {
     households,
     agreed,
     divided_around,
+    closed: sent.closed,
   }
 }
 
@@ -151,11 +157,16 @@ pub fn agreed_only_in(plan: Plan, other: Plan) -> List<Stay> {
   })
 }
 
+// A night in one year is never the same as one in another.
+pub fn have_same_closed_nights(a: Plan, b: Plan) -> Bool {
+  a.closed == b.closed and (a.year == b.year or a.closed.is_empty())
+}
+
 // Takes one household's wishes from a plan for the same year, and adds the household if it's new.
 pub fn take_wishes(edit here: Plan, sent: Household) {
-  // Nobody else's wishes are touched, and nor are the house rules.
+  // Nobody else's wishes are touched, and nor are the house rules or the closed nights.
   claim here.cabin == old here.cabin and here.year == old here.year
-  claim here.lengths == old here.lengths
+  claim here.lengths == old here.lengths and here.closed == old here.closed
   claim every at, household in old here.households {
     if old here.find(sent.name) != at { here.households[at] == household }
   }

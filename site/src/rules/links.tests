@@ -21,6 +21,7 @@ test "any plan is read back from its link" (
   lengths: Lengths,
   names: List<(Color, Name)>,
   seed: u16,
+  closings: List<(u8, u8)>,
 ) {
   var households = List<Household>()
   for at, painted in drawn_year(seed, names.size, 5, lengths).wishes {
@@ -32,6 +33,8 @@ test "any plan is read back from its link" (
   if households.is_empty() { return }
   var plan = Plan { cabin, year, lengths, households }
   plan.agreed = with_drawn_stays(plan.terms(), seed, 40).agreed
+  expect read_link(write_link(plan)) == plan
+  for (night, more) in closings { plan.close(Span.between(night, Int(night) + more % 20)) }
   expect read_link(write_link(plan)) == plan
 }
 
@@ -146,4 +149,21 @@ test "an agreed stay is in both plans if it has the same name and dates, whereve
   sent = Plan { ..Plan("Hut", Year(year), names), agreed: [stay_of(household, nights)] }
   expect agreed_only_in(here, sent) == if differs { here.agreed } else { [] }
   expect agreed_only_in(sent, here) == if differs { sent.agreed } else { [] }
+}
+
+// Ann's agreed stay is from night 190 until 200.
+test "a link is refused unless its closed nights are runs of its year, clear of its agreed stays" {
+  (runs, opens) = each(
+    (`{"from":0,"to":190},{"from":200,"to":365}`, true),
+    (`{"from":199,"to":201}`, false),
+    (`{"from":0,"to":5},{"from":5,"to":9}`, false),
+    (`{"from":7,"to":9},{"from":0,"to":5}`, false),
+    (`{"from":5,"to":5}`, false),
+    (`{"from":-1,"to":5}`, false),
+    (`{"from":364,"to":366}`, false),
+    (`{"from":-9223372036854775807,"to":9223372036854775807}`, false),
+  )
+  sent = (codec.from_base64(write_link(ann_has_booked())) else []).utf8_lossy()
+  link = codec.base64_url(sent.replace(`"closed":[]`, "\"closed\":[{runs}]"))
+  expect (read_link(link) is not none) == opens
 }

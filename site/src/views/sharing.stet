@@ -4,10 +4,12 @@ import router
 import widgets/dialog
 import widgets/toasts
 import ../rules/division { Lengths }
-import ../rules/links { agreed_only_in, news_in, read_link, take_wishes, write_link }
+import ../rules/links {
+  agreed_only_in, have_same_closed_nights, news_in, read_link, take_wishes, write_link,
+}
 import ../rules/plans { Household, Plan }
 import ../state/family
-import ./wording { stay_name }
+import ./wording { span_dates, stay_name }
 
 // The plan goes after the "#", which a browser never sends to the site.
 const link_prefix = "plan="
@@ -31,7 +33,7 @@ pub view ShareDialog(on.close) {
       <h2>"Share the plan"</h2>
       <ol>
         <li>
-          "Send this link to the cousins. It holds everyone's wishes and the agreed stays, as they are now."
+          "Send this link to the cousins. It holds everyone's wishes, the agreed stays and the closed nights, as they are now."
         </li>
         <li>"Each paints their own nights, and shares a new link back."</li>
         <li>"Open those here, and take their wishes."</li>
@@ -111,6 +113,7 @@ view ArrivalDialog(sent: Plan, on.close) {
           "Its stays last {range(sent.lengths)} nights, and yours {range(family.plan.lengths)}."
         </p>
       }
+      <ClosedApart sent={sent} here={family.plan}/>
       <AgreedApart sent={sent} here={family.plan}/>
       <footer>
         <button type="button" on.click={if family.replace_with(sent) { on.close() }}>
@@ -123,6 +126,24 @@ view ArrivalDialog(sent: Plan, on.close) {
 }
 
 fn range(lengths: Lengths) -> Text { "from {lengths.shortest} to {lengths.longest}" }
+
+view ClosedApart(sent: Plan, here: Plan) {
+  if have_same_closed_nights(sent, here) { return }
+
+  <p>
+    "The closed nights differ. Taking wishes leaves yours as they are. Replacing your whole plan "
+    "takes the link's."
+  </p>
+  <ul class="apart" tabindex="0" aria-label="Closed nights that differ">
+    <li>"Closed in your plan: {closed_dates(here)}"</li>
+    <li>"Closed in the link: {closed_dates(sent)}"</li>
+  </ul>
+}
+
+fn closed_dates(plan: Plan) -> Text {
+  if plan.closed.is_empty() { return "none" }
+  plan.closed.map(run => span_dates(plan.year, run)).join(", ")
+}
 
 view AgreedApart(sent: Plan, here: Plan) {
   (yours, theirs) = (agreed_only_in(here, sent), agreed_only_in(sent, here))

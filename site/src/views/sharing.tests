@@ -2,8 +2,10 @@ import codec
 import json
 import test_tabs { BrowserTab, css, open_tab }
 import ../families {
-  ann_and_bo, ann_has_booked, days, eight_cousins, one_fortnight, open_with, saved_in, stay_of,
+  ann_and_bo, ann_has_booked, days, eight_cousins, one_fortnight, open_with, partly_closed,
+  saved_in, stay_of,
 }
+import ../rules/dates { Year }
 import ../rules/division { Lengths }
 
 with test_tabs
@@ -185,4 +187,35 @@ test "a link asks before it replaces an example in which a stay has been agreed"
   for label in ["Calendar", "Agree Astrid & Jon, 5–14 Jul"] { tab.click(label) }
   tab.visit("/#plan={write_link(ann_and_bo())}")
   expect tab.texts(css(".apart li")) == ["Astrid & Jon, 5–14 Jul: only in your plan"]
+}
+
+test "taking a cousin's wishes leaves our closed nights, and replacing the plan takes the link's" {
+  var sent = one_fortnight()
+  sent.paint(1, [days(7, 12, 12)], :impossible)
+  tab = open_with(partly_closed())
+  tab.visit("/#plan={write_link(sent)}")
+  expect tab.has_text(css("dialog"), "The closed nights differ.")
+  expect tab.texts(css(".apart li"))
+    == ["Closed in your plan: 10–13 Jul", "Closed in the link: none"]
+  if each(true, false) {
+    tab.click("Take the wishes of Bo")
+    expect saved_in(tab) == Plan { ..sent, closed: [days(7, 10, 13)] }
+  } else {
+    tab.click("Replace my whole plan")
+    expect saved_in(tab) == sent
+  }
+}
+
+test "a link's dialog speaks of closed nights just when they differ" {
+  (year, closed, differs) = each(
+    (2027, days(7, 10, 13), false),
+    (2027, days(7, 10, 14), true),
+    (2029, days(7, 10, 13), true),
+  )
+  tab = open_with(partly_closed())
+  sent = Plan { ..Plan("Seaview", Year(year), ["Cy"]), closed: [closed] }
+  tab.visit("/#plan={write_link(sent)}")
+  expect tab.has_text(css("dialog"), "The closed nights differ.") == differs
+  tab.click("Replace my whole plan")
+  expect saved_in(tab) == sent
 }
