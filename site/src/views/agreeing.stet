@@ -1,26 +1,14 @@
 // The controls in Calendar that agree stays and release them.
 import icons { Icon }
-import page
 import widgets/dialog
 import ../rules/dates { date_of }
 import ../rules/division { Division, Stay }
 import ../rules/plans { Plan }
 import ../state/agreeing
 import ../state/family
-import ../state/outcome
+import ./focus
 import ./new_stay_dialog { NewStayDialog }
 import ./wording { stay_dates, stay_name }
-
-// The calendar is taken away while the year is divided again, and the focus goes with it. This
-// brings it back, to the first of these elements that's there.
-action keep_place(ids: List<HtmlName>) {
-  restart if running
-
-  if outcome.current is not none { return }
-  await until outcome.current is not none
-  await next_draw()
-  if ids.first_where(id => page.exists(page.id_selector(id))) is some(id) { Window.focus(id) }
-}
 
 fn toggle(stay: Stay, shown: Division) {
   if family.plan.agreed.has(stay) {
@@ -41,7 +29,7 @@ pub view AgreeButtons(plan: Plan, made: Division) {
     disabled={plan.agreed.is_empty()}
     on.click={
       agreeing.release(plan.agreed)
-      keep_place(["agree-a-stay"])
+      focus.keep_place(["agree-a-stay"])
     }
   >
     "Release all"
@@ -52,7 +40,7 @@ pub view AgreeButtons(plan: Plan, made: Division) {
       made={made}
       on.agree={
         @is_asking = false
-        keep_place(["agree-a-stay"])
+        focus.keep_place(["agree-a-stay"])
       }
       on.close={@is_asking = false}
     />
@@ -73,7 +61,7 @@ pub view Padlock(plan: Plan, made: Division, stay: Stay) {
     data-tip="{@verb} this stay"
     on.click={
       toggle(stay, made)
-      keep_place([@id, "stays-{stay.household}"])
+      focus.keep_place([@id, "stays-{stay.household}"])
     }
   >
     <Icon name={if @is_agreed { icons.lock } else { icons.lock_open }}/>
@@ -88,7 +76,7 @@ pub view StayDialog(plan: Plan, made: Division, stay: Stay, on.close) {
     <form
       on.submit={
         toggle(stay, made)
-        keep_place(["planner-{date_of(plan.year, stay.from).month}"])
+        focus.keep_place(["planner-{date_of(plan.year, stay.from).month}"])
         on.close()
       }
     >

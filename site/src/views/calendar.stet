@@ -6,6 +6,7 @@ import ../rules/dates {
 import ../rules/division { Division, Stay }
 import ../rules/plans { Plan }
 import ./agreeing { AgreeButtons, Padlock, StayDialog }
+import ./closing { CloseButton, ClosedRuns }
 import ./wording { holiday_sharing, short_names, span_dates, stay_dates }
 
 // A month that starts on a Sunday needs six empty columns, and then one for each of its nights.
@@ -21,6 +22,7 @@ pub view Calendar(plan: Plan, made: Division) {
       <p>"Each date is a night at the cabin. You leave on the morning after your last one."</p>
     </hgroup>
     <div class="row no-print">
+      <CloseButton year={plan.year}/>
       <AgreeButtons plan={plan} made={made}/>
       <button class="primary" on.click={Window.print()}><Icon name={icons.printer}/>"Print"</button>
     </div>
@@ -34,6 +36,7 @@ pub view Calendar(plan: Plan, made: Division) {
       </span>
     </span>
   </p>
+  <ClosedRuns plan={plan}/>
   <div class="planner">
     <div class="planner-weekdays" aria-hidden="true">
       for column in 0..columns {

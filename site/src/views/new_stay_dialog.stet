@@ -2,11 +2,12 @@
 import time { Date }
 import widgets/dialog
 import ../rules/agreed { Objection }
-import ../rules/dates { date_of, night_on, nights_in, written }
+import ../rules/dates { night_on, written }
 import ../rules/division { Division, Stay }
 import ../rules/plans { Plan }
 import ../state/agreeing
 import ../state/family
+import ./night_field { NightField, backward_dates }
 import ./wording { stay_nights }
 
 pub view NewStayDialog(plan: Plan, made: Division, on.agree, on.close) {
@@ -40,10 +41,7 @@ pub view NewStayDialog(plan: Plan, made: Division, on.agree, on.close) {
     if is_agreed { on.agree() }
   }
 
-  (earliest, latest) = (date_of(plan.year, 0), date_of(plan.year, nights_in(plan.year) - 1))
-
   <dialog.Dialog aria-label="Agree a stay" on.close={on.close()}>
-    // The limits make a date picker open in the right year. The page gives its own reasons.
     <form novalidate on.submit={agree()}>
       <h2>"Agree a stay"</h2>
       <p class="muted">"Its nights needn't be painted. Stays that aren't agreed will make way."</p>
@@ -55,12 +53,8 @@ pub view NewStayDialog(plan: Plan, made: Division, on.agree, on.close) {
           }
         </select>
       </label>
-      <label>
-        "First night" <input type="date" min="{earliest}" max="{latest}" value={edit @first}/>
-      </label>
-      <label>
-        "Last night" <input type="date" min="{earliest}" max="{latest}" value={edit @last}/>
-      </label>
+      <NightField label="First night" year={plan.year} date={edit @first}/>
+      <NightField label="Last night" year={plan.year} date={edit @last}/>
       if @refusal is some(why) { <p class="danger" role="alert">{why}</p> }
       <footer>
         <button type="button" on.click={on.close()}>"Cancel"</button>
@@ -74,7 +68,7 @@ fn reason(plan: Plan, stay: Stay, objection: Objection) -> Text {
   name = plan.households[stay.household].name
   length = "That's {stay.nights().with_noun("night", "nights")}"
   match objection {
-    :backward => "The last night can't be before the first."
+    :backward => backward_dates
     :outside_the_year => "All of a stay's nights have to be in {plan.year}."
     :too_short => "{length}, and the shortest stay is {plan.lengths.shortest}."
     :too_long => "{length}, and the longest stay is {plan.lengths.longest}."
