@@ -91,6 +91,10 @@ fn unpainted(name: Name, color: Color, year: Year) -> Household {
   Household { color, name, wishes: List.filled(nights_in(year), Wish.blank) }
 }
 
+pub fn Plan.wants_an_open_night(self, household: Household) -> Bool {
+  counted(household.wishes, @closed).any(wish => wish.weight > 0)
+}
+
 pub fn Plan.terms(self) -> Terms {
   claim result.lengths == @lengths and result.agreed == @agreed
   claim result.wishes == @households.map(it => counted(it.wishes, @closed))

@@ -81,6 +81,26 @@ test "dates that are backward, outside the year or missing are refused with the 
   }
 }
 
+test "a household that wants only closed nights is told so, and the whole year can be closed" {
+  tab = open_calendar(march_and_july())
+  close(tab, "03-01", "03-31")
+  expect tab.texts(css(".standing small"))
+    == ["The nights it wants are closed", "Gets 1,000 of its 1,000 points", "Envies nobody"]
+  expect stays(tab) == ["Sat 10 Jul → Wed 14 Jul 4 nights"]
+  tab.click("Envy")
+  expect tab.is_visible("Nobody envies anybody")
+
+  tab.click("Calendar")
+  close(tab, "01-01", "12-31")
+  expect runs(tab) == ["1 Jan – 31 Dec"] and stays(tab) == []
+  tab.click("Envy")
+  expect tab.texts(css(".worth b")) == List.filled(6, "0")
+  tab.click("Trades")
+  expect tab.has_text(css(".summary"), "nothing to divide")
+  for label in ["Wishes", "Christmas"] { tab.click(label) }
+  expect tab.texts(css(".brush small"))[0] == "8 nights, closed"
+}
+
 test "the example stays closed until May after a reload and in a link, until it's reopened" {
   set_time_limit(120s)
   tab = open_calendar(example_plan(2027))

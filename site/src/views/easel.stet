@@ -1,5 +1,6 @@
 // Where a household paints its wishes: the brushes, some shortcuts, and the year.
 import icons { Icon }
+import ../rules/closed { counted }
 import ../rules/dates { Holiday, Span, Year, nights_in, weekends }
 import ../rules/plans { Household, Plan }
 import ../rules/wishes { Wish, full_points, scale, total_weight }
@@ -25,7 +26,9 @@ pub view Easel(plan: Plan, painter: Int) {
     </hgroup>
   </header>
   <div class="brushes" role="group" aria-label="Brush">
-    for wish in Wish.all { <Brush wish={wish} household={household}/> }
+    for wish in Wish.all {
+      <Brush wish={wish} household={household} closed={plan.closed}/>
+    }
   </div>
   <Stencils year={plan.year}/>
   <YearGrid plan={plan} painter={painter}/>
@@ -40,7 +43,7 @@ pub view Easel(plan: Plan, painter: Int) {
   </p>
 }
 
-view Brush(wish: Wish, household: Household) {
+view Brush(wish: Wish, household: Household, closed: List<Span>) {
   <button
     class="plain brush"
     aria-label={wish.label}
@@ -56,16 +59,21 @@ view Brush(wish: Wish, household: Household) {
       }
     </span>
     <b>{wish.label}</b>
-    <small>{tally(household, wish)}</small>
+    <small>{tally(household, wish, closed)}</small>
   </button>
 }
 
-fn tally(household: Household, wish: Wish) -> Text {
+fn tally(household: Household, wish: Wish, closed: [Span]) -> Text {
   count = household.count(wish)
   nights = count.with_noun("night", "nights")
   if count == 0 or wish.weight == 0 { return nights }
-  tenths = scale(wish.weight, total_weight(household.wishes), 10 * full_points)
-  "{nights} × {tenths / 10}.{tenths % 10} points"
+
+  wishes = counted(household.wishes, closed)
+  open = wishes.count(it => it == wish)
+  if open == 0 { return "{nights}, closed" }
+  tenths = scale(wish.weight, total_weight(wishes), 10 * full_points)
+  worth = "{open.with_noun("night", "nights")} × {tenths / 10}.{tenths % 10} points"
+  if open == count { worth } else { "{worth}, {count - open} closed" }
 }
 
 view Stencils(year: Year) {

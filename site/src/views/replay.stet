@@ -149,7 +149,7 @@ fn story_of(plan: Plan, step: Step) -> Text {
 fn worst_points(plan: Plan, step: Step) -> Int {
   var worst = full_points
   for index, household in plan.households {
-    if household.wants_anything() { worst = min(worst, step.points[index]) }
+    if plan.wants_an_open_night(household) { worst = min(worst, step.points[index]) }
   }
 
   worst

@@ -28,6 +28,13 @@ test "each step is told, with everyone's points after it" {
   expect tab.texts(css(".scores li")) == ["Ann 1,000", "Bo 0", "Cy 0"]
 }
 
+test "a household that wants only closed nights isn't the worst off" {
+  var plan = one_easter()
+  plan.paint(2, [days(1, 1, 4)], :longed_for)
+  plan.close(days(1, 1, 31))
+  expect open_replay(plan).has_text(css(".summary"), "After 1 trade, the worst off has 500.")
+}
+
 test "the drawings show those stays and points" {
   tab = open_replay(one_easter())
   expect tab.attribute(css(".color-lake polyline"), "points") == "0,270 215,0 430,135"

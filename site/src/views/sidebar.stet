@@ -74,11 +74,14 @@ pub view Sidebar(plan: Plan, on.choose: Int) {
 }
 
 view Standing(plan: Plan, household: Int) {
+  wisher = plan.households.get(household) else return
   seen = outcome.current?.seen.get(household)
 
   <span class="gauge"><span style.width="{100 * (seen?.own else 0) / full_points}%"></span></span>
-  if not (plan.households.get(household)?.wants_anything() else false) {
+  if not wisher.wants_anything() {
     <small>"Hasn't wished for a night yet"</small>
+  } else if not plan.wants_an_open_night(wisher) {
+    <small>"The nights it wants are closed"</small>
   } else if seen is some(valued) {
     <small>"Gets {valued.own.with_commas()} of its 1,000 points"</small>
     <small class.envious={not valued.envied.is_empty()}>
