@@ -27,11 +27,12 @@ h1, h2, h3 { font-family: var(--font-heading); letter-spacing: 0; overflow-wrap:
 .color-slate { --household: #5d6874 }
 .dot { display: inline-block; flex: none; width: .7rem; height: .7rem; border-radius: 50%; background: var(--household) }
 
-/* The mark of an agreed stay, as a key shows it. */
-.agreed-key {
+/* The marks of an agreed stay and a closed night, as a key shows them. */
+.agreed-key, .closed-key {
   display: inline-grid; place-items: center; flex: none; width: 1.9rem; height: 1.25rem;
   border: 2px solid var(--foreground); border-radius: 6px; font-size: .7rem; color: var(--foreground);
 }
+.closed-key { border: 0; font-size: 1.25rem }
 
 .wish-longed_for { background: #c93f38; color: white }
 .wish-welcome { background: light-dark(#f8d788, #cfae62); color: #43300a }

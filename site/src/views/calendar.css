@@ -43,6 +43,10 @@
 .agreed .date { display: flex; justify-content: center; align-items: center; padding-top: 2px }
 .agreed .date :global(svg) { flex: none; width: .6rem; height: .6rem; stroke-width: 3; color: var(--foreground) }
 
+/* A closed night's cross is drawn in lines, for the same reason. */
+.closed { display: grid; place-items: center; font-size: 1.35rem; color: var(--foreground) }
+.closed :global(svg) { max-width: 100%; stroke-width: 1.5 }
+
 .key { display: flex; align-items: center; gap: .5rem; margin-block: -.4rem; font-size: .8rem; color: var(--muted-foreground) }
 .short-names { flex-wrap: wrap; gap: 0 .9rem; font-size: .72rem; overflow-wrap: anywhere }
 

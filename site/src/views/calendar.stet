@@ -1,5 +1,6 @@
 // The result, laid out as a wall planner to print and pin up in the cabin.
 import icons { Icon }
+import ../rules/closed { is_closed }
 import ../rules/dates {
   Holiday, Span, date_of, holiday_on, is_weekend, months, weekday_of, written,
 }
@@ -36,7 +37,13 @@ pub view Calendar(plan: Plan, made: Division) {
       </span>
     </span>
   </p>
-  <ClosedRuns plan={plan}/>
+  if not plan.closed.is_empty() {
+    <p class="key">
+      <span class="closed-key"><Icon name={icons.x}/></span>
+      "A cross marks a closed night, which goes to nobody."
+    </p>
+    <ClosedRuns plan={plan}/>
+  }
   <div class="planner">
     <div class="planner-weekdays" aria-hidden="true">
       for column in 0..columns {
@@ -102,6 +109,10 @@ view PlannerMonth(plan: Plan, made: Division, short: List<Text>, month: Span, on
         </span>
         if held is some(stay) {
           <Bar plan={plan} short={short} stay={stay} night={night} month={month}/>
+        } else if is_closed(plan.closed, night) {
+          <span class="closed" role="img" aria-label="Closed" data-tip="Closed">
+            <Icon name={icons.x}/>
+          </span>
         }
       </div>
     }

@@ -1,5 +1,6 @@
+import json
 import test_tabs { BoundingBox, BrowserTab, css }
-import ../families { ann_and_bo, days, eight_cousins, open_with, stay_of }
+import ../families { ann_and_bo, days, eight_cousins, open_with, stay_of, until_may }
 import ../rules/division { Lengths }
 import ../rules/example { example_plan }
 import ../rules/sketches { settled }
@@ -68,6 +69,29 @@ test "the holidays say who has each part of them" {
     "25 Mar: free", "26–27 Mar: Bo", "28 Mar: free", "21–24 Jun: free", "23–26 Dec: free",
     "30–31 Dec: Bo",
   ]
+}
+
+test "just the closed nights have a cross, which is explained, and the year prints on one sheet" {
+  var plan = Plan { ..ann_and_bo(), agreed: [stay_of(1, days(12, 30, 31))] }
+  tab = open_calendar(plan)
+  expect tab.count(css(".closed, .closed-key")) == 0
+  for run in [days(3, 27, 28), days(6, 22, 22)] { plan.close(run) }
+  tab.store(:unsent, "plan", json.encode(plan))
+
+  // This is the room on a sheet of A4.
+  tab.resize(1047, 718)
+  tab.set_printing(true)
+  expect tab.texts(css(".planner-night:has(.closed svg)")) == ["27", "28", "22"]
+  expect tab.is_visible(css("[data-night='172'] svg"))
+  expect tab.is_visible("A cross marks a closed night, which goes to nobody.")
+  last_line = tab.bounding_box(css(".short-names"))
+  expect last_line.y + last_line.height <= 718.0
+}
+
+test "the holidays tell closed nights from free ones" {
+  plan = Plan { ..Plan("The Hut", 2027, ["Ann"]), closed: [until_may(), days(6, 22, 23)] }
+  expect open_calendar(plan).texts(css(".holidays dd"))[..4]
+    == ["25–28 Mar: closed", "21 Jun: free", "22–23 Jun: closed", "24 Jun: free"]
 }
 
 test "a leap year with no wishes is an empty calendar" {

@@ -65,6 +65,7 @@ view ClosingDialog(year: Year, on.done, on.close) {
   </dialog.Dialog>
 }
 
+// On paper the crosses say the same, and the list would push the year onto a second sheet.
 pub view ClosedRuns(plan: Plan) {
   fn reopen(run: Span) {
     // The button is about to go, whether or not the year has to be divided again.
@@ -73,16 +74,12 @@ pub view ClosedRuns(plan: Plan) {
     focus.keep_place(["close-nights"])
   }
 
-  if plan.closed.is_empty() { return }
-
-  <ul class="closed-runs" aria-label="Closed nights">
+  <ul class="closed-runs no-print" aria-label="Closed nights">
     for run in plan.closed key run.from {
       nights = span_dates(plan.year, run)
       <li>
         <span>"Closed " <b>{nights}</b></span>
-        <button class="small no-print" aria-label="Reopen {nights}" on.click={reopen(run)}>
-          "Reopen"
-        </button>
+        <button class="small" aria-label="Reopen {nights}" on.click={reopen(run)}>"Reopen"</button>
       </li>
     }
   </ul>

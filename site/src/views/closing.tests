@@ -98,7 +98,7 @@ test "a household that wants only closed nights is told so, and the whole year c
   tab.click("Trades")
   expect tab.has_text(css(".summary"), "nothing to divide")
   for label in ["Wishes", "Christmas"] { tab.click(label) }
-  expect tab.texts(css(".brush small"))[0] == "8 nights, closed"
+  expect tab.texts(css(".brush small"))[0] == "8 closed nights"
 }
 
 test "the example stays closed until May after a reload and in a link, until it's reopened" {
@@ -108,7 +108,7 @@ test "the example stays closed until May after a reload and in a link, until it'
   close(tab, "01-01", "04-30")
   after = stays(tab)
   expect tab.count(css(":is(#planner-1, #planner-2, #planner-3, #planner-4) .bar")) == 0
-  expect tab.count(css("#planner-5 .bar")) > 0
+  expect tab.count(css("#planner-5 .bar")) > 0 and tab.is_visible("25–28 Mar: closed")
 
   tab.reload()
   cousin = open_tab("/#plan={write_link(saved_in(tab))}", browser: "phone")

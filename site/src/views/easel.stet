@@ -39,6 +39,12 @@ pub view Easel(plan: Plan, painter: Int) {
       <i class="agreed-key"><Icon name={icons.lock}/></i>
       "Agreed, for the household of the padlock's color"
     </span>
+    if not plan.closed.is_empty() {
+      <span>
+        <i class="closed-key"><Icon name={icons.x}/></i>
+        "Closed. A wish on it is kept, and counts again if it's reopened"
+      </span>
+    }
     <span><b>"24"</b>"A holiday"</span>
   </p>
 }
@@ -70,10 +76,10 @@ fn tally(household: Household, wish: Wish, closed: [Span]) -> Text {
 
   wishes = counted(household.wishes, closed)
   open = wishes.count(it => it == wish)
-  if open == 0 { return "{nights}, closed" }
+  if open == 0 { return count.with_noun("closed night", "closed nights") }
   tenths = scale(wish.weight, total_weight(wishes), 10 * full_points)
-  worth = "{open.with_noun("night", "nights")} × {tenths / 10}.{tenths % 10} points"
-  if open == count { worth } else { "{worth}, {count - open} closed" }
+  worth = "{tenths / 10}.{tenths % 10} points"
+  "{if open == count { nights } else { open.with_noun("open night", "open nights") }} × {worth}"
 }
 
 view Stencils(year: Year) {

@@ -8,13 +8,13 @@ test "each brush says how many nights it has painted, and what each is worth" {
     == ["2 nights × 357.1 points", "4 nights × 71.4 points", "2 nights", "357 nights"]
 }
 
-test "a brush counts only the open nights, and says how many more are closed" {
+test "a brush counts only the open nights, and says so if it has painted closed ones" {
   var plan = march_and_july()
   plan.paint(0, [days(7, 10, 13)], :longed_for)
   plan.paint(0, [days(4, 1, 3)], :welcome)
   plan.close(until_may())
   expect open_with(plan).texts(css(".brush small"))
-    == ["4 nights × 250.0 points, 4 closed", "3 nights, closed", "0 nights", "354 nights"]
+    == ["4 open nights × 250.0 points", "3 closed nights", "0 nights", "354 nights"]
 }
 
 test "cousins are told before they paint that points are evened out, and not nights" {

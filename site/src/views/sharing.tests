@@ -200,6 +200,8 @@ test "taking a cousin's wishes leaves our closed nights, and replacing the plan 
   if each(true, false) {
     tab.click("Take the wishes of Bo")
     expect saved_in(tab) == Plan { ..sent, closed: [days(7, 10, 13)] }
+    for label in ["Done", "Calendar", "Reopen 10–13 Jul", "Paint for Bo"] { tab.click(label) }
+    expect tab.name_of(css("#night-192")) == "Monday 12 July: Impossible"
   } else {
     tab.click("Replace my whole plan")
     expect saved_in(tab) == sent

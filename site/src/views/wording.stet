@@ -1,5 +1,6 @@
 // Dates and outcomes, put into words.
 import unicode
+import ../rules/closed { is_closed }
 import ../rules/dates { Span, Year, date_of, written }
 import ../rules/division { Division, Stay }
 import ../rules/plans { Plan }
@@ -30,9 +31,13 @@ pub fn stay_name(plan: Plan, stay: Stay) -> Text {
 pub fn holiday_sharing(plan: Plan, made: Division, span: Span) -> List<Text> {
   var lines = List<Text>(), from = span.from
   for to in span.from + 1..=span.to {
-    stay = made.stay_on(from)
-    if to < span.to and made.stay_on(to) == stay { continue }
-    holder = if stay is some(held) { "{plan.households[held.household].name}" } else { "free" }
+    (stay, is_shut) = (made.stay_on(from), is_closed(plan.closed, from))
+    if to < span.to and made.stay_on(to) == stay and is_closed(plan.closed, to) == is_shut {
+      continue
+    }
+
+    vacant = if is_shut { "closed" } else { "free" }
+    holder = if stay is some(held) { "{plan.households[held.household].name}" } else { vacant }
     note = if stay is some(held) and plan.agreed.has(held) { " (agreed)" } else { "" }
     lines.push("{span_dates(plan.year, Span { from, to })}: {holder}{note}")
     from = to

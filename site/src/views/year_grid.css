@@ -34,6 +34,13 @@ h3 button:hover { text-decoration: underline }
   border-radius: 3px; background: var(--household); color: white; stroke-width: 3;
 }
 
+/* A closed night is crossed out in lines, which are faint over its date, so its wish still shows. */
+.closed {
+  position: absolute; inset: 1px; width: calc(100% - 2px); height: calc(100% - 2px);
+  stroke: var(--foreground); stroke-width: 1.6; pointer-events: none;
+}
+.closed path { vector-effect: non-scaling-stroke }
+
 @media (hover: hover) {
   .night:hover { box-shadow: inset 0 0 0 2px var(--foreground) }
 }

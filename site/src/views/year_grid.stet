@@ -1,6 +1,7 @@
 // Twelve months to paint on, with a mouse, a finger or the keyboard.
 import icons { Icon }
 import page
+import ../rules/closed { is_closed }
 import ../rules/dates { Span, Year, date_of, holiday_on, months, nights_in, weekday_of, written }
 import ../rules/plans { Plan }
 import ../state/family
@@ -130,8 +131,11 @@ view Night(plan: Plan, painter: Int, night: Int, is_wet: Bool, ...button) {
   live wish = if is_wet { painting.brush } else { @dry }
   live longing = plan.households.count(household => household.wishes.get(night) == :longed_for)
   live agreed = plan.agreed.first_where(stay => stay.covers(night))
+  live is_shut = is_closed(plan.closed, night)
   live note = if @agreed is some(stay) {
     ", agreed for {plan.households[stay.household].name}"
+  } else if @is_shut {
+    ", closed"
   } else {
     ""
   }
@@ -156,6 +160,12 @@ view Night(plan: Plan, painter: Int, night: Int, is_wet: Bool, ...button) {
       >
         if night == stay.from or date_of(plan.year, night).day == 1 { <Icon name={icons.lock}/> }
       </span>
+    }
+    if @is_shut {
+      <svg class="closed" viewBox="0 0 20 20" preserveAspectRatio="none" aria-hidden="true">
+        <path d="M2 2 5 5M18 2 15 5M2 18 5 15M18 18 15 15"/>
+        <path d="M5 5 15 15M15 5 5 15" opacity=".2"/>
+      </svg>
     }
   </button>
 }

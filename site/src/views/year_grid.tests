@@ -1,6 +1,6 @@
 import json
 import test_tabs { BrowserTab, css }
-import ../families { ann_and_bo, ann_has_booked, open_with }
+import ../families { ann_and_bo, ann_has_booked, days, open_with, partly_closed, saved_in }
 
 with test_tabs
 
@@ -81,6 +81,21 @@ test "everyone who paints sees which nights are agreed, and for whom" {
   expect tab.name_of(css("#night-199")) == "Monday 19 July: Longed for, agreed for Ann"
   expect tab.name_of(css("#night-200")) == "Tuesday 20 July: Longed for"
   expect tab.has_text(css(".legend"), "Agreed")
+}
+
+test "closed nights are crossed out, and can still be painted, which counts after reopening" {
+  tab = open_with(partly_closed())
+  expect tab.texts(css(".night:has(.closed)")) == ["10", "11", "12", "13"]
+  expect tab.name_of(css("#night-193")) == "Tuesday 13 July: Longed for, closed"
+  expect tab.name_of(css("#night-194")) == "Wednesday 14 July: Longed for"
+  expect tab.has_text(css(".legend"), "Closed")
+
+  for target in ["Impossible", css("#night-192")] { tab.click(target) }
+  expect tab.name_of(css("#night-192")) == "Monday 12 July: Impossible, closed"
+  expect saved_in(tab).closed == [days(7, 10, 13)]
+  for label in ["Calendar", "Reopen 10–13 Jul", "Wishes"] { tab.click(label) }
+  expect tab.name_of(css("#night-192")) == "Monday 12 July: Impossible"
+  expect tab.count(css(".closed, .closed-key")) == 0
 }
 
 fn is_focus_covered(tab: BrowserTab) -> Bool {
