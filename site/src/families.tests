@@ -1,6 +1,6 @@
 // A family that's small enough to work out by hand, for the page tests.
 import json
-import test_tabs { BrowserTab, open_tab }
+import test_tabs { BoundingBox, BrowserTab, open_tab }
 import ./rules/dates { Span, night_of }
 import ./rules/division { Lengths, Stay }
 import ./rules/plans { Plan }
@@ -89,3 +89,8 @@ pub fn open_with(plan: Plan) -> BrowserTab {
 }
 
 pub fn saved_in(tab: BrowserTab) -> Plan { json.decode<Plan>(tab.stored(:unsent, "plan") else "") }
+
+pub fn is_within(a: BoundingBox, b: BoundingBox) -> Bool {
+  (right, bottom) = (b.x + b.width + 0.1, b.y + b.height + 0.1)
+  b.x <= a.x and a.x + a.width <= right and b.y <= a.y + 0.1 and a.y + a.height <= bottom
+}

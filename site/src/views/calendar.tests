@@ -1,6 +1,6 @@
 import json
-import test_tabs { BoundingBox, BrowserTab, css }
-import ../families { ann_and_bo, days, eight_cousins, open_with, stay_of, until_may }
+import test_tabs { BrowserTab, css }
+import ../families { ann_and_bo, days, eight_cousins, is_within, open_with, stay_of, until_may }
 import ../rules/division { Lengths }
 import ../rules/example { example_plan }
 import ../rules/sketches { settled }
@@ -108,11 +108,6 @@ test "the shaded nights are those that Every weekend paints, which are Fridays a
   expect tab.texts(css(".planner-night.weekend .date")) == painted
     and painted[..3] == ["1", "2", "8"]
   expect tab.texts(css(".planner-weekdays .weekend")).join("") == "FS".repeat(5)
-}
-
-fn is_within(a: BoundingBox, b: BoundingBox) -> Bool {
-  (right, bottom) = (b.x + b.width + 0.1, b.y + b.height + 0.1)
-  b.x <= a.x and a.x + a.width <= right and b.y <= a.y + 0.1 and a.y + a.height <= bottom
 }
 
 // What each label shows: all of the "name" and nothing else, or all of the "short" one, or a "cut".

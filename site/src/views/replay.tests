@@ -1,6 +1,7 @@
 import test_tabs { BrowserTab, css, wait }
-import ../families { ann_and_bo, ann_has_booked, days, open_with, stay_of }
+import ../families { ann_and_bo, ann_has_booked, days, is_within, open_with, stay_of }
 import ../rules/dates { Span }
+import ../rules/example { example_plan }
 
 with test_tabs
 
@@ -124,4 +125,20 @@ test "a calendar of nothing but agreed stays is still replayed" {
   tab = open_replay(Plan { ..Plan("The Hut", 2027, ["Ann"]), agreed: [stay_of(0, days(11, 5, 6))] })
   expect tab.has_text(css(".summary"), "No other stay fits")
   expect tab.count(css(".stay")) == 1 and tab.count(css(".padlock")) == 1
+}
+
+test "every padlock is whole and inside its own bar, even one of a single night" {
+  set_time_limit(120s)
+  tab = open_with(example_plan(2027))
+  for label in ["Calendar", "Agree all", "Trades"] { tab.click(label) }
+  expect tab.count(css(".stay[width='13']")) >= 2
+  for width in [390, 800, 1600] {
+    tab.resize(width, 844)
+    bars = tab.bounding_boxes(css(".stay"))
+    padlocks = tab.bounding_boxes(css(".padlock"))
+    expect bars.size >= 63 and padlocks.size == bars.size
+    for at, padlock in padlocks {
+      expect is_within(padlock, bars[at]) and padlock.height > bars[at].height / 3.0
+    }
+  }
 }

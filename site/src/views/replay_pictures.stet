@@ -32,7 +32,8 @@ pub view YearMap(plan: Plan, step: Step, agreed: List<Stay>) {
           />
           if agreed.has(stay) {
             <g class="padlock" transform="translate({(from - month.from) * night_width + 1} 4)">
-              <Icon name={icons.lock}/>
+              // Chromium ignores the size that a style gives an svg inside another.
+              <Icon name={icons.lock} width="11" height="11"/>
             </g>
           }
         }
