@@ -1,9 +1,11 @@
 /* On a phone, each month is a grid of weeks. With more room, each is one row of a wall planner. */
 .planner { display: grid; gap: 1rem; grid-template-columns: repeat(auto-fill, minmax(15rem, 1fr)) }
+.planner-weekdays, .month-weekdays { font-size: .66rem; line-height: 1.4rem; text-align: center; color: var(--muted-foreground) }
 .planner-weekdays { display: none }
 .planner-month { display: grid; grid-template-columns: repeat(7, minmax(0, 1fr)); align-content: start }
 .planner-month h3 { grid-column: 1 / -1; font-size: 1rem }
-.planner-month h3 + .planner-night { grid-column-start: calc(var(--offset) + 1) }
+.month-weekdays { grid-column: 1 / -1; display: grid; grid-template-columns: repeat(7, minmax(0, 1fr)) }
+.month-weekdays + .planner-night { grid-column-start: calc(var(--offset) + 1) }
 
 .planner-night { position: relative; height: 2.9rem; display: grid; grid-template: 1.05rem 1.6rem / minmax(0, 1fr) }
 .weekend { background: var(--wash) }
@@ -53,11 +55,11 @@
 @container (width > 46rem) {
   .planner { display: block }
   .planner-weekdays, .planner-month { display: grid; grid-template-columns: 2.5rem repeat(37, minmax(0, 1fr)) }
-  .planner-weekdays { font-size: .66rem; line-height: 1.4rem; text-align: center; color: var(--muted-foreground) }
+  .month-weekdays { display: none }
   .planner-weekdays :first-child { grid-column-start: 2 }
   .planner-month { border-top: 1px solid var(--border) }
   .planner-month h3 { grid-column: 1; align-self: center; font-size: .95rem }
-  .planner-month h3 + .planner-night { grid-column-start: calc(var(--offset) + 2) }
+  .month-weekdays + .planner-night { grid-column-start: calc(var(--offset) + 2) }
   .label { --room: var(--month-room) }
 }
 

@@ -45,11 +45,7 @@ pub view Calendar(plan: Plan, made: Division) {
     <ClosedRuns plan={plan}/>
   }
   <div class="planner">
-    <div class="planner-weekdays" aria-hidden="true">
-      for column in 0..columns {
-        <span class.weekend={is_weekend(column % 7)}>{"MTWTFSS"[column % 7..column % 7 + 1]}</span>
-      }
-    </div>
+    <div class="planner-weekdays" aria-hidden="true"><Weekdays count={columns}/></div>
     for month in months(plan.year) key month.from {
       <PlannerMonth plan={plan} made={made} short={@short} month={month} on.open={@opened = value}/>
     }
@@ -80,6 +76,12 @@ pub view Calendar(plan: Plan, made: Division) {
   </div>
 }
 
+view Weekdays(count: Int) {
+  for column in 0..count {
+    <span class.weekend={is_weekend(column % 7)}>{"MTWTFSS"[column % 7..column % 7 + 1]}</span>
+  }
+}
+
 view PlannerMonth(plan: Plan, made: Division, short: List<Text>, month: Span, on.open: Stay) {
   <section
     id="planner-{date_of(plan.year, month.from).month}"
@@ -88,6 +90,7 @@ view PlannerMonth(plan: Plan, made: Division, short: List<Text>, month: Span, on
     style.--offset={weekday_of(plan.year, month.from)}
   >
     <h3>{written(plan.year, month.from, "%b")}</h3>
+    <div class="month-weekdays" aria-hidden="true"><Weekdays count={7}/></div>
     for night in month.from..month.to {
       held = made.stay_on(night)
       is_agreed = held is some(stay) and plan.agreed.has(stay)

@@ -64,6 +64,21 @@ test "a night is under its weekday" {
   expect tab.bounding_box(css("[data-night='0']")).x == heading.x
 }
 
+test "on a phone, each month has the weekdays' letters, each above its own nights" {
+  tab = open_calendar(ann_and_bo())
+  expect not tab.is_visible(css(".month-weekdays"))
+  tab.resize(390, 844)
+
+  // The weekdays on which the months of 2027 begin, from 0 for Monday.
+  for at, weekday in [4, 0, 0, 3, 5, 1, 3, 6, 2, 4, 0, 2] {
+    letters = css("#planner-{at + 1} .month-weekdays span")
+    expect tab.texts(letters).join("") == "MTWTFSS"
+    letter = tab.bounding_boxes(letters)[weekday]
+    first = tab.bounding_boxes(css("#planner-{at + 1} .planner-night"))[0]
+    expect (letter.x - first.x).abs() < 0.1 and (letter.y + letter.height - first.y).abs() < 0.1
+  }
+}
+
 test "the holidays say who has each part of them" {
   expect open_calendar(ann_and_bo()).texts(css(".holidays dd")) == [
     "25 Mar: free", "26–27 Mar: Bo", "28 Mar: free", "21–24 Jun: free", "23–26 Dec: free",
