@@ -131,12 +131,12 @@ test "whatever a family does, agreed stays stay put, and agreeing one as shown m
   set_time_limit(120s)
   seed = each(0..60)
   var rng = random.new(seed), plan = crowded_plan(seed), shown = calendar(plan)
-  for _ in 0..12 {
+  for _ in 0..15 {
     (household, from) = (rng.below(plan.households.size), rng.below(25))
     stay = Stay { household, from, to: from + rng.between(1, 6) }
     before = copy shown
     var is_as_shown = false
-    match rng.below(10) {
+    match rng.below(12) {
       0..=3 => if shown.stays.get(rng.below(shown.stays.size + 1)) is some(one) {
         is_as_shown = true
         agree(edit plan, one, shown) catch :already_agreed {}
@@ -145,6 +145,8 @@ test "whatever a family does, agreed stays stay put, and agreeing one as shown m
       6 => if plan.agreed.get(rng.below(3)) is some(one) { release(edit plan, [one]) }
       7 => plan.paint(household, [Span { from, to: stay.to }], Wish.all[rng.below(4)])
       8 => if plan.households.size > 2 { plan.remove_household(household) }
+      9 => plan.close(Span { from, to: stay.to })
+      10 => if plan.closed.get(rng.below(2)) is some(run) { plan.reopen(run) }
       else => {
         is_as_shown = true
         agree_all(edit plan, shown)
@@ -154,6 +156,10 @@ test "whatever a family does, agreed stays stay put, and agreeing one as shown m
     expect read_link(write_link(plan)) == plan and json.decode<Plan>(json.encode(plan)) == plan
     shown = calendar(plan)
     expect is_for(shown, plan)
+    for run in plan.closed {
+      for night in run.from..run.to { expect shown.stay_on(night) is none }
+    }
+
     expect not is_as_shown or sketch_of(shown) == sketch_of(before)
     expect how_many_come(shown) == most_who_could_come(plan.terms())
   }

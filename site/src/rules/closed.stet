@@ -42,9 +42,7 @@ pub fn counted(painted: [Wish], runs: [Span]) -> List<Wish> {
     wish == if is_closed(runs, night) { Wish.impossible } else { painted[night] }
   }
 
-  List.filled_by(painted.size, night => if is_closed(runs, night) {
-    Wish.impossible
-  } else {
-    painted[night]
-  })
+  var wishes: List<Wish> = painted
+  for run in runs { wishes[run.from..run.to].fill(:impossible) }
+  wishes
 }

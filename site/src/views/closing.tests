@@ -3,8 +3,9 @@ import test_tabs { BrowserTab, css, open_tab }
 import ../families {
   ann_has_booked, days, march_and_july, one_fortnight, open_with, partly_closed, saved_in, stay_of,
 }
+import ../rules/dates { Span }
 import ../rules/example { example_plan }
-import ../rules/links { write_link }
+import ../rules/links { read_link, write_link }
 
 with test_tabs
 
@@ -152,4 +153,24 @@ test "a tab that has fallen behind neither closes nor reopens anything" {
   tab.store(:unsent, "plan", json.encode(newer), is_heard: false)
   if each(true, false) { close(tab, "03-01", "03-31") } else { tab.click("Reopen 10–13 Jul") }
   expect saved_in(tab) == newer and tab.has_text(css("body"), "changed in another tab")
+}
+
+test "every other night of a leap year can be closed, with stays agreed on all the rest" {
+  set_time_limit(120s)
+  var plan = Plan("The Hut", 2028, ["Ann", "Bo", "Cy", "Di", "Ed", "Flo", "Gus", "Hal"])
+  plan.set_shortest(1)
+  for household in 0..8 { plan.paint(household, [Span { from: 0, to: 366 }], :welcome) }
+  plan.closed = List.filled_by(183, it => Span.between(2 * it, 2 * it))
+  tab = open_calendar(plan)
+  tab.click("Agree all")
+  expect runs(tab).size == 183 and saved_in(tab).agreed.size == 183
+  expect read_link(write_link(saved_in(tab))) == saved_in(tab)
+  tab.resize(390, 844)
+  expect not tab.overflows_horizontally(css("html"))
+
+  tab.click("Close nights")
+  fill_in(tab, "2028-01-01", "2028-12-31")
+  expect tab.count(css(".misfits li")) == 183
+  tab.click("Release and go on")
+  expect runs(tab) == ["1 Jan – 31 Dec"] and tab.count(css(".closed")) == 366
 }
