@@ -21,6 +21,16 @@ pub fn is_for(made: Division, plan: Plan) -> Bool {
     and made.terms.agreed.all(stay => plan.agreed.has(stay))
 }
 
+// Nobody is sent to the cabin while it's closed, on the calendar or at any step on the way to it.
+pub proof fn nobody_comes_while_closed(plan: Plan, made: Division) {
+  require made.terms == plan.terms() or made.terms == first_terms(plan)
+  claim every stay in made.stays {
+    every run in plan.closed {
+      every night in run.from..run.to { not (stay.from <= night < stay.to) }
+    }
+  }
+}
+
 // Why a stay can't be agreed. A case that has a stay names the agreed one that's in the way.
 pub type Objection =
   | backward

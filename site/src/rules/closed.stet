@@ -25,8 +25,21 @@ pub fn is_closed(runs: [Span], night: Int) -> Bool {
 
 // The runs once `more` is closed too. Any that it touches or overlaps become one with it.
 pub fn joined(runs: [Span], more: Span) -> List<Span> {
+  require more.from < more.to
+  claim every night: Int {
+    is_closed(result, night) == (is_closed(runs, night) or more.covers(night))
+  }
+
   var whole = more
-  for run in runs {
+  for at, run in runs {
+    invariant whole.from <= more.from and more.to <= whole.to
+    invariant every night in whole.from..whole.to { more.covers(night) or is_closed(runs, night) }
+    invariant every seen in runs[..at] {
+      seen.to < more.from
+        or more.to < seen.from
+        or (whole.from <= seen.from and seen.to <= whole.to)
+    }
+
     if run.to < more.from or more.to < run.from { continue }
     whole = Span { from: min(whole.from, run.from), to: max(whole.to, run.to) }
   }

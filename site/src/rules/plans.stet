@@ -1,7 +1,7 @@
 // All that a family has entered. The calendar isn't part of it, since that follows from the rest.
 import json { Json }
 import unicode
-import ./closed { are_runs, counted, joined }
+import ./closed { are_runs, counted, is_closed, joined }
 import ./dates { Span, Year, nights_in }
 import ./division { Lengths, Stay, StayLength, Terms, keep_the_rules }
 import ./wishes { Wish }
@@ -59,6 +59,15 @@ pub fn is_part_of(some_stays: List<Stay>?, stays: [Stay]) -> Bool {
 
 // Whether none of a stay's nights is closed.
 pub fn is_open_for(stay: Stay, closed: [Span]) -> Bool {
+  claim if stay.from < stay.to and every run in closed { run.from < run.to } {
+    result == every night in stay.from..stay.to { not is_closed(closed, night) }
+  }
+
+  // If a run and the stay share any night, they share the later of their first ones.
+  proof if closed.first_where(it => stay.from < it.to and it.from < stay.to) is some(run) {
+    prove run.from >= run.to or stay.from >= stay.to or is_closed(closed, max(run.from, stay.from))
+  }
+
   closed.all(run => run.to <= stay.from or stay.to <= run.from)
 }
 
@@ -210,11 +219,12 @@ pub fn Plan.paint(edit self, household: Int, spans: [Span], wish: Wish) {
     other == household or @households[other] == before
   }
 
-  // No name, color or house rule changes with them.
+  // No name, color, house rule or closed night changes with them.
   spec painter = old @households[household]
   claim @households[household].name == painter.name
     and @households[household].color == painter.color
   claim @cabin == old @cabin and @year == old @year and @lengths == old @lengths
+  claim @closed == old @closed
 
   // An agreed stay is released just when one of its own nights is painted impossible.
   claim every stay: Stay {
@@ -259,11 +269,39 @@ pub fn Plan.set_longest(edit self, nights: StayLength) {
 pub type BadDates = backward | outside_the_year
 
 pub fn Plan.close(edit self, nights: Span) {
+  claim succeeds == (0 <= nights.from < nights.to <= nights_in(@year))
+  claim if fails { identical(self, old self) }
+  claim if succeeds {
+    every night: Int {
+      is_closed(@closed, night)
+        == (is_closed(old @closed, night) or nights.from <= night < nights.to)
+    }
+  }
+
+  // Nobody's painted wishes change, and an agreed stay is released just when it has such a night.
+  claim @households == old @households and @lengths == old @lengths
+  claim if succeeds {
+    every stay: Stay {
+      @agreed.has(stay)
+        == ((old @agreed).has(stay) and (stay.to <= nights.from or nights.to <= stay.from))
+    }
+  }
+
   if nights.to <= nights.from { fail BadDates.backward }
   if nights.from < 0 or nights.to > nights_in(@year) { fail BadDates.outside_the_year }
   @revise(@lengths, @households, joined(@closed, nights))
 }
 
 pub fn Plan.reopen(edit self, run: Span) {
+  claim if (old @closed).has(run) {
+    every night: Int {
+      is_closed(@closed, night)
+        == (is_closed(old @closed, night) and not (run.from <= night < run.to))
+    }
+  }
+
+  claim @households == old @households and @lengths == old @lengths
+  claim every stay: Stay { @agreed.has(stay) == (old @agreed).has(stay) }
+
   @revise(@lengths, @households, @closed.filter(it => it != run))
 }
