@@ -24,14 +24,7 @@ proof fn last_stay_adds_its_nights(stays: [Stay], wishes: [Wish], holder: Int, e
         0
       }
 
-  if end > 0 {
-    last_stay_adds_its_nights(stays, wishes, holder, end - 1)
-    prove not (sleeps_there(rest, holder, end - 1) and last.covers(end - 1))
-    prove weight_until(stays, wishes, holder, end)
-      == weight_until(stays, wishes, holder, end - 1) + weight_on(stays, wishes, holder, end - 1)
-    prove weight_until(rest, wishes, holder, end)
-      == weight_until(rest, wishes, holder, end - 1) + weight_on(rest, wishes, holder, end - 1)
-  }
+  if end > 0 { last_stay_adds_its_nights(stays, wishes, holder, end - 1) }
 }
 
 proof fn stays_add_up_by_night(stays: [Stay], wishes: [Wish], holder: Int) {
