@@ -1,6 +1,6 @@
 import json
 import test_tabs { BrowserTab, css, open_blank_tab, open_tab, wait }
-import ../families { ann_and_bo, days, open_with }
+import ../families { ann_and_bo, days, open_with, saved_in }
 
 with test_tabs
 
@@ -156,6 +156,14 @@ test "on a phone with eight households, January's first nights are on the first 
   first = tab.bounding_box(css("#night-0"))
   expect first.y + first.height <= 844.0
   expect not tab.overflows_horizontally(css("html"))
+}
+
+test "they still are when a brush has to say that some of its nights are closed" {
+  tab = open_on_phone("Loon Lake Cabin")
+  tab.store(:unsent, "plan", json.encode(Plan { ..saved_in(tab), closed: [days(7, 10, 11)] }))
+  expect tab.is_visible("5 open nights × 200.0 points")
+  first = tab.bounding_box(css("#night-0"))
+  expect first.y + first.height <= 844.0
 }
 
 test "on a phone, the last household and the house rules are still in reach, and envy still shows" {
