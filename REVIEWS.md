@@ -57,6 +57,6 @@ README.md names each of these gaps, and each could hurt a user.
   Undo is then the only way back, unless the old plan's link was kept.
 - **Two tabs that save in the same instant lose one change, and neither says so.** That happened in
   all of 10 tries, with clicks timed by a script. A person is unlikely to manage it.
-- **Dividing can take a minute,** where README.md says ten seconds or more. That took eight households,
-  stays of 1 to 28 nights, and every night longed for or welcome at random. The page froze for up to
-  5 seconds at a time on a busy machine. Wishes painted in blocks took at most 9 seconds in all.
+- **Dividing can take a minute.** That took eight households, stays of 1 to 28 nights, and every
+  night longed for or welcome at random. The page froze for up to 5 seconds at a time on a busy
+  machine. Wishes painted in blocks took at most 9 seconds in all.
