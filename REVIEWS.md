@@ -60,3 +60,68 @@ README.md names each of these gaps, and each could hurt a user.
 - **Dividing can take a minute.** That took eight households, stays of 1 to 28 nights, and every
   night longed for or welcome at random. The page froze for up to 5 seconds at a time on a busy
   machine. Wishes painted in blocks took at most 9 seconds in all.
+
+## 2027-01-09, a second review, of e7cda0d
+
+The code is the same as above, and that review's two bugs are still open. This one looked at fingers,
+keys, printing and the replay. It too used the released page in Chromium, with the year 2027 unless
+another is named.
+
+### What was tried
+
+- 553 random plans of two to eight households, in 2000, 2027, 2028, 2100 and 2999, some with closed
+  nights or an agreed stay. All 7,533 steps in Trades had the points that their bars add up to, and
+  each replay ended on the calendar. None panicked, or left free a stay that someone wanted and could
+  have. In 184 of them, a household's longing for all that it wants gave the same calendar as its
+  welcoming it.
+- 600 households whose wishes meet nobody else's, against the best that each could have. Ten fell
+  short, by at most 24 points.
+- Printing to PDF, in dark mode and with eight long names. No column of the envy table was lost.
+- An emulated phone's pinching, scrolling and flicking, and the keyboard in the house rules and the
+  date fields. Ctrl+Z, double clicks on Take, Reopen and Start painting, blocked storage, a link
+  opened over saved work on a slow machine, and a first visit in September.
+- No other browser was tried, nor a real phone or paper.
+
+### Bugs
+
+**3. On a phone, touching the screen to stop it scrolling paints a night.**
+
+- Input: open the example on a touch screen of 390 by 844. In Wishes, flick up over the months, and
+  while the page is still gliding, put a finger down on it and lift it again.
+- Right: the page stops, and no wish changes. That's how a phone's scrolling is stopped, and Chromium
+  doesn't count it as a click. The test in year_grid.tests says that a finger "scrolls without
+  painting".
+- Seen: the night that's passing under the finger is painted with the brush, and saved. In one try,
+  4 March became longed for by Astrid & Jon, and 20 of the 63 stays changed. It happened whenever the
+  finger came down on a night that wasn't already longed for, in 12 tries of 12. In one of them, a
+  night marked impossible became longed for. Nothing is said, and Undo is off the screen by then.
+
+**4. Typing a longest stay can lower the shortest one.**
+
+- Input: in the example, set stays of 7 to 21 nights. Tab to Longest stay, and type 14.
+- Right: stays of 7 to 14 nights. Only the longest was chosen, and 14 fits the shortest. SPEC.md says
+  "No stay is shorter than the agreed minimum".
+- Seen: stays of 1 to 14 nights, with no notice. 51 of the calendar's 62 stays are shorter than a
+  week, and ten are of one night. One Undo gives stays of 1 to 1, and it takes a second to get back.
+- Likewise, with stays of 7 to 28, typing 21 gives 2 to 21. And with 7 to 21 and an agreed stay of 7
+  nights, typing 14 asks to release that stay, though it fits.
+
+**5. After the example's cabin is renamed, a click on one night can paint fifteen.**
+
+- Input: open the example in a window of 1300 by 1000. Type "Our hut" as the cabin's name, and without
+  pressing Enter, click 6 January. Let the mouse move by one pixel while its button is down.
+- Right: 6 January is longed for, and no other night changes.
+- Seen: the page jumps up under the pointer as the example's banner goes, and 6–20 January are all
+  longed for. With a perfectly still mouse, only the 6th is. A click on the Calendar tab at that
+  moment does nothing.
+
+### For the owner to decide
+
+- **A crowded Easter can leave the worst off with 85% of what it could have.** README.md gives 93% for
+  stays of 2 to 10 nights, and allows that other years may do worse. Eight households all long for
+  Easter, and welcome 30 June–9 August. Two get two nights of Easter each and 164 points, and the
+  worst off has 98. Agree 24–25, 26–27 and 28–29 March for the first three, and nobody has under 115.
+- **A click with Shift can paint from 1 January.** It paints from the last night that was painted,
+  which README.md doesn't mention, but a look at another of the four tabs forgets that night. Click
+  10 July, look at Calendar, come back, and click 20 July with Shift. All 201 nights from 1 January
+  are longed for, even those that were impossible. Undo takes it back.
