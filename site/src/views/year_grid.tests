@@ -58,6 +58,38 @@ test "a finger paints with a tap or a sideways drag, and scrolls without paintin
   expect longed_for(tab) == ["1", "4", "5", "6"]
 }
 
+type Touch = tap | sideways | upward | interrupted | two_fingers
+
+test "of all that fingers do, only a tap or a sideways drag paints, even if the finger slips" {
+  set_time_limit(120s)
+  (touch, slip) = (each(Touch.all), each(0.0, 6.0))
+  tab = open_blank()
+
+  // The finger comes down at the very edge of 12 January, so a slip takes it to the 11th.
+  night = css("#night-11")
+  tab.finger_down(night, 3.0, 10.0)
+  tab.finger_move(night, 3.0 - slip, 10.0)
+  match touch {
+    :tap => {}
+    :sideways => tab.finger_move(css("#night-13"), 10.0, 10.0)
+    :upward => tab.finger_move(night, 3.0, -60.0)
+    :interrupted => tab.cancel_touch()
+    :two_fingers => {
+      tab.finger_down(css("#night-22"), 10.0, 10.0, finger: 2)
+      tab.finger_up(finger: 2)
+    }
+  }
+
+  if touch != :interrupted { tab.finger_up() }
+  expect longed_for(tab).join(" ") == match touch {
+    :tap => "12"
+    :sideways => "12 13 14"
+    else => ""
+  }
+
+  expect tab.is_disabled("Undo") == longed_for(tab).is_empty()
+}
+
 test "the arrows move, Enter paints, and Shift paints along the way" {
   tab = open_blank()
   tab.focus("Friday 1 January: Don't mind")
