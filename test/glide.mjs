@@ -77,7 +77,7 @@ async function touch(from, moves = []) {
 }
 
 const undo = `document.querySelector("[aria-label=Undo]")`;
-const nights = () => read(`[...document.querySelectorAll(".night")].map(it => it.className)`);
+const nights = () => read(`[...document.querySelectorAll(".night")].map(it => [...it.classList].sort()).join(" ")`);
 const middleOf = night => read(`{
   const box = document.querySelector("#night-${night}").getBoundingClientRect();
   ({ x: box.x + box.width / 2, y: box.y + box.height / 2 });
@@ -105,7 +105,7 @@ async function stopGlide(delay, night, wish, slip) {
     }
 
     assert(await read(`${undo}.disabled`), `stopping a glide after ${delay} ms painted a night`);
-    assert.deepEqual(await nights(), before);
+    assert(await nights() === before, "a wish or a stay has changed");
     if (await read(`touched.matches(".night.wish-${wish}")`)) return;
     start += (await middleOf(night)).y - 500;
   }
@@ -139,6 +139,7 @@ try {
   }` });
   await send("Page.navigate", { url: `http://127.0.0.1:${server.address().port}/` });
   await settle();
+  assert.equal(await read(`document.querySelector("h1").textContent`), "Loon Lake Cabin 2027");
 
   // In the example, 13 April is blank and 7 September is impossible. A finger may slip a little.
   for (const [delay, slip] of [[100, 0], [200, 0], [300, 0], [200, 10]]) {
@@ -149,8 +150,8 @@ try {
   assert.deepEqual(await paintedBy(5, 5), ["night-5"]);
   assert.deepEqual(await paintedBy(11, 13), ["night-11", "night-12", "night-13"]);
 } finally {
-  chromium.kill();
-  await exited;
   server.close();
-  fs.rmSync(profile, { recursive: true, force: true, maxRetries: 10 });
+  chromium.stdio[3].end();
+  await exited;
+  await fs.promises.rm(profile, { recursive: true, maxRetries: 10 });
 }

@@ -108,7 +108,7 @@ test "a stroke from the keyboard asks too, and the focus comes back to the year"
   expect saved_in(tab) == ann_has_booked() and tab.count(css(".night:focus")) == 1
 }
 
-// A tap paints as the finger lifts, and its click comes after that.
+// If a tap painted as the finger lifted, its click would come after that.
 test "the tap that brings up the question doesn't answer it, wherever the night is" {
   set_time_limit(120s)
   tab = open_blank_tab()

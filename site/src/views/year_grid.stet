@@ -4,20 +4,36 @@ import page
 import ../rules/closed { is_closed }
 import ../rules/dates { Span, Year, date_of, holiday_on, months, nights_in, weekday_of, written }
 import ../rules/plans { Plan }
-import ../state/family
 import ../state/outcome
 import ../state/painting
 
 // A stroke covers every night between its ends, as a selection of text does. It's only a preview
-// until the pointer is let go.
-data Stroke { pointer: Int, anchor: Int, tip: Int }
+// until the pointer is let go. The pointer came down at `x` and `y`.
+data Stroke { pointer: Int, is_finger: Bool, x: F64, y: F64, anchor: Int, tip: Int, is_drag: Bool }
+
+// Whether the pointer has set off on a drag. Chromium lets a tap slip by 15 pixels, and a finger
+// that sets off up or down is about to scroll.
+fn Stroke.sets_off(self, event: PointerEvent) -> Bool {
+  (across, down) = ((event.client_x - @x).abs(), (event.client_y - @y).abs())
+  if event.touch and down > across { return false }
+  not @is_finger or across.hypot(down) >= 16.0
+}
+
+// A finger that isn't dragged may only be stopping a scroll. The browser knows, and sends a click
+// if it was a tap.
+fn Stroke.needs_a_click(self) -> Bool { @is_finger and not @is_drag }
 
 pub view YearGrid(plan: Plan, painter: Int) {
   var stroke: Stroke? = none
+  var lifted: Stroke? = none
 
   // The one night that the Tab key stops at.
   var cursor = 0
-  live wet = @stroke.map(it => Span.between(it.anchor, it.tip))
+  live wet: Span? = if @stroke is some(stroke) and not stroke.needs_a_click() {
+    Span.between(stroke.anchor, stroke.tip)
+  } else {
+    none
+  }
 
   // A stroke that was begun on one calendar mustn't land on another, as it could after Undo.
   task drop_stroke {
@@ -29,20 +45,46 @@ pub view YearGrid(plan: Plan, painter: Int) {
   fn begin(night: Int, event: PointerEvent) {
     if event.button != 0 { return }
     anchor = if event.shift { min(@cursor, nights_in(plan.year) - 1) } else { night }
-    @stroke = Stroke { pointer: event.id, anchor, tip: night }
+    @stroke = Stroke {
+      pointer: event.id,
+      // A pen scrolls the page as a finger does.
+      is_finger: event.touch or event.pen,
+      x: event.client_x,
+      y: event.client_y,
+      anchor,
+      tip: night,
+      is_drag: false,
+    }
+
+    @lifted = none
   }
 
   fn extend(event: PointerEvent) {
     begun = @stroke else return
     if begun.pointer != event.id { return }
-    @stroke = Stroke { ..begun, tip: night_under(plan.year, event) else return }
+    if not begun.is_drag and not begun.sets_off(event) { return }
+    @stroke = Stroke { ..begun, tip: night_under(plan.year, event) else begun.tip, is_drag: true }
   }
 
   fn finish(event: PointerEvent) {
     begun = @stroke else return
     if begun.pointer != event.id { return }
-    (@stroke, @cursor) = (none, begun.tip)
-    painting.paint([Span.between(begun.anchor, begun.tip)])
+    @stroke = none
+    if begun.needs_a_click() { @lifted = begun } else { paint(begun.anchor, begun.tip) }
+  }
+
+  fn click(night: Int, event: PointerEvent) {
+    // A click that no pointer made comes from the keyboard or a screen reader.
+    if event.click_count == 0 {
+      painting.paint([Span.between(night, night)])
+    } else if @lifted.take() is some(tap) and tap.tip == night {
+      paint(tap.anchor, tap.tip)
+    }
+  }
+
+  fn paint(anchor: Int, tip: Int) {
+    @cursor = tip
+    painting.paint([Span.between(anchor, tip)])
   }
 
   fn press(night: Int, event: KeyEvent) {
@@ -58,8 +100,6 @@ pub view YearGrid(plan: Plan, painter: Int) {
     on.pointermove={extend(event)}
     on.pointerup={finish(event)}
     on.pointercancel={@stroke = none}
-    // A tap's click comes after it has painted, and would answer a question that's now under it.
-    on.touchend={if family.proposal is not none { event.prevent_default() }}
     on.keydown.escape={@stroke = none}
   >
     for index, month in months(plan.year) key index {
@@ -75,6 +115,7 @@ pub view YearGrid(plan: Plan, painter: Int) {
               tabindex={if night == min(@cursor, nights_in(plan.year) - 1) { 0 } else { -1 }}
               on.pointerdown={begin(night, event)}
               on.pointermove={}
+              on.click={click(night, event)}
               on.keydown={press(night, event)}
             />
           }
@@ -147,8 +188,6 @@ view Night(plan: Plan, painter: Int, night: Int, is_wet: Bool, ...button) {
     class.yours={outcome.current?.made.stay_on(night)?.household == painter}
     class.wanted={@longing > (if @dry == :longed_for { 1 } else { 0 })}
     aria-label="{written(plan.year, night, "%A %-d %B")}: {@wish.label}{@note}"
-    // A click that no pointer made comes from the keyboard or a screen reader.
-    on.click={if event.click_count == 0 { painting.paint([Span.between(night, night)]) }}
     ...
   >
     {written(plan.year, night, "%-d")}
