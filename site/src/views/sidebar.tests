@@ -1,6 +1,7 @@
 import json
 import test_tabs { BrowserTab, css, open_blank_tab, open_tab, wait }
-import ../families { ann_and_bo, days, open_with, saved_in }
+import ../families { ann_and_bo, days, one_fortnight, open_with, saved_in, stay_of }
+import ../rules/example { example_plan }
 
 with test_tabs
 
@@ -37,6 +38,46 @@ test "the stays follow the house rules" {
   tab.type("Longest stay", "1 night")
   expect tab.value("Shortest stay") == "1"
   expect tab.texts(css(".stay-lists small")) == List.filled(5, "1 night")
+}
+
+const a_week_to_three = Lengths { shortest: 7, longest: 21 }
+
+fn rules_shown(tab: BrowserTab) -> Text {
+  "{tab.value("Shortest stay")} to {tab.value("Longest stay")}"
+}
+
+fn press_all(tab: BrowserTab, field: Str, keys: Str) {
+  tab.focus(field)
+  for pressed in keys.words() { tab.press(pressed) }
+}
+
+test "typing 14 as the longest stay leaves the shortest alone, and is one step of Undo" {
+  set_time_limit(120s)
+  tab = open_with(Plan { ..example_plan(2027), lengths: a_week_to_three })
+  tab.press_in("Longest stay", "1")
+  wait(each(0s, 2s))
+  for pressed in ["4", each("tab", "enter")] { tab.press(pressed) }
+  expect rules_shown(tab) == "7 to 14"
+  tab.click("Undo")
+  expect rules_shown(tab) == "7 to 21" and tab.is_disabled("Undo")
+}
+
+test "a typed number moves the other rule only if the whole of it passes that one" {
+  (longest, keys, expected) = each((28, "2 1 tab", "7 to 21"), (21, "5 tab", "5 to 5"))
+  tab = open_with(Plan { ..one_fortnight(), lengths: Lengths { shortest: 7, longest } })
+  press_all(tab, "Longest stay", keys)
+  expect rules_shown(tab) == expected
+}
+
+test "a typed number asks about an agreed stay only if the whole of it doesn't fit" {
+  anns = stay_of(0, days(7, 10, 21))
+  tab = open_with(Plan { ..one_fortnight(), lengths: a_week_to_three, agreed: [anns] })
+  press_all(tab, "Longest stay", "1 4 tab")
+  expect tab.count(css("dialog")) == 0 and saved_in(tab).agreed == [anns]
+  press_all(tab, "Longest stay", "1 0 {each("tab", "enter")}")
+  expect tab.texts(css(".misfits li")) == ["Ann, 10–21 Jul"] and tab.is_focused("Cancel")
+  tab.click("Cancel")
+  expect saved_in(tab).agreed == [anns] and rules_shown(tab) == "7 to 14"
 }
 
 test "a new household needs a name of its own, and is then ready to paint" {
