@@ -1,4 +1,5 @@
 import json
+import random
 import test_tabs { BrowserTab, css, open_blank_tab, open_tab, wait }
 import ../families { ann_and_bo, days, one_fortnight, open_with, saved_in, stay_of }
 import ../rules/example { example_plan }
@@ -78,6 +79,40 @@ test "a typed number asks about an agreed stay only if the whole of it doesn't f
   expect tab.texts(css(".misfits li")) == ["Ann, 10–21 Jul"] and tab.is_focused("Cancel")
   tab.click("Cancel")
   expect saved_in(tab).agreed == [anns] and rules_shown(tab) == "7 to 14"
+}
+
+const list_keys = "0 1 1 2 2 4 9 up down left right home end pageup pagedown backspace x"
+
+test "whatever is pressed in a house rule, only the number that's there at the end counts" {
+  set_time_limit(120s)
+  (field, ending) = (each("Shortest stay", "Longest stay"), each("enter", "tab", "click"))
+  first = Plan { ..Plan("The Hut", 2027, ["Ann"]), lengths: a_week_to_three }
+  tab = open_with(first)
+  keys = list_keys.words().list()
+  var rng = random.new(field.size * ending.size)
+  for _ in 0..8 {
+    tab.focus(field)
+    for _ in 0..rng.between(1, 3) {
+      tab.press(keys[rng.below(keys.size)])
+      expect saved_in(tab) == first
+    }
+
+    // Enter would open the list if nothing had been typed.
+    tab.press(keys[rng.below(9)])
+    nights = tab.value(field).to_int() else 0
+    if ending == "click" { tab.click("Wishes") } else { tab.press(ending) }
+    expect rules_shown(tab)
+      == if not (1 <= nights <= 28) {
+        "7 to 21"
+      } else if field == "Shortest stay" {
+        "{nights} to {max(nights, 21)}"
+      } else {
+        "{min(nights, 7)} to {nights}"
+      }
+
+    if rules_shown(tab) != "7 to 21" { tab.click("Undo") }
+    expect saved_in(tab) == first and tab.is_disabled("Undo")
+  }
 }
 
 test "a new household needs a name of its own, and is then ready to paint" {
