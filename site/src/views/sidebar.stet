@@ -1,11 +1,12 @@
 // The households with how each is doing, and the rules that they've agreed.
 import icons { Icon }
-import ../rules/division { Lengths, StayLength }
+import ../rules/division { Lengths }
 import ../rules/plans { Plan }
 import ../rules/wishes { full_points }
 import ../state/family
 import ../state/outcome
 import ./household_dialog { HouseholdDialog, Subject }
+import ./length_field { LengthField }
 import ./wording { names_of }
 
 pub view Sidebar(plan: Plan, on.choose: Int) {
@@ -108,15 +109,4 @@ view HouseRules(lengths: Lengths) {
       on.change={family.change(plan => plan.set_longest(value))}
     />
   </div>
-}
-
-view LengthField(label: Str, nights: StayLength, on.change: StayLength) {
-  <label>
-    {label}
-    <select value={nights} on.change={on.change(value)}>
-      for choice in 1..=28 {
-        <option value="{choice}">{choice.with_noun("night", "nights")}</option>
-      }
-    </select>
-  </label>
 }

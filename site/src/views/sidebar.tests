@@ -79,6 +79,56 @@ test "a typed number asks about an agreed stay only if the whole of it doesn't f
   expect tab.texts(css(".misfits li")) == ["Ann, 10–21 Jul"] and tab.is_focused("Cancel")
   tab.click("Cancel")
   expect saved_in(tab).agreed == [anns] and rules_shown(tab) == "7 to 14"
+  expect tab.is_focused("Longest stay")
+}
+
+test "the keys of a house rule step, correct and give up a number" {
+  (keys, expected) = each(
+    ("home down pagedown right enter", "6 to 6"),
+    ("home end pageup up left tab", "7 to 23"),
+    ("up 1 1 enter", "7 to 11"),
+    ("1 9 backspace 2 tab", "7 to 12"),
+    ("1 backspace tab", "7 to 21"),
+    ("1 escape tab", "7 to 21"),
+    ("１ ４ tab", "7 to 14"),
+    ("1 4 enter 9 ctrl+z tab", "7 to 14"),
+    ("1 4 enter ctrl+z tab", "7 to 21"),
+  )
+  tab = open_with(Plan { ..one_fortnight(), lengths: a_week_to_three })
+  press_all(tab, "Longest stay", keys)
+  expect rules_shown(tab) == expected
+}
+
+test "a number that no stay can have is refused, and a choice from the list counts at once" {
+  tab = open_with(Plan { ..one_fortnight(), lengths: a_week_to_three })
+  press_all(tab, "Longest stay", each("0 enter", "2 9 enter", "1 4 4 4 tab"))
+  expect tab.is_visible("A stay can be from 1 to 28 nights.") and rules_shown(tab) == "7 to 21"
+  tab.press_in("Longest stay", "1")
+  tab.type("Longest stay", "9 nights")
+  expect saved_in(tab).lengths == Lengths { shortest: 7, longest: 9 }
+  tab.press("tab")
+  expect rules_shown(tab) == "7 to 9"
+}
+
+test "in the open list, Enter chooses at once, and Escape chooses nothing" {
+  (keys, longest) = each(("space up enter", 20), ("space home escape", 21))
+  tab = open_with(Plan { ..one_fortnight(), lengths: a_week_to_three })
+  press_all(tab, "Longest stay", keys)
+  expect saved_in(tab).lengths == Lengths { shortest: 7, longest }
+  wait(1s)
+  tab.press("tab")
+  expect rules_shown(tab) == "7 to {longest}"
+}
+
+test "the click that finishes a typed number also paints its night, unless there's a question" {
+  anns = stay_of(0, days(7, 10, 21))
+  (keys, is_asked) = each(("1 4", false), ("1 0", true))
+  tab = open_with(Plan { ..one_fortnight(), lengths: a_week_to_three, agreed: [anns] })
+  press_all(tab, "Longest stay", keys)
+  if each(true, false) { tab.click(css("#night-5")) } else { tab.tap(css("#night-5")) }
+  if is_asked { tab.click("Release and go on") }
+  expect rules_shown(tab) == "7 to {keys.replace(" ", "")}"
+  expect tab.count(css(".night.wish-longed_for")) == if is_asked { 14 } else { 15 }
 }
 
 const list_keys = "0 1 1 2 2 4 9 up down left right home end pageup pagedown backspace x"

@@ -4,6 +4,7 @@ import page
 import ../rules/closed { is_closed }
 import ../rules/dates { Span, Year, date_of, holiday_on, months, nights_in, weekday_of, written }
 import ../rules/plans { Plan }
+import ../state/family
 import ../state/outcome
 import ../state/painting
 
@@ -35,9 +36,10 @@ pub view YearGrid(plan: Plan, painter: Int) {
     none
   }
 
-  // A stroke that was begun on one calendar mustn't land on another, as it could after Undo.
+  // A stroke that was begun on one calendar mustn't land on another, as it could after Undo. Nor
+  // may it go on behind a question. It outlasts a house rule, which its own press may have finished.
   task drop_stroke {
-    restart on plan, painter
+    restart on plan.cabin, plan.year, plan.households, painter, family.proposal
 
     @stroke = none
   }
