@@ -37,6 +37,17 @@ pub fn march_and_july() -> Plan {
   plan
 }
 
+// Picking and trading leave Bo with 10 to 12 July and Cy with 13 to 15, and both would rather swap.
+pub fn three_in_july() -> Plan {
+  var plan = Plan("The Hut", 2027, ["Ann", "Bo", "Cy"])
+  plan.set_shortest(3)
+  for household, nights in [days(7, 14, 17), days(7, 11, 16), days(7, 11, 13)] {
+    plan.paint(household, [nights], :longed_for)
+  }
+
+  plan
+}
+
 pub fn until_may() -> Span { Span.between(0, night_of(2027, 4, 30)) }
 
 // Ann and Bo long for the same two nights of Easter, which can't be split. Ann's wishes weigh 14

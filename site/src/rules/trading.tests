@@ -1,5 +1,7 @@
+import ../families { days, stay_of, three_in_july }
 import ./division { Lengths, StayLength }
 import ./example { example_plan }
+import ./plans { Plan }
 import ./sketches {
   agreeing, drawn_crowd, drawn_summer, drawn_year, settled, sketch_of, terms_of, with_drawn_stays,
 }
@@ -43,6 +45,24 @@ test "a swap is made when neither half of it would be" {
   made = sketches.divided(terms_of(["wwxLL", "LLxww"]), "AA.BB")
   var search = Trading { made, steps: [] }
   expect search.step() and sketch_of(search.made) == "BB.AA"
+}
+
+test "two households that would both rather have the other's stay swap them" {
+  made = settled(three_in_july().terms()).made
+  expect made.stays.sorted_by(it => it.from)
+    == [stay_of(2, days(7, 10, 12)), stay_of(1, days(7, 13, 15)), stay_of(0, days(7, 16, 18))]
+  expect valuations(made).map(it => (it.own, it.envied)) == [(500, []), (500, []), (667, [])]
+}
+
+test "so do two of which one gains by the swap, and the other loses nothing" {
+  var plan = Plan("The Hut", 2027, ["Ann", "Bo"])
+  plan.paint(0, [days(7, 10, 11)], :longed_for)
+  plan.paint(1, [days(7, 10, 10)], :longed_for)
+  plan.paint(1, [days(7, 11, 12)], :welcome)
+  made = settled(plan.terms()).made
+  expect made.stays.sorted_by(it => it.from)
+    == [stay_of(1, days(7, 9, 10)), stay_of(0, days(7, 11, 12))]
+  expect valuations(made).map(it => it.own) == [500, 714]
 }
 
 test "nothing is divided if nobody wants anything" { expect outcome(["....", "xx.."]) == "...." }
