@@ -51,7 +51,9 @@ pub view LengthField(label: Str, nights: StayLength, on.change: StayLength) {
       return
     } else if digit_of(event.key) is some(digit) {
       // Three digits are already too many.
-      if typed < 100 { @draft = Draft { number: 10 * typed + digit, is_typed: true } }
+      if typed < 100 {
+        @draft = Draft { number: 10 * typed + digit, is_typed: true }
+      }
     } else if step_of(event.key) is some(step) {
       @draft = Draft { number: (@shown + step).clamp(1, 28), is_typed: false }
     } else if event.key == "Backspace" {
@@ -79,6 +81,8 @@ pub view LengthField(label: Str, nights: StayLength, on.change: StayLength) {
   <label>
     {label}
     <select
+      role="combobox"
+      tabindex="0"
       value={@shown}
       on.keydown={press(event)}
       on.keyup.escape={@draft = none}

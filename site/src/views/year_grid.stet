@@ -37,7 +37,8 @@ pub view YearGrid(plan: Plan, painter: Int) {
   }
 
   // A stroke that was begun on one calendar mustn't land on another, as it could after Undo. Nor
-  // may it go on behind a question. It outlasts a house rule, which its own press may have finished.
+  // may it go on behind a question. It outlasts a house rule, which its own press may have
+  // finished.
   task drop_stroke {
     restart on plan.cabin, plan.year, plan.households, painter, family.proposal
 
