@@ -8,6 +8,7 @@ import ./fairness { Move, is_fairer, lots, traded }
 import ./offers { Market, Offer }
 import ./bargains { best_bargain }
 import ./room { make_room }
+import ./swaps { has_no_swap_left }
 
 // Eight households that all want the summer can need over 200 trades. The limit is for wishes that
 // would go on for minutes, gaining crumbs.
@@ -32,6 +33,8 @@ fn step_to(made: Division, take moves: List<Move>) -> Step {
   Step { moves, stays: made.stays, points: valuations(made).map(seen => seen.own) }
 }
 
+fn Trading.may_trade(self) -> Bool { @steps.count(it => it.is_trade()) < most_trades }
+
 // Makes one pick or trade, and returns false if there's none that helps. That has to happen in the
 // end, since each division is fairer than all of those before it.
 pub fn Trading.step(edit self) -> Bool {
@@ -41,12 +44,15 @@ pub fn Trading.step(edit self) -> Bool {
   // The search doesn't end until it leaves out as few households as any division could.
   claim if not result { leaves_out_fewest(@made) }
 
+  // Nor does it end while two households could swap stays, unless the trades have run out.
+  claim if not result and @may_trade() { has_no_swap_left(@made) }
+
   // The replay ends with the stays that are on the calendar.
   claim if result {
     @steps.size == old @steps.size + 1 and @steps.last()?.stays == @made.stays
   }
 
-  moves = next_moves(@made, @steps.count(it => it.is_trade()) < most_trades) else return false
+  moves = next_moves(@made, @may_trade()) else return false
   @made = traded(@made, moves) else panic("the search proposed a trade that isn't allowed")
   @steps.push(step_to(@made, moves))
   true
@@ -57,6 +63,7 @@ pub fn Trading.step(edit self) -> Bool {
 pub fn Trading.step_toward(edit self, terms: Terms) -> Bool {
   claim @made.terms == old @made.terms or @made.terms == terms
   claim if not result { leaves_out_fewest(@made) }
+  claim if not result and @may_trade() { has_no_swap_left(@made) }
   claim if not result {
     every stay in terms.agreed { @made.stays.has(stay) }
   }
@@ -72,6 +79,7 @@ pub fn Trading.step_toward(edit self, terms: Terms) -> Bool {
 
 fn next_moves(made: Division, may_trade: Bool) -> List<Move>? {
   claim if result is none { leaves_out_fewest(made) }
+  claim if result is none and may_trade { has_no_swap_left(made) }
 
   market = Market(made)
   queue = worst_off_first(made)
