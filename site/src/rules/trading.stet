@@ -8,7 +8,7 @@ import ./fairness { Move, is_fairer, lots, traded }
 import ./offers { Market, Offer }
 import ./bargains { best_bargain }
 import ./room { make_room }
-import ./swaps { has_no_swap_left }
+import ./swaps { best_swap, has_no_swap_left }
 
 // Eight households that all want the summer can need over 200 trades. The limit is for wishes that
 // would go on for minutes, gaining crumbs.
@@ -95,7 +95,10 @@ fn next_moves(made: Division, may_trade: Bool) -> List<Move>? {
   // Letting a household in comes before any other trade, and the limit doesn't stop it. A bargain
   // that does so is preferred, since it has weighed what everyone loses.
   if bargain is some(moves) and lets_someone_in(made, moves) { return moves }
-  if make_room(made) is some(moves) { moves } else { bargain }
+  if make_room(made) is some(moves) { return moves }
+
+  // A swap comes last, so a calendar that would end with none left doesn't depend on them.
+  if bargain is none and may_trade { best_swap(made) } else { bargain }
 }
 
 // A household that can make no other trade may push a row of stays along, before those behind it in

@@ -5,6 +5,7 @@ import ./plans { Plan }
 import ./sketches {
   agreeing, drawn_crowd, drawn_summer, drawn_year, settled, sketch_of, terms_of, with_drawn_stays,
 }
+import ./swaps
 import ./wishes { Wish }
 
 fn outcome(sketches: [Str]) -> Text { sketch_of(settled(terms_of(sketches)).made) }
@@ -262,8 +263,44 @@ test "around agreed stays too, as many come as could when the trades have run ou
   expect left_free(made) == []
 }
 
+test "a swap exchanges two whole stays that aren't agreed, helps one household and costs nobody" {
+  var swaps_seen = 0
+  for seed in 0..600 {
+    terms = with_drawn_stays(drawn_crowd(seed), seed + 1000, seed % 2)
+    var search = Trading(terms), before = copy search.made
+    while search.step() {
+      if swaps.is_swap(search.steps[search.steps.size - 1].moves) {
+        swaps_seen += 1
+        gone = before.stays.filter(stay => not search.made.stays.has(stay))
+        expect gone.size == 2 and search.made.stays.size == before.stays.size
+        for at, stay in gone {
+          expect search.made.stays.has(Stay { ..stay, household: gone[1 - at].household })
+          expect not terms.agreed.has(stay)
+        }
+
+        (had, has) = (lots(before), lots(search.made))
+        expect has != had and every_lot_is_kept(has, had)
+      }
+
+      before = search.made
+    }
+  }
+
+  expect swaps_seen >= 10
+}
+
+fn every_lot_is_kept(after: [Int], before: [Int]) -> Bool {
+  List.filled_by(after.size, it => after[it] - before[it]).all(gain => gain >= 0)
+}
+
+test "a swap is a trade, so none is made after the last that's allowed" {
+  unpicked = Division(three_in_july().terms())
+  (trades, points) = each((298, [500, 500, 667]), (299, [500, 333, 333]))
+  expect valuations(after_trades(trades, unpicked).made).map(seen => seen.own) == points
+}
+
 // The figures are those of the page from before stays could be agreed.
-test "with nothing agreed, every pick and trade is as it always was" {
+test "with nothing agreed, every pick and trade before the first swap is as it always was" {
   expect fingerprint(example_plan(2027).terms()) == 824143812
   expect List.filled_by(300, seed => fingerprint(drawn_crowd(seed))).sum() == 131180788487
   years = List.filled_by(6, it => drawn_year(it, 3 + it, 14, Lengths {
@@ -277,6 +314,7 @@ test "with nothing agreed, every pick and trade is as it always was" {
 fn fingerprint(terms: Terms) -> Int {
   var sum = 0
   for step in settled(terms).steps {
+    if swaps.is_swap(step.moves) { break }
     for stay in step.stays {
       sum = (sum * 31 + stay.household + 8 * stay.from + 3000 * stay.to) % 1_000_000_007
     }

@@ -1,7 +1,9 @@
 // How the calendar came about, one pick or trade at a time.
 import icons { Icon }
+import ../rules/division { Stay }
 import ../rules/fairness { Move }
 import ../rules/plans { Plan }
+import ../rules/swaps { is_swap }
 import ../rules/trading { Step }
 import ../rules/wishes { full_points }
 import ./replay_pictures { PointsChart, YearMap }
@@ -135,12 +137,19 @@ fn agreements(plan: Plan, steps: [Step]) -> Text {
 
 fn kind_of(step: Step) -> Str {
   if step.moves.is_empty() { return "what was agreed" }
+  if is_swap(step.moves) { return "a swap" }
   if step.is_trade() { "a trade" } else { "a pick" }
 }
 
 fn story_of(plan: Plan, step: Step) -> Text {
   if step.moves.is_empty() {
     return "The agreed stays were set down first, and no trade can touch them."
+  }
+
+  if is_swap(step.moves) {
+    taken = step.moves.map(move => move.taken)
+    swappers = names_of(plan, taken.map(stay => stay.household))
+    return "{swappers} swapped stays. {taken.map(stay => went_to(plan, stay)).join(", and ")}."
   }
 
   step.moves.map(move => told(plan, move)).join(" ")
@@ -155,6 +164,10 @@ fn worst_points(plan: Plan, step: Step) -> Int {
   worst
 }
 
+fn went_to(plan: Plan, stay: Stay) -> Text {
+  "{stay_nights(plan.year, stay)} went to {plan.households[stay.household].name}"
+}
+
 fn told(plan: Plan, move: Move) -> Text {
   taken = move.taken
   var givers = List<Int>()
@@ -164,7 +177,7 @@ fn told(plan: Plan, move: Move) -> Text {
     }
   }
 
-  given = "{stay_nights(plan.year, taken)} went to {plan.households[taken.household].name}"
+  given = went_to(plan, taken)
   var story = if givers.is_empty() {
     "{given}."
   } else {

@@ -1,5 +1,7 @@
 import test_tabs { BrowserTab, css, wait }
-import ../families { ann_and_bo, ann_has_booked, days, is_within, open_with, stay_of }
+import ../families {
+  ann_and_bo, ann_has_booked, days, is_within, open_with, stay_of, three_in_july,
+}
 import ../rules/dates { Span }
 import ../rules/example { example_plan }
 
@@ -75,6 +77,21 @@ test "the trade that makes room tells each of its moves" {
     == ["Step 2 of 2: a trade", "10–11 Jul went to Bo, and Ann made way. 12–13 Jul went to Cy."]
   expect tab.texts(css(".scores li")) == ["Ann 0", "Bo 1,000", "Cy 1,000"]
   expect tab.count(css(".stay")) == 2 and tab.count(css(".stay.taken")) == 2
+}
+
+test "a swap is told as a step, and ends on the calendar" {
+  tab = open_replay(three_in_july())
+  expect tab.texts(css(".story > *")) == [
+    "Step 4 of 4: a swap",
+    "Bo and Cy swapped stays. 13–15 Jul went to Bo, and 10–12 Jul went to Cy.",
+  ]
+  expect tab.texts(css(".scores li")) == ["Ann 500", "Bo 500", "Cy 667"]
+  expect tab.count(css(".stay")) == 3 and tab.count(css(".stay.taken")) == 2
+  tab.click("Previous step")
+  expect tab.texts(css(".scores li")) == ["Ann 500", "Bo 333", "Cy 333"]
+  tab.click("Calendar")
+  expect tab.texts(css(".stay-lists li span"))
+    == ["Fri 16 Jul → Mon 19 Jul", "Tue 13 Jul → Fri 16 Jul", "Sat 10 Jul → Tue 13 Jul"]
 }
 
 test "Play starts again from the first step, and can be paused" {

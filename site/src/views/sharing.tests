@@ -3,7 +3,7 @@ import json
 import test_tabs { BrowserTab, css, open_tab }
 import ../families {
   ann_and_bo, ann_has_booked, days, eight_cousins, one_fortnight, open_with, partly_closed,
-  saved_in, stay_of,
+  saved_in, stay_of, three_in_july,
 }
 import ../rules/dates { Year }
 import ../rules/division { Lengths }
@@ -220,4 +220,40 @@ test "a link's dialog speaks of closed nights just when they differ" {
   expect tab.has_text(css("dialog"), "The closed nights differ.") == differs
   tab.click("Replace my whole plan")
   expect saved_in(tab) == sent
+}
+
+// The page made this before it swapped stays, once Bo's 10 to 12 July was agreed as it was shown.
+const link_from_before_swaps = [
+  "eyJjYWJpbiI6IlRoZSBIdXQiLCJ5ZWFyIjoyMDI3LCJsZW5ndGhzIjp7InNob3J0ZXN0IjozLCJsb25nZXN0IjoxMH0s",
+  "ImhvdXNlaG9sZHMiOlt7ImNvbG9yIjoibGFrZSIsIm5hbWUiOiJBbm4iLCJ3aXNoZXMiOiJBQUFBQUFBQUFBQUFBQUFB",
+  "QUFBQUFBQUFBQUFBQUFBQUFBQUFBQUFBQUFBQUFBQUFBQUFBQUFBQUFBQUFBQUFBb0FvQUFBQUFBQUFBQUFBQUFBQUFB",
+  "QUFBQUFBQUFBQUFBQUFBQUFBQUFBQUFBQUFBQUFBQUFBQUFBQUE9In0seyJjb2xvciI6InBpbmUiLCJuYW1lIjoiQm8i",
+  "LCJ3aXNoZXMiOiJBQUFBQUFBQUFBQUFBQUFBQUFBQUFBQUFBQUFBQUFBQUFBQUFBQUFBQUFBQUFBQUFBQUFBQUFBQUFB",
+  "QUFBQUNBcWdJQUFBQUFBQUFBQUFBQUFBQUFBQUFBQUFBQUFBQUFBQUFBQUFBQUFBQUFBQUFBQUFBQUFBQUFBQUE9In0s",
+  "eyJjb2xvciI6ImNsYXkiLCJuYW1lIjoiQ3kiLCJ3aXNoZXMiOiJBQUFBQUFBQUFBQUFBQUFBQUFBQUFBQUFBQUFBQUFB",
+  "QUFBQUFBQUFBQUFBQUFBQUFBQUFBQUFBQUFBQUFBQUNBQ2dBQUFBQUFBQUFBQUFBQUFBQUFBQUFBQUFBQUFBQUFBQUFB",
+  "QUFBQUFBQUFBQUFBQUFBQUFBQUFBQUE9In1dLCJhZ3JlZWQiOltbMSwxOTAsMTkzXV0sImRpdmlkZWRfYXJvdW5kIjpb",
+  "XSwiY2xvc2VkIjpbXX0",
+]
+
+test "a stay that was agreed before the page made swaps isn't swapped, in a link or as saved" {
+  bos = stay_of(1, days(7, 10, 12))
+  sent = Plan { ..three_in_july(), agreed: [bos], divided_around: some([]) }
+  tab = if each(true, false) {
+    open_tab("/#plan={link_from_before_swaps.join("")}")
+  } else {
+    open_with(sent)
+  }
+
+  tab.click("Calendar")
+  expect saved_in(tab) == sent
+  expect tab.texts(css(".stay-lists li span"))
+    == ["Fri 16 Jul → Mon 19 Jul", "Sat 10 Jul → Tue 13 Jul", "Tue 13 Jul → Fri 16 Jul"]
+  expect tab.texts(css(".stay-lists .agreed > span")) == ["Sat 10 Jul → Tue 13 Jul"]
+
+  // Agreeing another as it's shown still moves none.
+  tab.click("Agree Ann, 16–18 Jul")
+  tab.reload()
+  tab.click("Envy")
+  expect tab.texts(css(".worth.own b")) == ["500", "333", "333"]
 }

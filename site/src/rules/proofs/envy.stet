@@ -27,7 +27,7 @@ proof fn last_stay_adds_its_nights(stays: [Stay], wishes: [Wish], holder: Int, e
   if end > 0 { last_stay_adds_its_nights(stays, wishes, holder, end - 1) }
 }
 
-proof fn stays_add_up_by_night(stays: [Stay], wishes: [Wish], holder: Int) {
+pub proof fn stays_add_up_by_night(stays: [Stay], wishes: [Wish], holder: Int) {
   require every stay in stays { 0 <= stay.from <= stay.to <= wishes.size }
   require every i, a in stays {
     every j, b in stays { i == j or not a.overlaps(b) }
