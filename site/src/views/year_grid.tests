@@ -98,6 +98,27 @@ test "the arrows move, Enter paints, and Shift paints along the way" {
   expect tab.is_focused("Sunday 10 January: Longed for")
 }
 
+fn click_with_shift(tab: BrowserTab, night: Int) {
+  tab.key_down("shift")
+  tab.click(css("#night-{night}"))
+  tab.key_up("shift")
+}
+
+test "a click with Shift paints from the last night chosen, even after a look at Calendar" {
+  var plan = Plan("The Hut", 2027, ["Ann", "Bo"])
+  plan.paint(0, [days(2, 1, 28)], :impossible)
+  tab = open_with(plan)
+  for target in [css("#night-190"), "Calendar", "Wishes"] { tab.click(target) }
+  click_with_shift(tab, 200)
+  plan.paint(0, [days(7, 10, 20)], :longed_for)
+  expect saved_in(tab) == plan
+
+  tab.reload()
+  click_with_shift(tab, 216)
+  plan.paint(0, [days(8, 5, 5)], :longed_for)
+  expect saved_in(tab) == plan
+}
+
 test "the nights that are yours are marked, and so are those that someone else longs for" {
   tab = open_with(ann_and_bo())
   tab.click("Christmas")
