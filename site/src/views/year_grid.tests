@@ -119,6 +119,43 @@ test "a click with Shift paints from the last night chosen, even after a look at
   expect saved_in(tab) == plan
 }
 
+type Choosing = nothing | click | tap | drag | enter | arrow
+type Detour = no_detour | other_tabs | other_household | undo | reload | next_year
+
+test "however a night was chosen and whatever came between, Shift paints from no other" {
+  set_time_limit(120s)
+  (choosing, detour) = (each(Choosing.all), each(Detour.all))
+  tab = open_blank()
+
+  // The night is chosen with the eraser, so that all that's longed for comes from the last click.
+  tab.click("Don't mind")
+  match choosing {
+    :nothing => {}
+    :click => tab.click(css("#night-11"))
+    :tap => tab.tap(css("#night-11"))
+    :drag => {
+      begin_stroke(tab, 4, 11)
+      tab.pointer_up()
+    }
+    :enter => tab.press_in(css("#night-11"), "enter")
+    :arrow => tab.press_in(css("#night-4"), "down")
+  }
+
+  tab.click("Longed for")
+  match detour {
+    :no_detour => {}
+    :other_tabs => for label in ["Calendar", "Envy", "Trades", "Wishes"] { tab.click(label) }
+    :other_household => tab.click("Paint for Bo")
+    :undo => for label in ["Easter", "Undo"] { tab.click(label) }
+    :reload => tab.reload()
+    :next_year => for label in ["New plan", "Start painting"] { tab.click(label) }
+  }
+
+  click_with_shift(tab, 13)
+  is_remembered = choosing != :nothing and detour is not :reload | :next_year
+  expect longed_for(tab).join(" ") == if is_remembered { "12 13 14" } else { "14" }
+}
+
 test "the nights that are yours are marked, and so are those that someone else longs for" {
   tab = open_with(ann_and_bo())
   tab.click("Christmas")
