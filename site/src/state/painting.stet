@@ -1,5 +1,5 @@
 // The brush, which paints the wishes of whichever household is chosen.
-import ../rules/dates { Span }
+import ../rules/dates { Span, Year }
 import ../rules/wishes { Wish }
 import ./family
 
@@ -7,7 +7,23 @@ pub var brush = Wish.longed_for
 
 pub fn pick_up(wish: Wish) { @brush = wish }
 
-pub fn paint(spans: [Span]) {
+var last_choice: (Year, Int)? = none
+
+// The night that was last chosen in Wishes, unless that was in a plan for another year.
+pub live last_night: Int? = if @last_choice is some((year, night)) and year == family.plan.year {
+  night
+} else {
+  none
+}
+
+pub fn choose(night: Int) { @last_choice = (family.plan.year, night) }
+
+pub fn paint_between(anchor: Int, tip: Int) {
+  choose(tip)
+  paint([Span.between(anchor, tip)])
+}
+
+fn paint(spans: [Span]) {
   (household, wish) = (family.chosen, @brush)
   family.change(plan => plan.paint(household, spans, wish))
 }

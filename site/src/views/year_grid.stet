@@ -29,7 +29,7 @@ pub view YearGrid(plan: Plan, painter: Int) {
   var lifted: Stroke? = none
 
   // The one night that the Tab key stops at.
-  var cursor = 0
+  live cursor = painting.last_night else 0
   live wet: Span? = if @stroke is some(stroke) and not stroke.needs_a_click() {
     Span.between(stroke.anchor, stroke.tip)
   } else {
@@ -47,7 +47,7 @@ pub view YearGrid(plan: Plan, painter: Int) {
 
   fn begin(night: Int, event: PointerEvent) {
     if event.button != 0 { return }
-    anchor = if event.shift { min(@cursor, nights_in(plan.year) - 1) } else { night }
+    anchor = if event.shift { painting.last_night else night } else { night }
     @stroke = Stroke {
       pointer: event.id,
       // A pen scrolls the page as a finger does.
@@ -73,28 +73,26 @@ pub view YearGrid(plan: Plan, painter: Int) {
     begun = @stroke else return
     if begun.pointer != event.id { return }
     @stroke = none
-    if begun.needs_a_click() { @lifted = begun } else { paint(begun.anchor, begun.tip) }
+    if begun.needs_a_click() {
+      @lifted = begun
+    } else {
+      painting.paint_between(begun.anchor, begun.tip)
+    }
   }
 
   fn click(night: Int, event: PointerEvent) {
     // A click that no pointer made comes from the keyboard or a screen reader.
     if event.click_count == 0 {
-      painting.paint([Span.between(night, night)])
+      painting.paint_between(night, night)
     } else if @lifted.take() is some(tap) and tap.tip == night {
-      paint(tap.anchor, tap.tip)
+      painting.paint_between(tap.anchor, tap.tip)
     }
-  }
-
-  fn paint(anchor: Int, tip: Int) {
-    @cursor = tip
-    painting.paint([Span.between(anchor, tip)])
   }
 
   fn press(night: Int, event: KeyEvent) {
     next = (night + (step_of(event.key) else return)).clamp(0, nights_in(plan.year) - 1)
     event.prevent_default()
-    if event.shift { painting.paint([Span.between(night, next)]) }
-    @cursor = next
+    if event.shift { painting.paint_between(night, next) } else { painting.choose(next) }
     Window.focus("night-{next}")
   }
 
@@ -115,7 +113,7 @@ pub view YearGrid(plan: Plan, painter: Int) {
               painter={painter}
               night={night}
               is_wet={@wet?.covers(night) else false}
-              tabindex={if night == min(@cursor, nights_in(plan.year) - 1) { 0 } else { -1 }}
+              tabindex={if night == @cursor { 0 } else { -1 }}
               on.pointerdown={begin(night, event)}
               on.pointermove={}
               on.click={click(night, event)}
