@@ -1,6 +1,8 @@
+import json
 import test_tabs { BrowserTab, css, open_tab }
 import ../families { days, saved_in }
-import ../rules/example { example_plan }
+import ../rules/example { example_cabin, example_plan }
+import ../rules/plans { Plan }
 
 with test_tabs
 
@@ -36,4 +38,41 @@ test "or it opens Calendar" {
   tab = open_and_type_name()
   click_and_slip(tab, "Calendar")
   expect tab.texts(css(".sheet h2")) == ["Our hut, 2027"]
+}
+
+test "whatever a press finishes, the page keeps still under it, and only its night is painted" {
+  set_time_limit(120s)
+  (example, own) = (Plan(example_cabin, 2027, ["Ann"]), Plan("Hut", 2027, ["Ann"]))
+  (saved, field, keys) = each(
+    (json.encode(example), cabin_field, "x"),
+    (json.encode(example).replace(example_cabin, "{example_cabin}x"), cabin_field, "backspace"),
+    (json.encode(example), cabin_field, "ctrl+a backspace"),
+    (json.encode(own), "Longest stay", "7"),
+    ("unreadable", "Longest stay", "7"),
+  )
+  tab = open_tab("/")
+  tab.resize(1300, 1000)
+  tab.store(:unsent, "plan", saved, is_heard: false)
+  tab.reload()
+  tab.focus(field)
+  if field == cabin_field { tab.press("end") }
+  for pressed in keys.words() { tab.press(pressed) }
+
+  night = css("#night-5")
+  before = tab.bounding_box(night)
+  if each(true, false) {
+    tab.hover(night)
+    tab.pointer_down()
+    expect tab.bounding_box(night) == before
+    tab.pointer_up()
+  } else {
+    tab.tap(night)
+  }
+
+  expect tab.texts(css("#month-0 .wish-longed_for")) == ["6"]
+  has_banner = saved_in(tab).cabin == example_cabin
+  expect tab.is_visible("Start your own") == has_banner
+
+  // Unless a banner has had to be given room, a second click finds the same night.
+  expect has_banner or tab.bounding_box(night) == before
 }

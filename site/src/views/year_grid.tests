@@ -23,6 +23,19 @@ test "a drag paints every night between its ends, even backward and across month
   expect longed_for(tab) == ["30", "31", "1", "2"]
 }
 
+test "a click paints only its own night, even if the mouse slips over any edge of it" {
+  tab = open_blank()
+  night = css("#night-12")
+  box = tab.bounding_box(night)
+  (across, down) = each((-1.0, 0.0), (1.0, 0.0), (0.0, -1.0), (0.0, 1.0))
+  (x, y) = (box.width / 2.0, box.height / 2.0)
+  tab.point_at(night, x + across * (x - 1.5), y + down * (y - 1.5))
+  tab.pointer_down()
+  tab.point_at(night, x + across * (x + 1.0), y + down * (y + 1.0))
+  tab.pointer_up()
+  expect longed_for(tab) == ["13"]
+}
+
 test "a drag that's let go outside the calendar ends there" {
   tab = open_blank()
   begin_stroke(tab, 3, 4)
