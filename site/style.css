@@ -61,6 +61,7 @@ h1, h2, h3 { font-family: var(--font-heading); letter-spacing: 0; overflow-wrap:
   display: flex; flex-wrap: wrap; align-items: center; gap: .4rem 1rem;
   padding: .5rem var(--margin); background: light-dark(#f8e7b8, #3b3420);
 }
+.welcome.gone { visibility: hidden }
 
 .workspace { display: grid; grid-template-columns: 15rem minmax(0, 1fr); gap: 1rem 1.5rem; padding: 1rem var(--margin) 3rem }
 .workspace [role="tablist"] { margin-bottom: .75rem }

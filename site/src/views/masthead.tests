@@ -40,6 +40,12 @@ test "or it opens Calendar" {
   expect tab.texts(css(".sheet h2")) == ["Our hut, 2027"]
 }
 
+test "or it starts a plan from the banner itself" {
+  tab = open_and_type_name()
+  click_and_slip(tab, "Start your own")
+  expect tab.is_visible("Start painting")
+}
+
 test "whatever a press finishes, the page keeps still under it, and only its night is painted" {
   set_time_limit(120s)
   (example, own) = (Plan(example_cabin, 2027, ["Ann"]), Plan("Hut", 2027, ["Ann"]))

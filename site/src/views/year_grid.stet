@@ -12,12 +12,12 @@ import ../state/painting
 // until the pointer is let go. The pointer came down at `x` and `y`.
 data Stroke { pointer: Int, is_finger: Bool, x: F64, y: F64, anchor: Int, tip: Int, is_drag: Bool }
 
-// Whether the pointer has set off on a drag. Chromium lets a tap slip by 15 pixels, and a finger
-// that sets off up or down is about to scroll.
+// Whether the pointer has set off on a drag, and not just slipped. Chromium lets a tap slip by 15
+// pixels, and a finger that sets off up or down is about to scroll.
 fn Stroke.sets_off(self, event: PointerEvent) -> Bool {
   (across, down) = ((event.client_x - @x).abs(), (event.client_y - @y).abs())
   if event.touch and down > across { return false }
-  not @is_finger or across.hypot(down) >= 16.0
+  across.hypot(down) >= if @is_finger { 16.0 } else { 4.0 }
 }
 
 // A finger that isn't dragged may only be stopping a scroll. The browser knows, and sends a click
