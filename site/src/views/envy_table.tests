@@ -1,6 +1,6 @@
 import test_tabs { BrowserTab, css }
 import ../families { ann_and_bo, days, eight_cousins, five_cousins, open_with }
-import ../rules/dates { Span }
+import ../rules/dates { Holiday, Span }
 import ../rules/division { Lengths }
 import ../rules/sketches { settled }
 
@@ -117,6 +117,37 @@ test "all the envy is printed too" {
   tab.click("Calendar")
   tab.set_printing(true)
   expect tab.texts(css(".grudge")).size == 4 and tab.texts(css(".worth.envied")).size == 4
+}
+
+// The widths in pixels that A4 and Letter have room for.
+const sheet_widths = [1047, 980]
+
+// Everyone wants a part of each holiday, so that the names are in every list.
+fn open_printed(names: [Text], width: Int, sheet: Str = "Calendar") -> BrowserTab {
+  var plan = Plan("The Hut", 2027, names.map(name => name[..]))
+  for household in 0..names.size {
+    plan.paint(household, Holiday.all.map(holiday => holiday.span(2027)), :longed_for)
+  }
+
+  tab = open_with(plan)
+  tab.click(sheet)
+  tab.resize(width, 700)
+  tab.set_printing(true)
+  tab
+}
+
+fn short_names() -> List<Text> { ["Ann", "Bo", "Cy", "Di", "Ed", "Flo", "Gus", "Hal"] }
+
+test "all eight shares and what's left free are on the sheet, with names of 30 wide letters" {
+  var names = short_names()
+  (names[1], names[4]) = ("W".repeat(30), "M".repeat(30))
+  if each(false, true) {
+    names = List.filled_by(8, it => "W".repeat(30 - it) + "M".repeat(it))
+  }
+
+  width = each(sheet_widths)
+  cells = open_printed(names, width).bounding_boxes(css(".worth"))
+  expect cells.size == 8 * 9 and cells.all(cell => cell.x + cell.width <= F64(width))
 }
 
 test "envy of less than a point is shown like any other" {
