@@ -150,6 +150,15 @@ test "all eight shares and what's left free are on the sheet, with names of 30 w
   expect cells.size == 8 * 9 and cells.all(cell => cell.x + cell.width <= F64(width))
 }
 
+// A browser shrinks every sheet if anything on one of them is too wide.
+test "whatever the names are, nothing that's printed is wider than the sheet or than its cell" {
+  set_time_limit(120s)
+  name = each("W".repeat(29), "﷽".repeat(29), "WWWWWWWWW ".repeat(2) + "WWWWWWWWW", "Bo")
+  names: List<Text> = List.filled_by(each(2, 8), it => "{name}{it}")
+  tab = open_printed(names, 980, sheet: each("Calendar", "Envy", "Trades"))
+  expect not tab.overflows_horizontally(css("html, .envy th, .envy td, .holidays div"))
+}
+
 test "envy of less than a point is shown like any other" {
   // Ann longs for 113 pairs of nights, each too short for a stay. So her year weighs 1,139, and her
   // own four nights and Bo's five both round to 4 points.
