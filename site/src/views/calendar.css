@@ -68,7 +68,7 @@
 .holidays div { display: block; padding: .7rem .9rem; border-radius: var(--radius); background: var(--wash) }
 .holidays dt { font: 700 1.05rem var(--font-heading); color: var(--festive) }
 .holidays small { font: .75rem var(--font-sans); color: var(--muted-foreground) }
-.holidays dd { margin: .15rem 0 0; font-size: .82rem }
+.holidays dd { margin: .15rem 0 0; font-size: .82rem; overflow-wrap: anywhere }
 
 .stay-lists section { max-width: 22rem }
 .stay-lists h3 { display: flex; align-items: center; gap: .5rem; font-size: 1.05rem }

@@ -74,6 +74,7 @@ view EnvyTable(plan: Plan, seen: List<Valuation>) {
     label="What each share is worth to each household"
     cards={false}
     class="envy pin-first"
+    style.--households={plan.households.size}
   >
     view cell(viewer, field) {
       household = plan.households.get(viewer.at) else return
@@ -84,7 +85,7 @@ view EnvyTable(plan: Plan, seen: List<Valuation>) {
         } else if field == "free" {
           <span class="worth free"><b>{valued.free.with_commas()}</b></span>
         } else {
-          <b class="viewer"><span class="dot"></span>{household.name}</b>
+          <b class="viewer"><span class="dot"></span><span>{household.name}</span></b>
         }
       </div>
     }

@@ -150,6 +150,23 @@ test "all eight shares and what's left free are on the sheet, with names of 30 w
   expect cells.size == 8 * 9 and cells.all(cell => cell.x + cell.width <= F64(width))
 }
 
+test "a word in the printed table isn't broken if there's room for it" {
+  var names = short_names()
+  names[0] = "The Featherstonehaughs"
+  match each("short", "of many words", "too wide") {
+    "short" => {}
+    "of many words" => for edit name in names[1..] { name.add(", Pim and all of the twins") }
+    else => (names[0], names[1], names[4]) = ("The Andersons", "W".repeat(30), "M".repeat(30))
+  }
+
+  // A word goes to a new line before it's broken, so the first name would then have three.
+  tab = open_printed(names, each(sheet_widths))
+  line = tab.bounding_box(css("th span", text: "In the eyes of")).height
+  for place in ["th span", ".viewer span"] {
+    expect tab.bounding_box(css(place, text: names[0])).height < 2.5 * line
+  }
+}
+
 // A browser shrinks every sheet if anything on one of them is too wide.
 test "whatever the names are, nothing that's printed is wider than the sheet or than its cell" {
   set_time_limit(120s)
