@@ -18,6 +18,7 @@ proof fn no_swap_is_missed(made: Division) {
     }
   } by {
     if is_swapped(after, made, a, b) {
+      // The same holds for each of the two households.
       only_the_two_stays_count(after, made, a, b, a.household)
       only_the_two_stays_count(after, made, a, b, b.household)
       if a.household != b.household {
@@ -53,9 +54,4 @@ proof fn swap_keeps_the_rules(after: Division, made: Division, a: Stay, b: Stay)
   require made.stays.has(a) and made.stays.has(b) and is_swapped(after, made, a, b)
   require a.household != b.household
   claim can_move(made, a, b)
-
-  prove after.stays.has(in_place_of(a, b))
-  prove made.stays.count(it => it == a) == 1
-  prove not after.stays.has(a)
-  prove every other in made.stays { other == a or other == b or after.stays.has(other) }
 }
