@@ -87,8 +87,9 @@ const middleOf = night => read(`{
 // glides varies, so each try sets off from where the last one should have.
 async function stopGlide(delay, night, wish, slip) {
   const before = await nights();
-  let { x, y: start } = await middleOf(night);
-  start += await read("scrollY") - 1200;
+  const { x, y } = await middleOf(night);
+  const aim = y + await read("scrollY");
+  let start = aim - 1200;
   for (let tries = 0; tries < 20; tries++) {
     await read(`scrollTo(0, ${start})`);
     await settle();
@@ -106,8 +107,8 @@ async function stopGlide(delay, night, wish, slip) {
 
     assert(await read(`${undo}.disabled`), `stopping a glide after ${delay} ms painted a night`);
     assert(await nights() === before, "a wish or a stay has changed");
-    if (await read(`touched.matches(".night.wish-${wish}")`)) return;
-    start += (await middleOf(night)).y - 500;
+    if (await read(`pressed.target.matches(".night.wish-${wish}")`)) return;
+    start += aim - await read("pressed.pageY");
   }
 
   assert.fail(`no glide could be stopped on a night that's ${wish}`);
@@ -134,7 +135,7 @@ try {
   await send("Page.addScriptToEvaluateOnNewDocument", { source: `{
     const now = Date.now, ahead = Date.UTC(2027, 2, 1) - now();
     Date.now = () => now() + ahead;
-    addEventListener("pointerdown", event => window.touched = event.target, true);
+    addEventListener("pointerdown", event => window.pressed = event, true);
     addEventListener("click", () => window.clicked = true, true);
   }` });
   await send("Page.navigate", { url: `http://127.0.0.1:${server.address().port}/` });
