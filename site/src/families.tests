@@ -1,6 +1,4 @@
-// A family that's small enough to work out by hand, for the page tests.
-import json
-import test_tabs { BoundingBox, BrowserTab, open_tab }
+// Plans for the tests, most of them small enough to work out by hand.
 import ./rules/dates { Span, night_of }
 import ./rules/division { Lengths, Stay }
 import ./rules/plans { Plan }
@@ -91,17 +89,4 @@ pub fn eight_cousins(seed: Int, lengths: Lengths) -> Plan {
   }
 
   plan
-}
-
-pub fn open_with(plan: Plan) -> BrowserTab {
-  tab = open_tab("/")
-  tab.store(:unsent, "plan", json.encode(plan))
-  tab
-}
-
-pub fn saved_in(tab: BrowserTab) -> Plan { json.decode<Plan>(tab.stored(:unsent, "plan") else "") }
-
-pub fn is_within(a: BoundingBox, b: BoundingBox) -> Bool {
-  (right, bottom) = (b.x + b.width + 0.1, b.y + b.height + 0.1)
-  b.x <= a.x and a.x + a.width <= right and b.y <= a.y + 0.1 and a.y + a.height <= bottom
 }

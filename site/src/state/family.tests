@@ -1,18 +1,12 @@
 import json
 import test_tabs { BrowserTab, TabStorageArea, css, open_blank_tab, open_tab }
-import ../families { ann_and_bo, ann_has_booked, one_fortnight, open_with }
+import ../browsing { cabin_field, count_longed_for, household_names, open_with, save_elsewhere }
+import ../families { ann_and_bo, ann_has_booked, one_fortnight }
 import ../rules/links { write_link }
 
 with test_tabs
 
 const behind = "The plan had been changed in another tab. This is the latest, so try that again."
-
-fn longed_for(tab: BrowserTab) -> Int { tab.count(css(".night.wish-longed_for")) }
-
-// A tab that the browser has frozen doesn't hear what another one saves.
-fn save_unheard(tab: BrowserTab, other: Plan) {
-  tab.store(:unsent, "plan", json.encode(other), is_heard: false)
-}
 
 test "two tabs paint in turn, and neither loses the other's nights" {
   first = open_with(Plan("The Hut", 2027, ["Ann"]))
@@ -20,12 +14,12 @@ test "two tabs paint in turn, and neither loses the other's nights" {
   first.click("Easter")
   second.click("New Year")
   first.click("Christmas")
-  expect longed_for(first) == 10 and longed_for(second) == 10
+  expect count_longed_for(first) == 10 and count_longed_for(second) == 10
 }
 
 test "a link asks before it replaces work that this tab hadn't heard of" {
   tab = open_tab("/")
-  save_unheard(tab, ann_and_bo())
+  save_elsewhere(tab, ann_and_bo(), is_heard: false)
   tab.visit("/#plan={write_link(Plan("Seaview", 2028, ["Cy"]))}")
   expect tab.is_visible("Your plan is for 2027, so the two can't be mixed.")
   expect tab.stored(:unsent, "plan") == json.encode(ann_and_bo())
@@ -34,7 +28,7 @@ test "a link asks before it replaces work that this tab hadn't heard of" {
 test "a tab that has fallen behind catches up, and doesn't save over the newer plan" {
   tab = open_with(Plan("Old", 2027, ["Bo", "Ann"]))
   for label in ["Christmas", "Midsummer", "Undo"] { tab.click(label) }
-  save_unheard(tab, ann_and_bo())
+  save_elsewhere(tab, ann_and_bo(), is_heard: false)
   steps = each("New Year", "Undo", "Redo", "Edit Bo,Remove", "New plan,Start painting")
   for label in steps.split(',') { tab.click(label) }
   expect tab.stored(:unsent, "plan") == json.encode(ann_and_bo())
@@ -45,23 +39,21 @@ test "a tab that has fallen behind catches up, and doesn't save over the newer p
 test "a dialog stays open while its tab catches up, and works at the second try" {
   tab = open_with(Plan("Old", 2027, ["Bo", "Ann"]))
   tab.click("Edit Bo")
-  save_unheard(tab, ann_and_bo())
+  save_elsewhere(tab, ann_and_bo(), is_heard: false)
   for _ in 0..2 { tab.click("Remove") }
-  expect tab.texts(css(".household b")) == ["Ann"] and tab.has_text(css("body"), "Removed")
+  expect household_names(tab) == ["Ann"] and tab.has_text(css("body"), "Removed")
 }
-
-const cabin_field = "The cabin's name"
 
 test "a tab that has fallen behind doesn't rename the newer plan until the second try" {
   tab = open_with(Plan("Old", 2027, ["Bo", "Ann"]))
-  save_unheard(tab, ann_and_bo())
+  save_elsewhere(tab, ann_and_bo(), is_heard: false)
   tab.type(cabin_field, "Seaview")
   tab.press("enter")
   expect tab.stored(:unsent, "plan") == json.encode(ann_and_bo())
   expect tab.is_visible(behind) and tab.value(cabin_field) == "The Hut"
   tab.type(cabin_field, "Seaview")
   tab.press("enter")
-  expect tab.texts(css("h1")) == ["Seaview 2027"] and longed_for(tab) == 2
+  expect tab.texts(css("h1")) == ["Seaview 2027"] and count_longed_for(tab) == 2
 }
 
 test "what another tab saves while a name is typed outlasts a refusal, and Undo" {
@@ -70,12 +62,12 @@ test "what another tab saves while a name is typed outlasts a refusal, and Undo"
   typed = each("", "Seaview")
   tab = open_with(Plan("Old", 2027, ["Ann", "Bo"]))
   tab.type(cabin_field, "Sea")
-  tab.store(:unsent, "plan", json.encode(Plan { ..ann_and_bo(), cabin: Name(theirs) }))
+  save_elsewhere(tab, Plan { ..ann_and_bo(), cabin: Name(theirs) })
   expect tab.value(cabin_field) == "Sea"
   tab.type(cabin_field, typed)
   tab.press("enter")
   if typed != "" { tab.click("Undo") }
-  expect tab.texts(css("h1")) == ["{expected} 2027"] and longed_for(tab) == 2
+  expect tab.texts(css("h1")) == ["{expected} 2027"] and count_longed_for(tab) == 2
   expect tab.is_disabled("Undo")
 }
 
@@ -85,19 +77,19 @@ test "a refused name leaves Redo as it was" {
   for left in ["Hu", ""] { tab.type(cabin_field, left) }
   tab.press("enter")
   tab.click("Redo")
-  expect tab.texts(css("h1")) == ["Hut 2027"] and longed_for(tab) == 4
+  expect tab.texts(css("h1")) == ["Hut 2027"] and count_longed_for(tab) == 4
 }
 
 test "a night that's tapped while a name is typed is a step of its own" {
   tab = open_blank_tab()
   tab.add_touch_screen()
   tab.visit("/")
-  tab.store(:unsent, "plan", json.encode(Plan("Hut", 2027, ["Ann"])))
+  save_elsewhere(tab, Plan("Hut", 2027, ["Ann"]))
   tab.type(cabin_field, "Seaview")
   tab.tap(css("#night-3"))
-  expect longed_for(tab) == 1
+  expect count_longed_for(tab) == 1
   tab.click("Undo")
-  expect tab.texts(css("h1")) == ["Seaview 2027"] and longed_for(tab) == 0
+  expect tab.texts(css("h1")) == ["Seaview 2027"] and count_longed_for(tab) == 0
   tab.click("Undo")
   expect tab.texts(css("h1")) == ["Hut 2027"] and tab.is_disabled("Undo")
 }
@@ -114,7 +106,7 @@ test "painting and Undo go on working when the browser can't save" {
   tab = open_with(Plan("The Hut", 2027, ["Ann"]))
   tab.set_storage_full(true)
   for label in ["Easter", "New Year", "Christmas", "Undo"] { tab.click(label) }
-  expect longed_for(tab) == 6
+  expect count_longed_for(tab) == 6
 }
 
 // No test can kill the browser. `:unsent` is the one area that a crash doesn't roll back.
@@ -129,10 +121,10 @@ test "a plan that an earlier version saved is opened, and painting goes on from 
   tab = open_blank_tab()
   tab.store(:local, "plan", json.encode(ann_and_bo()))
   tab.visit("/")
-  expect tab.texts(css("h1")) == ["The Hut 2027"] and longed_for(tab) == 2
+  expect tab.texts(css("h1")) == ["The Hut 2027"] and count_longed_for(tab) == 2
   tab.click("Christmas")
   tab.reload()
-  expect tab.texts(css("h1")) == ["The Hut 2027"] and longed_for(tab) == 6
+  expect tab.texts(css("h1")) == ["The Hut 2027"] and count_longed_for(tab) == 6
 }
 
 const unreadable = "The plan that was saved in this browser can't be read."
@@ -173,7 +165,7 @@ test "a plan that was saved before stays could be agreed opens with none" {
   text = json.encode(one_fortnight())
   older = text.replace(`,"agreed":[]`, "")
   tab = open_with_text(:unsent, older)
-  expect older != text and longed_for(tab) == 14 and tab.count(css(".night .agreed")) == 0
+  expect older != text and count_longed_for(tab) == 14 and tab.count(css(".night .agreed")) == 0
   expect not tab.has_text(css("body"), unreadable)
 }
 

@@ -1,6 +1,7 @@
 import test_tabs { BrowserTab, css, wait }
+import ../browsing { open_calendar, open_sheet, standings, stay_lines }
+import ../families { ann_and_bo, ann_has_booked }
 import ../rules/plans
-import ../families { ann_and_bo, ann_has_booked, open_with }
 
 // A device so slow that the search pauses after every step.
 data EveryStep {}
@@ -12,13 +13,10 @@ EveryStep is Pace {
 with test_tabs, Pace = EveryStep {}
 
 fn open_divided(sheet: Str) -> BrowserTab {
-  tab = open_with(ann_and_bo())
-  tab.click(sheet)
+  tab = open_sheet(ann_and_bo(), sheet)
   wait(1s)
   tab
 }
-
-fn stays(tab: BrowserTab) -> List<Text> { tab.texts(css(".stay-lists li")) }
 
 test "no old calendar, envy or replay shows while the year is divided again" {
   (sheet, drawn) = each(("Calendar", ".bar"), ("Envy", ".worth"), ("Trades", ".story"))
@@ -26,7 +24,7 @@ test "no old calendar, envy or replay shows while the year is divided again" {
   expect tab.count(css(drawn)) > 0 and tab.is_visible("Envies Bo")
   tab.type("Shortest stay", "3 nights")
   expect tab.count(css(drawn)) == 0 and tab.is_visible("Dividing the year…")
-  expect tab.texts(css(".standing small")) == ["Dividing…", "Dividing…"]
+  expect standings(tab) == ["Dividing…", "Dividing…"]
   wait(1s)
   expect tab.count(css(drawn)) > 0 and not tab.is_visible("Dividing the year…")
 }
@@ -44,11 +42,11 @@ test "a change in the middle of a search gives the calendar for the latest plan"
   tab = open_divided("Calendar")
   tab.type("Longest stay", "1 night")
   wait(2ms)
-  expect stays(tab) == []
+  expect stay_lines(tab) == []
   tab.type("Shortest stay", "3 nights")
   tab.type("Longest stay", "4 nights")
   wait(1s)
-  expect stays(tab) == ["Tue 29 Jun → Sat 3 Jul 4 nights", "Wed 29 Dec → Sat 1 Jan 3 nights"]
+  expect stay_lines(tab) == ["Tue 29 Jun → Sat 3 Jul 4 nights", "Wed 29 Dec → Sat 1 Jan 3 nights"]
 }
 
 test "a stay is agreed from the keyboard without a wait, since nothing has to be divided again" {
@@ -58,8 +56,7 @@ test "a stay is agreed from the keyboard without a wait, since nothing has to be
 }
 
 test "after a release, the keyboard goes on from the same list once the year is divided again" {
-  tab = open_with(ann_has_booked())
-  tab.click("Calendar")
+  tab = open_calendar(ann_has_booked())
   wait(1s)
   tab.press_in("Release Ann, 10–19 Jul", "space")
   expect tab.is_visible("Dividing the year…")
@@ -68,11 +65,10 @@ test "after a release, the keyboard goes on from the same list once the year is 
 }
 
 test "a plan that wrongly expects the search to find its agreed stay never shows without it" {
-  tab = open_with(plans.Plan { ..ann_has_booked(), divided_around: some([]) })
-  tab.click("Calendar")
+  tab = open_calendar(plans.Plan { ..ann_has_booked(), divided_around: some([]) })
   booked: List<Text> = ["Sat 10 Jul → Tue 20 Jul 10 nights", "Tue 20 Jul → Sat 24 Jul 4 nights"]
-  always(() => stays(tab) == [] or stays(tab) == booked, () => wait(1s))
-  expect stays(tab) == booked
+  always(() => stay_lines(tab) == [] or stay_lines(tab) == booked, () => wait(1s))
+  expect stay_lines(tab) == booked
 }
 
 expect EveryFrame {}.should_pause(16ms) and not EveryFrame {}.should_pause(1ms)

@@ -1,55 +1,47 @@
-import json
 import test_tabs { BrowserTab, css, open_blank_tab, open_tab }
-import ../families { ann_has_booked, days, one_fortnight, open_with, saved_in, stay_of }
+import ../browsing {
+  agreed_dates, asked_about, open_calendar, open_on_phone, save_elsewhere, saved_in, stay_lists,
+}
+import ../families { ann_has_booked, days, one_fortnight, stay_of }
 import ../rules/dates { Span }
 import ../rules/example { example_plan }
 import ../rules/links { read_link, write_link }
 
 with test_tabs
 
-fn open_calendar(plan: Plan) -> BrowserTab {
-  tab = open_with(plan)
-  tab.click("Calendar")
-  tab
-}
-
-fn stays(tab: BrowserTab) -> List<Text> { tab.texts(css(".stay-lists section")) }
-
-fn agreed(tab: BrowserTab) -> List<Text> { tab.texts(css(".stay-lists li.agreed span")) }
-
 test "agreeing a stay of the example moves none, after a reload or in a link, and nor does Agree all" {
   set_time_limit(120s)
   tab = open_calendar(example_plan(2027))
-  before = stays(tab)
+  before = stay_lists(tab)
   expect tab.count(css(".stay-lists li")) == 63
   tab.click("Agree Astrid & Jon, 5–14 Jul")
-  expect stays(tab) == before and agreed(tab) == ["Mon 5 Jul → Thu 15 Jul"]
+  expect stay_lists(tab) == before and agreed_dates(tab) == ["Mon 5 Jul → Thu 15 Jul"]
 
   tab.reload()
   cousin = open_tab("/#plan={write_link(saved_in(tab))}", browser: "phone")
   for it in [tab, cousin] {
     it.press_in("Calendar", "enter")
-    expect stays(it) == before and agreed(it) == ["Mon 5 Jul → Thu 15 Jul"]
+    expect stay_lists(it) == before and agreed_dates(it) == ["Mon 5 Jul → Thu 15 Jul"]
   }
 
   tab.click("Agree all")
-  expect stays(tab) == before and agreed(tab).size == 63 and tab.is_disabled("Agree all")
-  others = agreed(tab).filter(stay => stay != "Tue 4 May → Fri 14 May")
+  expect stay_lists(tab) == before and agreed_dates(tab).size == 63 and tab.is_disabled("Agree all")
+  others = agreed_dates(tab).filter(stay => stay != "Tue 4 May → Fri 14 May")
   for target in ["Paint for Cousin Pim", "Impossible", css("#night-123")] { tab.click(target) }
-  expect tab.texts(css(".misfits li")) == ["Cousin Pim, 4–13 May"]
+  expect asked_about(tab) == ["Cousin Pim, 4–13 May"]
   for label in ["Release and go on", "Calendar"] { tab.click(label) }
-  expect agreed(tab) == others and others.size == 62
+  expect agreed_dates(tab) == others and others.size == 62
 }
 
 test "Agree all and Release all are each one step of Undo" {
   tab = open_calendar(one_fortnight())
   expect tab.is_disabled("Release all")
   for label in ["Agree all", "Release all"] { tab.click(label) }
-  expect saved_in(tab) == one_fortnight() and agreed(tab) == []
+  expect saved_in(tab) == one_fortnight() and agreed_dates(tab) == []
   tab.click("Undo")
-  expect agreed(tab).size == 3
+  expect agreed_dates(tab).size == 3
   tab.click("Undo")
-  expect agreed(tab) == [] and tab.is_disabled("Undo")
+  expect agreed_dates(tab) == [] and tab.is_disabled("Undo")
 }
 
 test "an agreed stay is marked on just its own nights, and in print the mark is explained" {
@@ -74,19 +66,15 @@ test "on paper only an agreed stay has a padlock, and a calendar with none has n
   expect tab.is_visible(bos)
   tab.set_printing(true)
   expect tab.is_visible(anns) and not tab.is_visible(bos) and tab.is_visible(css(".agreed-key"))
-  tab.store(:unsent, "plan", json.encode(one_fortnight()))
+  save_elsewhere(tab, one_fortnight())
   expect not tab.is_visible(css(".agreed-key"))
 }
 
 test "a finger agrees and releases a stay, by its bar or by its padlock" {
   set_time_limit(120s)
-  tab = open_blank_tab()
-  tab.add_touch_screen()
-  tab.resize(390, 844)
-  tab.visit("/")
-  tab.store(:unsent, "plan", json.encode(ann_has_booked()))
+  tab = open_on_phone(ann_has_booked())
   for target in ["Calendar", css("[data-night='201'] .bar"), "Agree"] { tab.tap(target) }
-  expect agreed(tab) == ["Sat 10 Jul → Tue 20 Jul", "Tue 20 Jul → Sat 24 Jul"]
+  expect agreed_dates(tab) == ["Sat 10 Jul → Tue 20 Jul", "Tue 20 Jul → Sat 24 Jul"]
   for target in ["Release Bo, 20–23 Jul", css("[data-night='195'] .bar"), "Cancel"] {
     tab.tap(target)
   }
@@ -99,9 +87,9 @@ test "a finger agrees and releases a stay, by its bar or by its padlock" {
 test "a tab that has fallen behind neither agrees nor releases anything" {
   tab = open_calendar(ann_has_booked())
   newer = Plan { ..ann_has_booked(), agreed: [stay_of(0, days(7, 12, 21))] }
-  tab.store(:unsent, "plan", json.encode(newer), is_heard: false)
+  save_elsewhere(tab, newer, is_heard: false)
   tab.click(each("Agree Bo, 20–23 Jul", "Release Ann, 10–19 Jul", "Agree all", "Release all"))
-  expect saved_in(tab) == newer and agreed(tab) == ["Mon 12 Jul → Thu 22 Jul"]
+  expect saved_in(tab) == newer and agreed_dates(tab) == ["Mon 12 Jul → Thu 22 Jul"]
 }
 
 test "a leap year of one-night stays among eight households can all be agreed, shared and released" {

@@ -1,17 +1,11 @@
-import json
 import test_tabs { BrowserTab, css }
-import ../families { ann_and_bo, days, eight_cousins, is_within, open_with, stay_of, until_may }
+import ../browsing { days_longed_for, is_within, open_calendar, open_with, save_elsewhere }
+import ../families { ann_and_bo, days, eight_cousins, stay_of, until_may }
 import ../rules/division { Lengths }
 import ../rules/example { example_plan }
 import ../rules/sketches { settled }
 
 with test_tabs
-
-fn open_calendar(plan: Plan) -> BrowserTab {
-  tab = open_with(plan)
-  tab.click("Calendar")
-  tab
-}
 
 test "each household's stays are listed, from arrival to departure" {
   tab = open_calendar(ann_and_bo())
@@ -91,7 +85,7 @@ test "just the closed nights have a cross, which is explained, and the year prin
   tab = open_calendar(plan)
   expect tab.count(css(".closed, .closed-key")) == 0
   for run in [days(3, 27, 28), days(6, 22, 22)] { plan.close(run) }
-  tab.store(:unsent, "plan", json.encode(plan))
+  save_elsewhere(tab, plan)
 
   // This is the room on a sheet of A4.
   tab.resize(1047, 718)
@@ -118,7 +112,7 @@ test "a leap year with no wishes is an empty calendar" {
 test "the shaded nights are those that Every weekend paints, which are Fridays and Saturdays" {
   tab = open_with(Plan("The Hut", 2027, ["Ann"]))
   tab.click("Every weekend")
-  painted = tab.texts(css(".night.wish-longed_for"))
+  painted = days_longed_for(tab)
   tab.click("Calendar")
   expect tab.texts(css(".planner-night.weekend .date")) == painted
     and painted[..3] == ["1", "2", "8"]

@@ -1,5 +1,6 @@
 import test_tabs { css }
-import ../families { ann_and_bo, days, march_and_july, open_with, until_may }
+import ../browsing { count_longed_for, open_with }
+import ../families { ann_and_bo, days, march_and_july, until_may }
 
 with test_tabs
 
@@ -35,11 +36,11 @@ test "longing for the whole year is worth the same as welcoming it" {
 test "painting many nights at once spares the impossible ones, unless it's erasing" {
   tab = open_with(ann_and_bo())
   tab.click("Paint all of March")
-  expect tab.count(css(".night.wish-longed_for")) == 29
+  expect count_longed_for(tab) == 29
   expect tab.texts(css(".night.wish-impossible")) == ["25", "28"]
   tab.click("Don't mind")
   tab.click("Easter")
-  expect tab.count(css(".night.wish-longed_for")) == 27
+  expect count_longed_for(tab) == 27
   expect tab.count(css(".night.wish-impossible")) == 0
 }
 
@@ -47,5 +48,5 @@ test "what's painted is still there after a reload" {
   tab = open_with(ann_and_bo())
   tab.click("Every weekend")
   tab.reload()
-  expect tab.count(css(".night.wish-longed_for")) == 105
+  expect count_longed_for(tab) == 105
 }

@@ -1,5 +1,6 @@
 import test_tabs { BoundingBox, BrowserTab, css }
-import ../families { days, open_with }
+import ../browsing { is_within, open_sheet }
+import ../families { days }
 import ../rules/plans { Color }
 
 with test_tabs
@@ -8,9 +9,7 @@ with test_tabs
 fn open_circle(names: [Str]) -> BrowserTab {
   var plan = Plan("The Hut", 2027, names)
   for household in 0..names.size { plan.paint(household, [days(7, 10, 16)], :longed_for) }
-  tab = open_with(plan)
-  tab.click("Envy")
-  tab
+  open_sheet(plan, "Envy")
 }
 
 fn boxes(tab: BrowserTab, part: Str, households: Int) -> List<BoundingBox> {
@@ -26,10 +25,6 @@ fn gap(name: BoundingBox, ring: BoundingBox) -> F64 {
 
 fn are_apart(a: BoundingBox, b: BoundingBox) -> Bool {
   a.x + a.width < b.x or b.x + b.width < a.x or a.y + a.height < b.y or b.y + b.height < a.y
-}
-
-fn is_within(a: BoundingBox, b: BoundingBox) -> Bool {
-  b.x <= a.x and a.x + a.width <= b.x + b.width and b.y <= a.y and a.y + a.height <= b.y + b.height
 }
 
 // The names that touch a ring or another name, or that aren't twice as near their own ring as any

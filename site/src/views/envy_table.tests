@@ -1,16 +1,13 @@
 import test_tabs { BrowserTab, css }
-import ../families { ann_and_bo, days, eight_cousins, five_cousins, open_with }
+import ../browsing { open_calendar, open_sheet }
+import ../families { ann_and_bo, days, eight_cousins, five_cousins }
 import ../rules/dates { Holiday, Span }
 import ../rules/division { Lengths }
 import ../rules/sketches { settled }
 
 with test_tabs
 
-fn open_envy(plan: Plan) -> BrowserTab {
-  tab = open_with(plan)
-  tab.click("Envy")
-  tab
-}
+fn open_envy(plan: Plan) -> BrowserTab { open_sheet(plan, "Envy") }
 
 test "each row has one household's view of every share" {
   tab = open_envy(ann_and_bo())
@@ -105,16 +102,14 @@ test "a wish that no stay can reach is left free, and isn't envy" {
 }
 
 test "the table is printed with the calendar, and the controls aren't" {
-  tab = open_with(ann_and_bo())
-  tab.click("Calendar")
+  tab = open_calendar(ann_and_bo())
   expect tab.is_visible("House rules") and not tab.is_visible("Who envies whom")
   tab.set_printing(true)
   expect tab.is_visible("Who envies whom") and not tab.is_visible("House rules")
 }
 
 test "all the envy is printed too" {
-  tab = open_with(five_cousins())
-  tab.click("Calendar")
+  tab = open_calendar(five_cousins())
   tab.set_printing(true)
   expect tab.texts(css(".grudge")).size == 4 and tab.texts(css(".worth.envied")).size == 4
 }
@@ -129,17 +124,16 @@ fn open_printed(names: [Text], width: Int, sheet: Str = "Calendar") -> BrowserTa
     plan.paint(household, Holiday.all.map(holiday => holiday.span(2027)), :longed_for)
   }
 
-  tab = open_with(plan)
-  tab.click(sheet)
+  tab = open_sheet(plan, sheet)
   tab.resize(width, 700)
   tab.set_printing(true)
   tab
 }
 
-fn short_names() -> List<Text> { ["Ann", "Bo", "Cy", "Di", "Ed", "Flo", "Gus", "Hal"] }
+fn eight_names() -> List<Text> { ["Ann", "Bo", "Cy", "Di", "Ed", "Flo", "Gus", "Hal"] }
 
 test "all eight shares and what's left free are on the sheet, with names of 30 wide letters" {
-  var names = short_names()
+  var names = eight_names()
   (names[1], names[4]) = ("W".repeat(30), "M".repeat(30))
   if each(false, true) {
     names = List.filled_by(8, it => "W".repeat(30 - it) + "M".repeat(it))
@@ -151,7 +145,7 @@ test "all eight shares and what's left free are on the sheet, with names of 30 w
 }
 
 test "a word in the printed table isn't broken if there's room for it" {
-  var names = short_names()
+  var names = eight_names()
   names[0] = "The Featherstonehaughs"
   match each("short", "of many words", "too wide") {
     "short" => {}

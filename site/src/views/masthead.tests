@@ -1,12 +1,11 @@
 import json
 import test_tabs { BrowserTab, css, open_tab }
-import ../families { days, saved_in }
+import ../browsing { cabin_field, saved_in }
+import ../families { days }
 import ../rules/example { example_cabin, example_plan }
 import ../rules/plans { Plan }
 
 with test_tabs
-
-const cabin_field = "The cabin's name"
 
 // The pointer is placed by the window, so it doesn't follow a target that moves.
 fn click_and_slip(tab: BrowserTab, target: Str) {

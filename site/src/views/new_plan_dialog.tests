@@ -1,5 +1,6 @@
 import test_tabs { BrowserTab, css, open_tab }
-import ../families { ann_and_bo, open_with }
+import ../browsing { count_longed_for, house_rules, household_names, open_with, standings }
+import ../families { ann_and_bo }
 
 with test_tabs
 
@@ -12,7 +13,7 @@ test "a family replaces the example with its own plan" {
   tab.type("Households, one on each line", "Ann\n\n Bo \n")
   tab.click("Start painting")
   expect tab.texts(css("h1")) == ["Our cabin 2028"]
-  expect tab.texts(css(".household b")) == ["Ann", "Bo"]
+  expect household_names(tab) == ["Ann", "Bo"]
   expect tab.count(css(".night.wish-blank")) == 366 and not tab.is_visible("Start your own")
 }
 
@@ -21,13 +22,9 @@ test "next year's plan keeps the names, and Undo brings this year's back" {
   tab.click("New plan")
   tab.click("Start painting")
   expect tab.texts(css("h1")) == ["The Hut 2028"]
-  expect tab.texts(css(".household b")) == ["Ann", "Bo"]
+  expect household_names(tab) == ["Ann", "Bo"]
   tab.click("Undo")
   expect tab.texts(css("h1")) == ["The Hut 2027"] and tab.is_visible("Envies Bo")
-}
-
-fn house_rules(tab: BrowserTab) -> (Text, Text) {
-  (tab.value("Shortest stay"), tab.value("Longest stay"))
 }
 
 test "a new plan keeps the house rules, whatever its year" {
@@ -39,12 +36,12 @@ test "a new plan keeps the house rules, whatever its year" {
   year = each(2028, 2027, 2040)
   if year != 2028 { tab.type("Year", "{year}") }
   tab.click("Start painting")
-  expect tab.texts(css("h1")) == ["The Hut {year}"] and house_rules(tab) == ("7", "14")
-  expect tab.texts(css(".household b")) == ["Ann", "Bo"]
-  expect tab.texts(css(".standing small")) == List.filled(2, "Hasn't wished for a night yet")
+  expect tab.texts(css("h1")) == ["The Hut {year}"] and house_rules(tab) == "7 to 14"
+  expect household_names(tab) == ["Ann", "Bo"]
+  expect standings(tab) == List.filled(2, "Hasn't wished for a night yet")
   tab.click("Undo")
-  expect tab.texts(css("h1")) == ["The Hut 2027"] and house_rules(tab) == ("7", "14")
-  expect tab.count(css(".night.wish-longed_for")) == 2
+  expect tab.texts(css("h1")) == ["The Hut 2027"] and house_rules(tab) == "7 to 14"
+  expect count_longed_for(tab) == 2
 }
 
 test "a family's first plan has stays of 2 to 10 nights, whatever was tried in the example" {
@@ -53,7 +50,7 @@ test "a family's first plan has stays of 2 to 10 nights, whatever was tried in t
   tab.click("Start your own")
   tab.type("Households, one on each line", "Ann")
   tab.click("Start painting")
-  expect tab.texts(css(".household b")) == ["Ann"] and house_rules(tab) == ("2", "10")
+  expect household_names(tab) == ["Ann"] and house_rules(tab) == "2 to 10"
 }
 
 test "the dialog says that the order of the names settles ties" {

@@ -1,31 +1,24 @@
 import test_tabs { BrowserTab, css }
-import ../families { ann_has_booked, days, one_fortnight, open_with, saved_in }
+import ../browsing { open_calendar, saved_in, standings, stay_lines, type_nights }
+import ../families { ann_has_booked, days, one_fortnight }
 import ../rules/example { example_plan }
 
 with test_tabs
 
-fn open_calendar(plan: Plan) -> BrowserTab {
-  tab = open_with(plan)
-  tab.click("Calendar")
-  tab
-}
-
-fn fill_in(tab: BrowserTab, household: Str, first: Str, last: Str) {
+fn submit_stay(tab: BrowserTab, household: Str, first: Str, last: Str) {
   tab.type("Household", household)
-  tab.type("First night", first)
-  tab.type("Last night", last)
+  type_nights(tab, first, last)
   tab.press_in("Agree", "enter")
 }
 
-fn stays(tab: BrowserTab) -> List<Text> { tab.texts(css(".stay-lists li")) }
-
 test "a stay is agreed by its dates, the others make way, and releasing it brings them back" {
   tab = open_calendar(one_fortnight())
-  before = stays(tab)
+  before = stay_lines(tab)
   tab.press_in("Agree a stay", "enter")
-  fill_in(tab, "Ann", "2027-07-10", "2027-07-19")
-  expect stays(tab) == ["Sat 10 Jul → Tue 20 Jul 10 nights", "Tue 20 Jul → Sat 24 Jul 4 nights"]
-  expect tab.texts(css(".standing small")) == [
+  submit_stay(tab, "Ann", "2027-07-10", "2027-07-19")
+  expect stay_lines(tab)
+    == ["Sat 10 Jul → Tue 20 Jul 10 nights", "Tue 20 Jul → Sat 24 Jul 4 nights"]
+  expect standings(tab) == [
     "Gets 714 of its 1,000 points",
     "Envies nobody",
     "Gets 286 of its 1,000 points",
@@ -33,7 +26,7 @@ test "a stay is agreed by its dates, the others make way, and releasing it bring
   ]
   expect saved_in(tab) == ann_has_booked() and tab.is_focused("Agree a stay")
   tab.click(each("Release Ann, 10–19 Jul", "Undo"))
-  expect stays(tab) == before and saved_in(tab) == one_fortnight()
+  expect stay_lines(tab) == before and saved_in(tab) == one_fortnight()
 }
 
 test "a stay that breaks a rule is refused with its reason, and one that nobody painted isn't" {
@@ -65,20 +58,20 @@ test "a stay that breaks a rule is refused with its reason, and one that nobody 
     ("Ann", "2027-07-10", "2027-07-19", "That stay is already agreed."),
     ("Bo", "2027-03-02", "", "Choose a household, and its first and last night."),
   ] {
-    fill_in(tab, household, first, last)
+    submit_stay(tab, household, first, last)
     expect tab.texts(css("dialog .danger")) == [expected]
     expect saved_in(tab) == plan and tab.is_disabled("Undo")
   }
 
-  fill_in(tab, "Bo", "2027-12-30", "2027-12-31")
+  submit_stay(tab, "Bo", "2027-12-30", "2027-12-31")
   expect tab.is_visible("Release Bo, 30–31 Dec") and tab.is_visible("Gets 286 of its 1,000 points")
 }
 
 test "typing the dates of a stay that the calendar shows moves no other" {
   set_time_limit(120s)
   tab = open_calendar(example_plan(2027))
-  before = stays(tab)
+  before = stay_lines(tab)
   tab.click("Agree a stay")
-  fill_in(tab, "Astrid & Jon", "2027-07-05", "2027-07-14")
-  expect tab.is_visible("Release Astrid & Jon, 5–14 Jul") and stays(tab) == before
+  submit_stay(tab, "Astrid & Jon", "2027-07-05", "2027-07-14")
+  expect tab.is_visible("Release Astrid & Jon, 5–14 Jul") and stay_lines(tab) == before
 }

@@ -1,13 +1,14 @@
-import json
 import test_tabs { BrowserTab, css, open_blank_tab }
-import ../families { ann_has_booked, days, open_with, saved_in, stay_of }
+import ../browsing {
+  asked_about, count_longed_for, household_names, open_on_phone, open_with, save_elsewhere,
+  saved_in,
+}
+import ../families { ann_has_booked, days, stay_of }
 import ../rules/plans { Plan }
 
 with test_tabs
 
 const twelfth_of_july = "#night-192"
-
-fn asked_about(tab: BrowserTab) -> List<Text> { tab.texts(css(".misfits li")) }
 
 fn paint_impossible(tab: BrowserTab) {
   for target in ["Impossible", css(twelfth_of_july)] { tab.click(target) }
@@ -18,7 +19,7 @@ test "painting a night of an agreed stay impossible asks, and Cancel changes not
   paint_impossible(tab)
   expect asked_about(tab) == ["Ann, 10–19 Jul"] and tab.is_focused("Cancel")
   if each(true, false) { tab.click("Cancel") } else { tab.press("escape") }
-  expect asked_about(tab) == [] and tab.count(css(".night.wish-longed_for")) == 14
+  expect asked_about(tab) == [] and count_longed_for(tab) == 14
   expect saved_in(tab) == ann_has_booked() and tab.is_disabled("Undo")
 }
 
@@ -85,7 +86,7 @@ test "a stay follows its household past a removal and a new name, and removing t
   expect saved_in(tab) == kept and kept.agreed == [stay_of(1, days(11, 5, 6))]
 
   for label in ["Edit Cyrus", "Remove", "Release and go on"] { tab.click(label) }
-  expect tab.texts(css(".household b")) == ["Ann"] and saved_in(tab).agreed == []
+  expect household_names(tab) == ["Ann"] and saved_in(tab).agreed == []
   expect tab.has_text(css("body"), "Removed Cyrus")
 }
 
@@ -93,7 +94,7 @@ test "going on doesn't overwrite what another tab has saved while the question w
   tab = open_with(ann_has_booked())
   paint_impossible(tab)
   newer = Plan { ..ann_has_booked(), agreed: [stay_of(0, days(7, 11, 13))] }
-  tab.store(:unsent, "plan", json.encode(newer), is_heard: each(true, false))
+  save_elsewhere(tab, newer, is_heard: each(true, false))
   tab.click("Release and go on")
   expect saved_in(tab) == newer and tab.has_text(css("body"), "changed in another tab")
 }
@@ -111,11 +112,7 @@ test "a stroke from the keyboard asks too, and the focus comes back to the year"
 // If a tap painted as the finger lifted, its click would come after that.
 test "the tap that brings up the question doesn't answer it, wherever the night is" {
   set_time_limit(120s)
-  tab = open_blank_tab()
-  tab.add_touch_screen()
-  tab.resize(390, 844)
-  tab.visit("/")
-  tab.store(:unsent, "plan", json.encode(ann_has_booked()))
+  tab = open_on_phone(ann_has_booked())
   tab.tap("Impossible")
   night = css("#night-197")
   tab.tap(night)

@@ -1,7 +1,6 @@
 import test_tabs { BrowserTab, css, wait }
-import ../families {
-  ann_and_bo, ann_has_booked, days, is_within, open_with, stay_of, three_in_july,
-}
+import ../browsing { is_within, listed_dates, open_sheet, open_with }
+import ../families { ann_and_bo, ann_has_booked, days, stay_of, three_in_july }
 import ../rules/dates { Span }
 import ../rules/example { example_plan }
 
@@ -14,11 +13,7 @@ fn one_easter() -> Plan {
   plan
 }
 
-fn open_replay(plan: Plan) -> BrowserTab {
-  tab = open_with(plan)
-  tab.click("Trades")
-  tab
-}
+fn open_replay(plan: Plan) -> BrowserTab { open_sheet(plan, "Trades") }
 
 test "each step is told, with everyone's points after it" {
   tab = open_replay(one_easter())
@@ -57,7 +52,7 @@ test "a push tells where each stay in the row moved to, and ends on the calendar
   ]
   expect tab.texts(css(".scores li")) == ["Ann 167", "Bo 333", "Cy 333", "Di 167"]
   tab.click("Calendar")
-  expect tab.texts(css(".stay-lists li span")) == [
+  expect listed_dates(tab) == [
     "Thu 15 Jul → Sat 17 Jul",
     "Sun 11 Jul → Tue 13 Jul",
     "Tue 13 Jul → Thu 15 Jul",
@@ -90,7 +85,7 @@ test "a swap is told as a step, and ends on the calendar" {
   tab.click("Previous step")
   expect tab.texts(css(".scores li")) == ["Ann 500", "Bo 333", "Cy 333"]
   tab.click("Calendar")
-  expect tab.texts(css(".stay-lists li span"))
+  expect listed_dates(tab)
     == ["Fri 16 Jul → Mon 19 Jul", "Tue 13 Jul → Fri 16 Jul", "Sat 10 Jul → Tue 13 Jul"]
 }
 

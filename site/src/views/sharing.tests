@@ -1,9 +1,9 @@
 import codec
-import json
 import test_tabs { BrowserTab, css, open_tab }
+import ../browsing { asked_about, listed_dates, open_with, saved_in, standings, stay_lists }
 import ../families {
-  ann_and_bo, ann_has_booked, days, eight_cousins, one_fortnight, open_with, partly_closed,
-  saved_in, stay_of, three_in_july,
+  ann_and_bo, ann_has_booked, days, eight_cousins, one_fortnight, partly_closed, stay_of,
+  three_in_july,
 }
 import ../rules/dates { Year }
 import ../rules/division { Lengths }
@@ -18,7 +18,7 @@ fn shared_from(tab: BrowserTab) -> Text {
 test "a cousin paints on their own phone, and their wishes come back in a link" {
   ann = open_with(ann_and_bo())
   bo = open_tab(shared_from(ann), browser: "phone")
-  expect bo.texts(css(".standing small")) == ann.texts(css(".standing small"))
+  expect standings(bo) == standings(ann)
   for label in ["Paint for Bo", "Christmas"] { bo.click(label) }
   bo.reload()
   ann.click("Midsummer")
@@ -39,7 +39,7 @@ test "a cousin who opens the link has the same house rules and the same calendar
   expect bo.value("Shortest stay") == "5" and bo.value("Longest stay") == "21"
   for tab in [ann, bo] { tab.click("Calendar") }
   expect ann.count(css(".stay-lists li")) > 8
-  expect bo.texts(css(".stay-lists section")) == ann.texts(css(".stay-lists section"))
+  expect stay_lists(bo) == stay_lists(ann)
 }
 
 test "a link asks before it replaces an example that has been changed in any way" {
@@ -133,7 +133,7 @@ test "whoever takes all that a link offers has the sender's plan, or is told tha
   tab = open_with(edited(ann_and_bo(), each(Edit.all)))
   tab.visit("/#plan={write_link(sent)}")
   while tab.count(css("dialog li")) > 0 { tab.click(css("dialog li:first-child button")) }
-  here = json.decode<Plan>(tab.stored(:unsent, "plan") else "")
+  here = saved_in(tab)
   expect (tab.count(css("dialog p", showing: "plans still differ")) == 1) == (here != sent)
 }
 
@@ -159,7 +159,7 @@ test "a link's dialog lists the agreed stays that differ, and taking wishes take
   expect tab.texts(css(".apart li"))
     == ["Ann, 10–19 Jul: only in your plan", "Bo, 5–6 Nov: only in the link"]
   tab.click("Take the wishes of Ann")
-  expect tab.texts(css(".misfits li")) == ["Ann, 10–19 Jul"]
+  expect asked_about(tab) == ["Ann, 10–19 Jul"]
   tab.press("escape")
   expect saved_in(tab) == ann_has_booked()
   for label in ["Take the wishes of Ann", "Release and go on"] { tab.click(label) }
@@ -247,7 +247,7 @@ test "a stay that was agreed before the page made swaps isn't swapped, in a link
 
   tab.click("Calendar")
   expect saved_in(tab) == sent
-  expect tab.texts(css(".stay-lists li span"))
+  expect listed_dates(tab)
     == ["Fri 16 Jul → Mon 19 Jul", "Sat 10 Jul → Tue 13 Jul", "Tue 13 Jul → Fri 16 Jul"]
   expect tab.texts(css(".stay-lists .agreed > span")) == ["Sat 10 Jul → Tue 13 Jul"]
 

@@ -1,14 +1,13 @@
-import json
 import random
 import test_tabs { BrowserTab, css, open_blank_tab, open_tab, wait }
-import ../families { ann_and_bo, days, one_fortnight, open_with, saved_in, stay_of }
+import ../browsing {
+  asked_about, cabin_field, count_longed_for, house_rules, household_names, open_calendar,
+  open_on_phone, open_with, save_elsewhere, saved_in, standings, stay_lines,
+}
+import ../families { ann_and_bo, days, one_fortnight, stay_of }
 import ../rules/example { example_plan }
 
 with test_tabs
-
-fn standings(tab: BrowserTab) -> List<Text> { tab.texts(css(".standing small")) }
-
-fn names(tab: BrowserTab) -> List<Text> { tab.texts(css(".household b")) }
 
 fn save_as(tab: BrowserTab, name: Str) {
   tab.type("Name", name)
@@ -31,21 +30,15 @@ test "the chosen household is the one that's painted, and the year is divided ag
 }
 
 test "the stays follow the house rules" {
-  tab = open_with(ann_and_bo())
-  tab.click("Calendar")
+  tab = open_calendar(ann_and_bo())
   tab.type("Shortest stay", "3 nights")
-  expect tab.texts(css(".stay-lists li"))
-    == ["Tue 29 Jun → Sat 3 Jul 4 nights", "Wed 29 Dec → Sat 1 Jan 3 nights"]
+  expect stay_lines(tab) == ["Tue 29 Jun → Sat 3 Jul 4 nights", "Wed 29 Dec → Sat 1 Jan 3 nights"]
   tab.type("Longest stay", "1 night")
   expect tab.value("Shortest stay") == "1"
   expect tab.texts(css(".stay-lists small")) == List.filled(5, "1 night")
 }
 
 const a_week_to_three = Lengths { shortest: 7, longest: 21 }
-
-fn rules_shown(tab: BrowserTab) -> Text {
-  "{tab.value("Shortest stay")} to {tab.value("Longest stay")}"
-}
 
 fn press_all(tab: BrowserTab, field: Str, keys: Str) {
   tab.focus(field)
@@ -58,16 +51,16 @@ test "typing 14 as the longest stay leaves the shortest alone, and is one step o
   tab.press_in("Longest stay", "1")
   wait(each(0s, 2s))
   for pressed in ["4", each("tab", "enter")] { tab.press(pressed) }
-  expect rules_shown(tab) == "7 to 14"
+  expect house_rules(tab) == "7 to 14"
   tab.click("Undo")
-  expect rules_shown(tab) == "7 to 21" and tab.is_disabled("Undo")
+  expect house_rules(tab) == "7 to 21" and tab.is_disabled("Undo")
 }
 
 test "a typed number moves the other rule only if the whole of it passes that one" {
   (longest, keys, expected) = each((28, "2 1 tab", "7 to 21"), (21, "5 tab", "5 to 5"))
   tab = open_with(Plan { ..one_fortnight(), lengths: Lengths { shortest: 7, longest } })
   press_all(tab, "Longest stay", keys)
-  expect rules_shown(tab) == expected
+  expect house_rules(tab) == expected
 }
 
 test "a typed number asks about an agreed stay only if the whole of it doesn't fit" {
@@ -76,9 +69,9 @@ test "a typed number asks about an agreed stay only if the whole of it doesn't f
   press_all(tab, "Longest stay", "1 4 tab")
   expect tab.count(css("dialog")) == 0 and saved_in(tab).agreed == [anns]
   press_all(tab, "Longest stay", "1 0 {each("tab", "enter")}")
-  expect tab.texts(css(".misfits li")) == ["Ann, 10–21 Jul"] and tab.is_focused("Cancel")
+  expect asked_about(tab) == ["Ann, 10–21 Jul"] and tab.is_focused("Cancel")
   tab.click("Cancel")
-  expect saved_in(tab).agreed == [anns] and rules_shown(tab) == "7 to 14"
+  expect saved_in(tab).agreed == [anns] and house_rules(tab) == "7 to 14"
   expect tab.is_focused("Longest stay")
 }
 
@@ -96,18 +89,18 @@ test "the keys of a house rule step, correct and give up a number" {
   )
   tab = open_with(Plan { ..one_fortnight(), lengths: a_week_to_three })
   press_all(tab, "Longest stay", keys)
-  expect rules_shown(tab) == expected
+  expect house_rules(tab) == expected
 }
 
 test "a number that no stay can have is refused, and a choice from the list counts at once" {
   tab = open_with(Plan { ..one_fortnight(), lengths: a_week_to_three })
   press_all(tab, "Longest stay", each("0 enter", "2 9 enter", "1 4 4 4 tab"))
-  expect tab.is_visible("A stay can be from 1 to 28 nights.") and rules_shown(tab) == "7 to 21"
+  expect tab.is_visible("A stay can be from 1 to 28 nights.") and house_rules(tab) == "7 to 21"
   tab.press_in("Longest stay", "1")
   tab.type("Longest stay", "9 nights")
   expect saved_in(tab).lengths == Lengths { shortest: 7, longest: 9 }
   tab.press("tab")
-  expect rules_shown(tab) == "7 to 9"
+  expect house_rules(tab) == "7 to 9"
 }
 
 test "in the open list, Enter chooses at once, and Escape chooses nothing" {
@@ -117,7 +110,7 @@ test "in the open list, Enter chooses at once, and Escape chooses nothing" {
   expect saved_in(tab).lengths == Lengths { shortest: 7, longest }
   wait(1s)
   tab.press("tab")
-  expect rules_shown(tab) == "7 to {longest}"
+  expect house_rules(tab) == "7 to {longest}"
 }
 
 test "the click that finishes a typed number also paints its night, unless there's a question" {
@@ -127,8 +120,8 @@ test "the click that finishes a typed number also paints its night, unless there
   press_all(tab, "Longest stay", keys)
   if each(true, false) { tab.click(css("#night-5")) } else { tab.tap(css("#night-5")) }
   if is_asked { tab.click("Release and go on") }
-  expect rules_shown(tab) == "7 to {keys.replace(" ", "")}"
-  expect tab.count(css(".night.wish-longed_for")) == if is_asked { 14 } else { 15 }
+  expect house_rules(tab) == "7 to {keys.replace(" ", "")}"
+  expect count_longed_for(tab) == if is_asked { 14 } else { 15 }
 }
 
 const list_keys = "0 1 1 2 2 4 9 up down left right home end pageup pagedown backspace x"
@@ -151,7 +144,7 @@ test "whatever is pressed in a house rule, only the number that's there at the e
     tab.press(keys[rng.below(9)])
     nights = tab.value(field).to_int() else 0
     if ending == "click" { tab.click("Wishes") } else { tab.press(ending) }
-    expect rules_shown(tab)
+    expect house_rules(tab)
       == if not (1 <= nights <= 28) {
         "7 to 21"
       } else if field == "Shortest stay" {
@@ -160,21 +153,20 @@ test "whatever is pressed in a house rule, only the number that's there at the e
         "{min(nights, 7)} to {nights}"
       }
 
-    if rules_shown(tab) != "7 to 21" { tab.click("Undo") }
+    if house_rules(tab) != "7 to 21" { tab.click("Undo") }
     expect saved_in(tab) == first and tab.is_disabled("Undo")
   }
 }
 
 test "a new household needs a name of its own, and is then ready to paint" {
-  tab = open_with(ann_and_bo())
-  tab.click("Calendar")
+  tab = open_calendar(ann_and_bo())
   tab.click("Add a household")
   save_as(tab, " ")
   expect tab.is_visible("A name needs from 1 to 30 characters.")
   save_as(tab, "bo")
   expect tab.is_visible("Two households can't have the same name.")
   save_as(tab, "Cy")
-  expect names(tab) == ["Ann", "Bo", "Cy"]
+  expect household_names(tab) == ["Ann", "Bo", "Cy"]
   expect tab.is_visible("Cy, when would you like to go?")
   expect standings(tab).last() == "Hasn't wished for a night yet"
 }
@@ -184,38 +176,36 @@ test "a household that's removed comes back with Undo, and the last one can't be
   for label in ["Paint for Bo", "Edit Bo", "Remove", "Edit Ann", "Remove"] { tab.click(label) }
   expect tab.is_visible("A plan needs at least one household.")
   tab.click("Cancel")
-  expect names(tab) == ["Ann"] and tab.is_visible("Ann, when would you like to go?")
+  expect household_names(tab) == ["Ann"] and tab.is_visible("Ann, when would you like to go?")
   tab.click("Undo")
   expect standings(tab)[1] == "Envies Bo"
   tab.press("ctrl+shift+z")
-  expect names(tab) == ["Ann"]
+  expect household_names(tab) == ["Ann"]
   tab.press("ctrl+z")
-  expect names(tab) == ["Ann", "Bo"] and tab.is_disabled("Undo")
+  expect household_names(tab) == ["Ann", "Bo"] and tab.is_disabled("Undo")
 }
 
 test "a rename finds its household after another tab has moved it, and Undo spares that tab's work" {
   tab = open_with(ann_and_bo())
   tab.click("Christmas")
   tab.click("Edit Bo")
-  tab.store(:unsent, "plan", json.encode(Plan("The Hut", 2027, ["Bo", "Cy"])))
+  save_elsewhere(tab, Plan("The Hut", 2027, ["Bo", "Cy"]))
   save_as(tab, "Bodil")
-  expect names(tab) == ["Bodil", "Cy"]
+  expect household_names(tab) == ["Bodil", "Cy"]
   tab.click("Undo")
-  expect names(tab) == ["Bo", "Cy"] and tab.is_disabled("Undo")
+  expect household_names(tab) == ["Bo", "Cy"] and tab.is_disabled("Undo")
 }
 
 test "the cabin can be renamed, but not to nothing" {
   tab = open_with(ann_and_bo())
   for name in ["Seaview", " "] {
-    tab.type("The cabin's name", name)
+    tab.type(cabin_field, name)
     tab.press("enter")
   }
 
   expect tab.texts(css("h1")) == ["Seaview 2027"]
   expect tab.is_visible("A name needs from 1 to 30 characters.")
 }
-
-const cabin_field = "The cabin's name"
 
 test "a cabin's name that's still being typed is there after a reload" {
   tab = open_with(Plan("Hut", 2027, ["Ann"]))
@@ -264,36 +254,33 @@ test "however typing ends, the cabin has the last name typed, or the old one if 
 }
 
 // Eight households with long names all long for one week, so that some envy most of the others.
-fn open_on_phone(cabin: Str) -> BrowserTab {
+fn crowded_week(cabin: Str) -> Plan {
   names: List<Text> = List.filled_by(8, it => "The Featherstonehaughs, no. {it + 1}")
   var plan = Plan(cabin, 2027, names.map(name => name[..]))
   for household in 0..8 { plan.paint(household, [days(7, 10, 16)], :longed_for) }
-  tab = open_blank_tab()
-  tab.add_touch_screen()
-  tab.resize(390, 844)
-  tab.visit("/")
-  tab.store(:unsent, "plan", json.encode(plan))
-  tab
+  plan
 }
 
 test "on a phone with eight households, January's first nights are on the first screen" {
   // The example's name brings its banner too.
-  tab = open_on_phone(each("The Hut", "Great-Grandma Solveig's Cabin", "Loon Lake Cabin"))
+  tab = open_on_phone(
+    crowded_week(each("The Hut", "Great-Grandma Solveig's Cabin", "Loon Lake Cabin"))
+  )
   first = tab.bounding_box(css("#night-0"))
   expect first.y + first.height <= 844.0
   expect not tab.overflows_horizontally(css("html"))
 }
 
 test "they still are when a brush has to say that some of its nights are closed" {
-  tab = open_on_phone("Loon Lake Cabin")
-  tab.store(:unsent, "plan", json.encode(Plan { ..saved_in(tab), closed: [days(7, 10, 11)] }))
+  tab = open_on_phone(crowded_week("Loon Lake Cabin"))
+  save_elsewhere(tab, Plan { ..saved_in(tab), closed: [days(7, 10, 11)] })
   expect tab.is_visible("5 open nights × 200.0 points")
   first = tab.bounding_box(css("#night-0"))
   expect first.y + first.height <= 844.0
 }
 
 test "on a phone, the last household and the house rules are still in reach, and envy still shows" {
-  tab = open_on_phone("The Hut")
+  tab = open_on_phone(crowded_week("The Hut"))
   tab.tap("Paint for The Featherstonehaughs, no. 8")
   expect tab.is_visible("The Featherstonehaughs, no. 8, when would you like to go?")
   expect standings(tab).last() == "Envies 4 households"

@@ -1,12 +1,10 @@
-import json
 import test_tabs { BrowserTab, css }
-import ../families { ann_and_bo, ann_has_booked, days, open_with, partly_closed, saved_in }
+import ../browsing { days_longed_for, open_with, save_elsewhere, saved_in }
+import ../families { ann_and_bo, ann_has_booked, days, partly_closed }
 
 with test_tabs
 
 fn open_blank() -> BrowserTab { open_with(Plan("The Hut", 2027, ["Ann", "Bo"])) }
-
-fn longed_for(tab: BrowserTab) -> List<Text> { tab.texts(css(".night.wish-longed_for")) }
 
 fn begin_stroke(tab: BrowserTab, from: Int, to: Int) {
   tab.hover(css("#night-{from}"))
@@ -20,7 +18,7 @@ test "a drag paints every night between its ends, even backward and across month
   tab.point_at(css("#night-29"), 10.0, 10.0)
   tab.pointer_up()
   tab.reload()
-  expect longed_for(tab) == ["30", "31", "1", "2"]
+  expect days_longed_for(tab) == ["30", "31", "1", "2"]
 }
 
 test "a click paints only its own night, even if the mouse slips over any edge of it" {
@@ -33,7 +31,7 @@ test "a click paints only its own night, even if the mouse slips over any edge o
   tab.pointer_down()
   tab.point_at(night, x + across * (x + 1.0), y + down * (y + 1.0))
   tab.pointer_up()
-  expect longed_for(tab) == ["13"]
+  expect days_longed_for(tab) == ["13"]
 }
 
 test "a drag that's let go outside the calendar ends there" {
@@ -42,21 +40,21 @@ test "a drag that's let go outside the calendar ends there" {
   tab.point_at(css("h1"), 5.0, 5.0)
   tab.pointer_up()
   tab.hover(css("#night-20"))
-  expect longed_for(tab) == ["4", "5"]
+  expect days_longed_for(tab) == ["4", "5"]
 }
 
 test "a stroke is dropped at Escape, or if another tab changes the plan" {
   tab = open_blank()
   begin_stroke(tab, 3, 4)
-  expect longed_for(tab) == ["4", "5"]
+  expect days_longed_for(tab) == ["4", "5"]
   if each(true, false) {
     tab.press("escape")
   } else {
-    tab.store(:unsent, "plan", json.encode(Plan("Other", 2027, ["Cy"])))
+    save_elsewhere(tab, Plan("Other", 2027, ["Cy"]))
   }
 
   tab.pointer_up()
-  expect longed_for(tab).is_empty()
+  expect days_longed_for(tab).is_empty()
 }
 
 test "a finger paints with a tap or a sideways drag, and scrolls without painting" {
@@ -68,7 +66,7 @@ test "a finger paints with a tap or a sideways drag, and scrolls without paintin
     tab.finger_up()
   }
 
-  expect longed_for(tab) == ["1", "4", "5", "6"]
+  expect days_longed_for(tab) == ["1", "4", "5", "6"]
 }
 
 type Touch = tap | sideways | upward | interrupted | two_fingers
@@ -94,20 +92,20 @@ test "of all that fingers do, only a tap or a sideways drag paints, even if the 
   }
 
   if touch != :interrupted { tab.finger_up() }
-  expect longed_for(tab).join(" ") == match touch {
+  expect days_longed_for(tab).join(" ") == match touch {
     :tap => "12"
     :sideways => "12 13 14"
     else => ""
   }
 
-  expect tab.is_disabled("Undo") == longed_for(tab).is_empty()
+  expect tab.is_disabled("Undo") == days_longed_for(tab).is_empty()
 }
 
 test "the arrows move, Enter paints, and Shift paints along the way" {
   tab = open_blank()
   tab.focus("Friday 1 January: Don't mind")
   for pressed in ["up", "enter", "down", "shift+right", "shift+right"] { tab.press(pressed) }
-  expect longed_for(tab) == ["1", "8", "9", "10"]
+  expect days_longed_for(tab) == ["1", "8", "9", "10"]
   expect tab.is_focused("Sunday 10 January: Longed for")
 }
 
@@ -166,7 +164,7 @@ test "however a night was chosen and whatever came between, Shift paints from no
 
   click_with_shift(tab, 13)
   is_remembered = choosing != :nothing and detour is not :reload | :next_year
-  expect longed_for(tab).join(" ") == if is_remembered { "12 13 14" } else { "14" }
+  expect days_longed_for(tab).join(" ") == if is_remembered { "12 13 14" } else { "14" }
 }
 
 test "the nights that are yours are marked, and so are those that someone else longs for" {
