@@ -76,6 +76,7 @@ async function touch(from, moves = []) {
   await event("touchEnd", [], moves.length + 1);
 }
 
+const nightAt = (month, day) => (Date.UTC(2027, month - 1, day) - Date.UTC(2027, 0, 1)) / 86_400_000;
 const undo = `document.querySelector("[aria-label=Undo]")`;
 const nights = () => read(`[...document.querySelectorAll(".night")].map(it => [...it.classList].sort()).join(" ")`);
 const middleOf = night => read(`{
@@ -121,7 +122,7 @@ async function paintedBy(first, last) {
   await touch(await middleOf(first), first === last ? [] : [await middleOf(last)]);
   await sleep(500);
   await settle();
-  return read(`[...new Set(document.querySelectorAll(".night.wish-longed_for")).difference(before)].map(it => it.id)`);
+  return read(`[...new Set(document.querySelectorAll(".night.wish-longed_for")).difference(before)].map(it => it.ariaLabel.split(":")[0])`);
 }
 
 try {
@@ -144,12 +145,14 @@ try {
 
   // In the example, 13 April is blank and 7 September is impossible. A finger may slip a little.
   for (const [delay, slip] of [[100, 0], [200, 0], [300, 0], [200, 10]]) {
-    await stopGlide(delay, 102, "blank", slip);
-    await stopGlide(delay, 249, "impossible", slip);
+    await stopGlide(delay, nightAt(4, 13), "blank", slip);
+    await stopGlide(delay, nightAt(9, 7), "impossible", slip);
   }
 
-  assert.deepEqual(await paintedBy(5, 5), ["night-5"]);
-  assert.deepEqual(await paintedBy(11, 13), ["night-11", "night-12", "night-13"]);
+  assert.deepEqual(await paintedBy(nightAt(1, 6), nightAt(1, 6)), ["Wednesday 6 January"]);
+  assert.deepEqual(await paintedBy(nightAt(1, 12), nightAt(1, 14)), [
+    "Tuesday 12 January", "Wednesday 13 January", "Thursday 14 January",
+  ]);
 } finally {
   server.close();
   chromium.stdio[3].end();

@@ -2,6 +2,7 @@
 // with.
 import json
 import test_tabs { BoundingBox, BrowserTab, css, open_blank_tab, open_tab }
+import ./families { night_at }
 import ./rules/plans { Plan }
 
 pub fn open_with(plan: Plan) -> BrowserTab {
@@ -35,6 +36,14 @@ pub fn save_elsewhere(tab: BrowserTab, plan: Plan, is_heard: Bool = true) {
 pub fn saved_in(tab: BrowserTab) -> Plan { json.decode<Plan>(tab.stored(:unsent, "plan") else "") }
 
 pub const cabin_field = "The cabin's name"
+
+// The button that paints a night.
+pub fn in_wishes(month: Int, day: Int) -> Text { css("#night-{night_at(month, day)}") }
+
+// A night's box in Calendar's planner, or a `part` of it.
+pub fn in_planner(month: Int, day: Int, part: Str = "") -> Text {
+  css("[data-night='{night_at(month, day)}'] {part}")
+}
 
 pub fn type_nights(tab: BrowserTab, first: Str, last: Str) {
   tab.type("First night", first)

@@ -4,8 +4,11 @@ import ./rules/division { Lengths, Stay }
 import ./rules/plans { Plan }
 import ./rules/sketches { drawn_year }
 
+// Dates in the tests are in 2027, unless they say otherwise.
+pub fn night_at(month: Int, day: Int) -> Int { night_of(2027, month, day) }
+
 pub fn days(month: Int, first: Int, last: Int) -> Span {
-  Span.between(night_of(2027, month, first), night_of(2027, month, last))
+  Span.between(night_at(month, first), night_at(month, last))
 }
 
 pub fn stay_of(household: Int, nights: Span) -> Stay {
@@ -46,7 +49,9 @@ pub fn three_in_july() -> Plan {
   plan
 }
 
-pub fn until_may() -> Span { Span.between(0, night_of(2027, 4, 30)) }
+pub fn until_may() -> Span { Span.between(night_at(1, 1), night_at(4, 30)) }
+
+pub fn whole_year() -> Span { Span.between(night_at(1, 1), night_at(12, 31)) }
 
 // Ann and Bo long for the same two nights of Easter, which can't be split. Ann's wishes weigh 14
 // and Bo's 12, so it's fairer for Bo to have them, and Ann is left with 4 out of 14.

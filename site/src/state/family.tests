@@ -1,7 +1,9 @@
 import json
 import test_tabs { BrowserTab, TabStorageArea, css, open_blank_tab, open_tab }
-import ../browsing { cabin_field, count_longed_for, household_names, open_with, save_elsewhere }
-import ../families { ann_and_bo, ann_has_booked, one_fortnight }
+import ../browsing {
+  cabin_field, count_longed_for, household_names, in_wishes, open_with, save_elsewhere,
+}
+import ../families { ann_and_bo, ann_has_booked, night_at, one_fortnight }
 import ../rules/links { write_link }
 
 with test_tabs
@@ -86,7 +88,7 @@ test "a night that's tapped while a name is typed is a step of its own" {
   tab.visit("/")
   save_elsewhere(tab, Plan("Hut", 2027, ["Ann"]))
   tab.type(cabin_field, "Seaview")
-  tab.tap(css("#night-3"))
+  tab.tap(in_wishes(1, 4))
   expect count_longed_for(tab) == 1
   tab.click("Undo")
   expect tab.texts(css("h1")) == ["Seaview 2027"] and count_longed_for(tab) == 0
@@ -170,8 +172,9 @@ test "a plan that was saved before stays could be agreed opens with none" {
 }
 
 test "a saved plan whose agreed stay breaks a rule isn't shown" {
-  (to, is_broken) = each((200, false), (201, true))
-  tab = open_with_text(:unsent, json.encode(ann_has_booked()).replace(`"to":200`, "\"to\":{to}"))
+  (leaving, is_broken) = each((20, false), (21, true))
+  (booked, changed) = ("\"to\":{night_at(7, 20)}", "\"to\":{night_at(7, leaving)}")
+  tab = open_with_text(:unsent, json.encode(ann_has_booked()).replace(booked, changed))
   expect tab.has_text(css("body"), unreadable) == is_broken
   expect tab.count(css(".night .agreed")) == if is_broken { 0 } else { 10 }
 }

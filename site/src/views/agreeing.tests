@@ -1,6 +1,7 @@
 import test_tabs { BrowserTab, css, open_blank_tab, open_tab }
 import ../browsing {
-  agreed_dates, asked_about, open_calendar, open_on_phone, save_elsewhere, saved_in, stay_lists,
+  agreed_dates, asked_about, in_planner, in_wishes, open_calendar, open_on_phone, save_elsewhere,
+  saved_in, stay_lists,
 }
 import ../families { ann_has_booked, days, one_fortnight, stay_of }
 import ../rules/dates { Span }
@@ -27,7 +28,7 @@ test "agreeing a stay of the example moves none, after a reload or in a link, an
   tab.click("Agree all")
   expect stay_lists(tab) == before and agreed_dates(tab).size == 63 and tab.is_disabled("Agree all")
   others = agreed_dates(tab).filter(stay => stay != "Tue 4 May → Fri 14 May")
-  for target in ["Paint for Cousin Pim", "Impossible", css("#night-123")] { tab.click(target) }
+  for target in ["Paint for Cousin Pim", "Impossible", in_wishes(5, 4)] { tab.click(target) }
   expect asked_about(tab) == ["Cousin Pim, 4–13 May"]
   for label in ["Release and go on", "Calendar"] { tab.click(label) }
   expect agreed_dates(tab) == others and others.size == 62
@@ -73,14 +74,14 @@ test "on paper only an agreed stay has a padlock, and a calendar with none has n
 test "a finger agrees and releases a stay, by its bar or by its padlock" {
   set_time_limit(120s)
   tab = open_on_phone(ann_has_booked())
-  for target in ["Calendar", css("[data-night='201'] .bar"), "Agree"] { tab.tap(target) }
+  for target in ["Calendar", in_planner(7, 21, part: ".bar"), "Agree"] { tab.tap(target) }
   expect agreed_dates(tab) == ["Sat 10 Jul → Tue 20 Jul", "Tue 20 Jul → Sat 24 Jul"]
-  for target in ["Release Bo, 20–23 Jul", css("[data-night='195'] .bar"), "Cancel"] {
+  for target in ["Release Bo, 20–23 Jul", in_planner(7, 15, part: ".bar"), "Cancel"] {
     tab.tap(target)
   }
 
   expect saved_in(tab) == ann_has_booked()
-  for target in [css("[data-night='195'] .bar"), "Release"] { tab.tap(target) }
+  for target in [in_planner(7, 15, part: ".bar"), "Release"] { tab.tap(target) }
   expect saved_in(tab) == one_fortnight()
 }
 

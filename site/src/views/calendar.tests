@@ -1,6 +1,8 @@
 import test_tabs { BrowserTab, css }
-import ../browsing { days_longed_for, is_within, open_calendar, open_with, save_elsewhere }
-import ../families { ann_and_bo, days, eight_cousins, stay_of, until_may }
+import ../browsing {
+  days_longed_for, in_planner, is_within, open_calendar, open_with, save_elsewhere,
+}
+import ../families { ann_and_bo, days, eight_cousins, night_at, stay_of, until_may }
 import ../rules/division { Lengths }
 import ../rules/example { example_plan }
 import ../rules/sketches { settled }
@@ -18,15 +20,15 @@ test "each household's stays are listed, from arrival to departure" {
 test "the planner colors just those nights, and names a stay in each month that it's in" {
   tab = open_calendar(ann_and_bo())
   expect tab.count(css(".planner-night")) == 365 and tab.count(css(".bar")) == 8
-  for night in [84, 85, 363, 364] {
-    expect tab.count(css("[data-night='{night}'] .color-pine")) == 1
+  for (month, day) in [(3, 26), (3, 27), (12, 30), (12, 31)] {
+    expect tab.count(in_planner(month, day, part: ".color-pine")) == 1
   }
 
-  for night in 179..183 {
-    expect tab.count(css("[data-night='{night}'] .color-lake")) == 1
+  for (month, day) in [(6, 29), (6, 30), (7, 1), (7, 2)] {
+    expect tab.count(in_planner(month, day, part: ".color-lake")) == 1
   }
 
-  expect tab.texts(css("[data-night='84'] .date")) == ["26"]
+  expect tab.texts(in_planner(3, 26, part: ".date")) == ["26"]
   expect tab.texts(css(".bar b")) == ["Bo", "Ann", "Ann", "Bo"]
 }
 
@@ -55,7 +57,7 @@ test "a night is under its weekday" {
 
   // 2027 begins on a Friday.
   heading = tab.bounding_box(css(".planner-weekdays :nth-child(5)"))
-  expect tab.bounding_box(css("[data-night='0']")).x == heading.x
+  expect tab.bounding_box(in_planner(1, 1)).x == heading.x
 }
 
 test "on a phone, each month has the weekdays' letters, each above its own nights" {
@@ -91,7 +93,7 @@ test "just the closed nights have a cross, which is explained, and the year prin
   tab.resize(1047, 718)
   tab.set_printing(true)
   expect tab.texts(css(".planner-night:has(.closed svg)")) == ["27", "28", "22"]
-  expect tab.is_visible(css("[data-night='172'] svg"))
+  expect tab.is_visible(in_planner(6, 22, part: "svg"))
   expect tab.is_visible("A cross marks a closed night, which goes to nobody.")
   last_line = tab.bounding_box(css(".short-names"))
   expect last_line.y + last_line.height <= 718.0
@@ -133,7 +135,8 @@ fn labels(tab: BrowserTab, place: Str) -> List<Text> {
 
 test "a one-night piece of a bar has initials, which are explained, and a longer one has the name" {
   tab = open_calendar(example_plan(2027))
-  (first_of_august, twenty_sixth_of_july) = ("[data-night='212']", "[data-night='206']")
+  first_of_august = "[data-night='{night_at(8, 1)}']"
+  twenty_sixth_of_july = "[data-night='{night_at(7, 26)}']"
   expect labels(tab, first_of_august) == ["short"] and labels(tab, twenty_sixth_of_july) == ["name"]
   expect tab.texts(css("{first_of_august} .short")) == ["CP"]
   expect tab.has_text(css(".short-names"), "CP Cousin Pim")

@@ -1,6 +1,6 @@
 import test_tabs { BrowserTab, css }
 import ../browsing { open_calendar, open_sheet }
-import ../families { ann_and_bo, days, eight_cousins, five_cousins }
+import ../families { ann_and_bo, days, eight_cousins, five_cousins, whole_year }
 import ../rules/dates { Holiday, Span }
 import ../rules/division { Lengths }
 import ../rules/sketches { settled }
@@ -81,7 +81,7 @@ test "the arrow runs from the envious household, which is at the top, to the env
 test "a household that there's no room for is shown to envy all of those who come" {
   var plan = Plan("The Hut", 2027, ["Ann", "Bo", "Cy", "Di"])
   for household in 0..4 {
-    plan.paint(household, [Span { from: 0, to: 365 }], :impossible)
+    plan.paint(household, [whole_year()], :impossible)
     plan.paint(household, [days(7, 10, 15)], :longed_for)
   }
 
@@ -176,7 +176,7 @@ test "envy of less than a point is shown like any other" {
   var plan = Plan("The Hut", 2027, ["Ann", "Bo"])
   plan.set_shortest(3)
   for household in 0..2 {
-    plan.paint(household, [Span { from: 0, to: 365 }], :impossible)
+    plan.paint(household, [whole_year()], :impossible)
     plan.paint(household, [days(12, 20, 24)], :welcome)
   }
 

@@ -1,6 +1,6 @@
 import json
 import test_tabs { BrowserTab, css, open_tab }
-import ../browsing { cabin_field, saved_in }
+import ../browsing { cabin_field, in_wishes, saved_in }
 import ../families { days }
 import ../rules/example { example_cabin, example_plan }
 import ../rules/plans { Plan }
@@ -26,7 +26,7 @@ fn open_and_type_name() -> BrowserTab {
 
 test "the click that ends the example's renaming paints just its own night" {
   tab = open_and_type_name()
-  click_and_slip(tab, css("#night-5"))
+  click_and_slip(tab, in_wishes(1, 6))
   var expected = example_plan(2027)
   expected.cabin = "Our hut"
   expected.paint(0, [days(1, 6, 6)], :longed_for)
@@ -63,7 +63,7 @@ test "whatever a press finishes, the page keeps still under it, and only its nig
   if field == cabin_field { tab.press("end") }
   for pressed in keys.words() { tab.press(pressed) }
 
-  night = css("#night-5")
+  night = in_wishes(1, 6)
   before = tab.bounding_box(night)
   if each(true, false) {
     tab.hover(night)

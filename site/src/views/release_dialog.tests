@@ -1,17 +1,15 @@
 import test_tabs { BrowserTab, css, open_blank_tab }
 import ../browsing {
-  asked_about, count_longed_for, household_names, open_on_phone, open_with, save_elsewhere,
-  saved_in,
+  asked_about, count_longed_for, household_names, in_wishes, open_on_phone, open_with,
+  save_elsewhere, saved_in,
 }
 import ../families { ann_has_booked, days, stay_of }
 import ../rules/plans { Plan }
 
 with test_tabs
 
-const twelfth_of_july = "#night-192"
-
 fn paint_impossible(tab: BrowserTab) {
-  for target in ["Impossible", css(twelfth_of_july)] { tab.click(target) }
+  for target in ["Impossible", in_wishes(7, 12)] { tab.click(target) }
 }
 
 test "painting a night of an agreed stay impossible asks, and Cancel changes nothing" {
@@ -102,7 +100,7 @@ test "going on doesn't overwrite what another tab has saved while the question w
 test "a stroke from the keyboard asks too, and the focus comes back to the year" {
   tab = open_with(ann_has_booked())
   tab.click("Impossible")
-  tab.focus(css("#night-189"))
+  tab.focus(in_wishes(7, 9))
   tab.press("shift+right")
   expect tab.is_focused("Cancel")
   tab.press("enter")
@@ -114,7 +112,7 @@ test "the tap that brings up the question doesn't answer it, wherever the night 
   set_time_limit(120s)
   tab = open_on_phone(ann_has_booked())
   tab.tap("Impossible")
-  night = css("#night-197")
+  night = in_wishes(7, 17)
   tab.tap(night)
   button = tab.bounding_box("Release and go on")
   tab.tap("Cancel")

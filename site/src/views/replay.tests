@@ -1,7 +1,6 @@
 import test_tabs { BrowserTab, css, wait }
 import ../browsing { is_within, listed_dates, open_sheet, open_with }
-import ../families { ann_and_bo, ann_has_booked, days, stay_of, three_in_july }
-import ../rules/dates { Span }
+import ../families { ann_and_bo, ann_has_booked, days, stay_of, three_in_july, whole_year }
 import ../rules/example { example_plan }
 
 with test_tabs
@@ -63,7 +62,7 @@ test "a push tells where each stay in the row moved to, and ends on the calendar
 test "the trade that makes room tells each of its moves" {
   var plan = Plan("The Hut", 2027, ["Ann", "Bo", "Cy"])
   for household, first in [11, 10, 12] {
-    plan.paint(household, [Span { from: 0, to: 365 }], :impossible)
+    plan.paint(household, [whole_year()], :impossible)
     plan.paint(household, [days(7, first, first + 1)], :longed_for)
   }
 

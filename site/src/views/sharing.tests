@@ -1,8 +1,10 @@
 import codec
 import test_tabs { BrowserTab, css, open_tab }
-import ../browsing { asked_about, listed_dates, open_with, saved_in, standings, stay_lists }
+import ../browsing {
+  asked_about, in_wishes, listed_dates, open_with, saved_in, standings, stay_lists,
+}
 import ../families {
-  ann_and_bo, ann_has_booked, days, eight_cousins, one_fortnight, partly_closed, stay_of,
+  ann_and_bo, ann_has_booked, days, eight_cousins, night_at, one_fortnight, partly_closed, stay_of,
   three_in_july,
 }
 import ../rules/dates { Year }
@@ -177,7 +179,9 @@ test "replacing the whole plan takes just the link's agreed stays" {
 test "a link whose agreed stay breaks a rule is refused as damaged" {
   tab = open_with(one_fortnight())
   sent = (codec.from_base64(write_link(ann_has_booked())) else []).utf8_lossy()
-  tab.visit("/#plan={codec.base64_url(sent.replace("[0,190,200]", "[0,190,201]"))}")
+  booked = "[0,{night_at(7, 10)},{night_at(7, 20)}]"
+  too_long = "[0,{night_at(7, 10)},{night_at(7, 21)}]"
+  tab.visit("/#plan={codec.base64_url(sent.replace(booked, too_long))}")
   expect tab.is_visible("That link is damaged or cut short. Ask for it again.")
   expect saved_in(tab) == one_fortnight()
 }
@@ -201,7 +205,7 @@ test "taking a cousin's wishes leaves our closed nights, and replacing the plan 
     tab.click("Take the wishes of Bo")
     expect saved_in(tab) == Plan { ..sent, closed: [days(7, 10, 13)] }
     for label in ["Done", "Calendar", "Reopen 10–13 Jul", "Paint for Bo"] { tab.click(label) }
-    expect tab.name_of(css("#night-192")) == "Monday 12 July: Impossible"
+    expect tab.name_of(in_wishes(7, 12)) == "Monday 12 July: Impossible"
   } else {
     tab.click("Replace my whole plan")
     expect saved_in(tab) == sent

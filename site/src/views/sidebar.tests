@@ -1,8 +1,8 @@
 import random
 import test_tabs { BrowserTab, css, open_blank_tab, open_tab, wait }
 import ../browsing {
-  asked_about, cabin_field, count_longed_for, house_rules, household_names, open_calendar,
-  open_on_phone, open_with, save_elsewhere, saved_in, standings, stay_lines,
+  asked_about, cabin_field, count_longed_for, house_rules, household_names, in_wishes,
+  open_calendar, open_on_phone, open_with, save_elsewhere, saved_in, standings, stay_lines,
 }
 import ../families { ann_and_bo, days, one_fortnight, stay_of }
 import ../rules/example { example_plan }
@@ -118,7 +118,7 @@ test "the click that finishes a typed number also paints its night, unless there
   (keys, is_asked) = each(("1 4", false), ("1 0", true))
   tab = open_with(Plan { ..one_fortnight(), lengths: a_week_to_three, agreed: [anns] })
   press_all(tab, "Longest stay", keys)
-  if each(true, false) { tab.click(css("#night-5")) } else { tab.tap(css("#night-5")) }
+  if each(true, false) { tab.click(in_wishes(1, 6)) } else { tab.tap(in_wishes(1, 6)) }
   if is_asked { tab.click("Release and go on") }
   expect house_rules(tab) == "7 to {keys.replace(" ", "")}"
   expect count_longed_for(tab) == if is_asked { 14 } else { 15 }
@@ -266,7 +266,7 @@ test "on a phone with eight households, January's first nights are on the first 
   tab = open_on_phone(
     crowded_week(each("The Hut", "Great-Grandma Solveig's Cabin", "Loon Lake Cabin"))
   )
-  first = tab.bounding_box(css("#night-0"))
+  first = tab.bounding_box(in_wishes(1, 1))
   expect first.y + first.height <= 844.0
   expect not tab.overflows_horizontally(css("html"))
 }
@@ -275,7 +275,7 @@ test "they still are when a brush has to say that some of its nights are closed"
   tab = open_on_phone(crowded_week("Loon Lake Cabin"))
   save_elsewhere(tab, Plan { ..saved_in(tab), closed: [days(7, 10, 11)] })
   expect tab.is_visible("5 open nights × 200.0 points")
-  first = tab.bounding_box(css("#night-0"))
+  first = tab.bounding_box(in_wishes(1, 1))
   expect first.y + first.height <= 844.0
 }
 

@@ -1,21 +1,21 @@
 import test_tabs { BrowserTab, css }
-import ../browsing { days_longed_for, open_with, save_elsewhere, saved_in }
+import ../browsing { days_longed_for, in_wishes, open_with, save_elsewhere, saved_in }
 import ../families { ann_and_bo, ann_has_booked, days, partly_closed }
 
 with test_tabs
 
 fn open_blank() -> BrowserTab { open_with(Plan("The Hut", 2027, ["Ann", "Bo"])) }
 
-fn begin_stroke(tab: BrowserTab, from: Int, to: Int) {
-  tab.hover(css("#night-{from}"))
+fn begin_stroke(tab: BrowserTab, from: Str, to: Str) {
+  tab.hover(from)
   tab.pointer_down()
-  tab.point_at(css("#night-{to}"), 10.0, 10.0)
+  tab.point_at(to, 10.0, 10.0)
 }
 
 test "a drag paints every night between its ends, even backward and across months" {
   tab = open_blank()
-  begin_stroke(tab, 32, 20)
-  tab.point_at(css("#night-29"), 10.0, 10.0)
+  begin_stroke(tab, in_wishes(2, 2), in_wishes(1, 21))
+  tab.point_at(in_wishes(1, 30), 10.0, 10.0)
   tab.pointer_up()
   tab.reload()
   expect days_longed_for(tab) == ["30", "31", "1", "2"]
@@ -23,7 +23,7 @@ test "a drag paints every night between its ends, even backward and across month
 
 test "a click paints only its own night, even if the mouse slips over any edge of it" {
   tab = open_blank()
-  night = css("#night-12")
+  night = in_wishes(1, 13)
   box = tab.bounding_box(night)
   (across, down) = each((-1.0, 0.0), (1.0, 0.0), (0.0, -1.0), (0.0, 1.0))
   (x, y) = (box.width / 2.0, box.height / 2.0)
@@ -36,16 +36,16 @@ test "a click paints only its own night, even if the mouse slips over any edge o
 
 test "a drag that's let go outside the calendar ends there" {
   tab = open_blank()
-  begin_stroke(tab, 3, 4)
+  begin_stroke(tab, in_wishes(1, 4), in_wishes(1, 5))
   tab.point_at(css("h1"), 5.0, 5.0)
   tab.pointer_up()
-  tab.hover(css("#night-20"))
+  tab.hover(in_wishes(1, 21))
   expect days_longed_for(tab) == ["4", "5"]
 }
 
 test "a stroke is dropped at Escape, or if another tab changes the plan" {
   tab = open_blank()
-  begin_stroke(tab, 3, 4)
+  begin_stroke(tab, in_wishes(1, 4), in_wishes(1, 5))
   expect days_longed_for(tab) == ["4", "5"]
   if each(true, false) {
     tab.press("escape")
@@ -59,10 +59,10 @@ test "a stroke is dropped at Escape, or if another tab changes the plan" {
 
 test "a finger paints with a tap or a sideways drag, and scrolls without painting" {
   tab = open_blank()
-  tab.tap(css("#night-0"))
-  for (from, to) in [(3, 5), (30, 9)] {
-    tab.finger_down(css("#night-{from}"), 10.0, 10.0)
-    tab.finger_move(css("#night-{to}"), 10.0, 10.0)
+  tab.tap(in_wishes(1, 1))
+  for (from, to) in [(in_wishes(1, 4), in_wishes(1, 6)), (in_wishes(1, 31), in_wishes(1, 10))] {
+    tab.finger_down(from, 10.0, 10.0)
+    tab.finger_move(to, 10.0, 10.0)
     tab.finger_up()
   }
 
@@ -77,16 +77,16 @@ test "of all that fingers do, only a tap or a sideways drag paints, even if the 
   tab = open_blank()
 
   // The finger comes down at the very edge of 12 January, so a slip takes it to the 11th.
-  night = css("#night-11")
+  night = in_wishes(1, 12)
   tab.finger_down(night, 3.0, 10.0)
   tab.finger_move(night, 3.0 - slip, 10.0)
   match touch {
     :tap => {}
-    :sideways => tab.finger_move(css("#night-13"), 10.0, 10.0)
+    :sideways => tab.finger_move(in_wishes(1, 14), 10.0, 10.0)
     :upward => tab.finger_move(night, 3.0, -60.0)
     :interrupted => tab.cancel_touch()
     :two_fingers => {
-      tab.finger_down(css("#night-22"), 10.0, 10.0, finger: 2)
+      tab.finger_down(in_wishes(1, 23), 10.0, 10.0, finger: 2)
       tab.finger_up(finger: 2)
     }
   }
@@ -109,9 +109,9 @@ test "the arrows move, Enter paints, and Shift paints along the way" {
   expect tab.is_focused("Sunday 10 January: Longed for")
 }
 
-fn click_with_shift(tab: BrowserTab, night: Int) {
+fn click_with_shift(tab: BrowserTab, night: Str) {
   tab.key_down("shift")
-  tab.click(css("#night-{night}"))
+  tab.click(night)
   tab.key_up("shift")
 }
 
@@ -119,13 +119,13 @@ test "a click with Shift paints from the last night chosen, even after a look at
   var plan = Plan("The Hut", 2027, ["Ann", "Bo"])
   plan.paint(0, [days(2, 1, 28)], :impossible)
   tab = open_with(plan)
-  for target in [css("#night-190"), "Calendar", "Wishes"] { tab.click(target) }
-  click_with_shift(tab, 200)
+  for target in [in_wishes(7, 10), "Calendar", "Wishes"] { tab.click(target) }
+  click_with_shift(tab, in_wishes(7, 20))
   plan.paint(0, [days(7, 10, 20)], :longed_for)
   expect saved_in(tab) == plan
 
   tab.reload()
-  click_with_shift(tab, 216)
+  click_with_shift(tab, in_wishes(8, 5))
   plan.paint(0, [days(8, 5, 5)], :longed_for)
   expect saved_in(tab) == plan
 }
@@ -142,14 +142,14 @@ test "however a night was chosen and whatever came between, Shift paints from no
   tab.click("Don't mind")
   match choosing {
     :nothing => {}
-    :click => tab.click(css("#night-11"))
-    :tap => tab.tap(css("#night-11"))
+    :click => tab.click(in_wishes(1, 12))
+    :tap => tab.tap(in_wishes(1, 12))
     :drag => {
-      begin_stroke(tab, 4, 11)
+      begin_stroke(tab, in_wishes(1, 5), in_wishes(1, 12))
       tab.pointer_up()
     }
-    :enter => tab.press_in(css("#night-11"), "enter")
-    :arrow => tab.press_in(css("#night-4"), "down")
+    :enter => tab.press_in(in_wishes(1, 12), "enter")
+    :arrow => tab.press_in(in_wishes(1, 5), "down")
   }
 
   tab.click("Longed for")
@@ -162,7 +162,7 @@ test "however a night was chosen and whatever came between, Shift paints from no
     :next_year => for label in ["New plan", "Start painting"] { tab.click(label) }
   }
 
-  click_with_shift(tab, 13)
+  click_with_shift(tab, in_wishes(1, 14))
   is_remembered = choosing != :nothing and detour is not :reload | :next_year
   expect days_longed_for(tab).join(" ") == if is_remembered { "12 13 14" } else { "14" }
 }
@@ -179,23 +179,23 @@ test "everyone who paints sees which nights are agreed, and for whom" {
   tab.click(each("Paint for Ann", "Paint for Bo"))
   expect tab.texts(css(".night:has(.agreed.color-lake)")).join(" ")
     == "10 11 12 13 14 15 16 17 18 19"
-  expect tab.name_of(css("#night-199")) == "Monday 19 July: Longed for, agreed for Ann"
-  expect tab.name_of(css("#night-200")) == "Tuesday 20 July: Longed for"
+  expect tab.name_of(in_wishes(7, 19)) == "Monday 19 July: Longed for, agreed for Ann"
+  expect tab.name_of(in_wishes(7, 20)) == "Tuesday 20 July: Longed for"
   expect tab.has_text(css(".legend"), "Agreed")
 }
 
 test "closed nights are crossed out, and can still be painted, which counts after reopening" {
   tab = open_with(partly_closed())
   expect tab.texts(css(".night:has(.closed)")) == ["10", "11", "12", "13"]
-  expect tab.name_of(css("#night-193")) == "Tuesday 13 July: Longed for, closed"
-  expect tab.name_of(css("#night-194")) == "Wednesday 14 July: Longed for"
+  expect tab.name_of(in_wishes(7, 13)) == "Tuesday 13 July: Longed for, closed"
+  expect tab.name_of(in_wishes(7, 14)) == "Wednesday 14 July: Longed for"
   expect tab.has_text(css(".legend"), "Closed")
 
-  for target in ["Impossible", css("#night-192")] { tab.click(target) }
-  expect tab.name_of(css("#night-192")) == "Monday 12 July: Impossible, closed"
+  for target in ["Impossible", in_wishes(7, 12)] { tab.click(target) }
+  expect tab.name_of(in_wishes(7, 12)) == "Monday 12 July: Impossible, closed"
   expect saved_in(tab).closed == [days(7, 10, 13)]
   for label in ["Calendar", "Reopen 10–13 Jul", "Wishes"] { tab.click(label) }
-  expect tab.name_of(css("#night-192")) == "Monday 12 July: Impossible"
+  expect tab.name_of(in_wishes(7, 12)) == "Monday 12 July: Impossible"
   expect tab.count(css(".closed, .closed-key")) == 0
 }
 
@@ -207,7 +207,7 @@ test "the night that the arrows move to isn't hidden under the brushes" {
   set_time_limit(120s)
   tab = open_blank()
   tab.resize(1000, 600)
-  tab.focus(css("#night-360"))
+  tab.focus(in_wishes(12, 27))
   for _ in 0..51 {
     tab.press("up")
     expect not is_focus_covered(tab)
@@ -218,7 +218,7 @@ test "nothing that the keyboard reaches below the brushes is hidden, in any size
   set_time_limit(120s)
   tab = open_blank()
   tab.resize(each(390, 700, 1280), each(450, 800))
-  tab.focus(css("#night-360"))
+  tab.focus(in_wishes(12, 27))
 
   // Going back by Tab passes the twelve months and the six stencils.
   (pressed, times) = each(("shift+tab", 18), ("up", 51))
