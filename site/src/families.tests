@@ -22,12 +22,12 @@ pub fn one_fortnight() -> Plan {
   plan
 }
 
-// The same, with 10 to 19 July agreed for Ann.
-pub fn ann_has_booked() -> Plan {
-  Plan { ..one_fortnight(), agreed: [stay_of(0, days(7, 10, 19))] }
-}
+pub const anns_booking = stay_of(0, days(7, 10, 19))
 
-// The same fortnight with nothing agreed, and 10 to 13 July closed.
+// The fortnight, with 10 to 19 July agreed for Ann.
+pub fn ann_has_booked() -> Plan { Plan { ..one_fortnight(), agreed: [anns_booking] } }
+
+// The fortnight with nothing agreed, and 10 to 13 July closed.
 pub fn partly_closed() -> Plan { Plan { ..one_fortnight(), closed: [days(7, 10, 13)] } }
 
 // Ann longs for 1 to 4 March, and Bo for 10 to 13 July.

@@ -1,36 +1,27 @@
 import json
 import random
-import ../families { ann_has_booked, days, one_fortnight, stay_of, until_may }
+import ../families { ann_has_booked, anns_booking, days, one_fortnight, stay_of, until_may }
 import ./dates { Span }
 import ./envy { valuations }
 import ./example { example_plan }
 import ./links { read_link, write_link }
-import ./sketches { drawn_crowd, how_many_come, most_who_could_come, settled, sketch_of }
-import ./trading { Trading }
+import ./sketches {
+  calendar_of, drawn_crowd, own_points, how_many_come, most_who_could_come, sketch_of,
+}
 import ./wishes { Wish }
 
-fn calendar(plan: Plan) -> Division {
-  var search = Trading(first_terms(plan))
-  while search.step_toward(plan.terms()) {}
-  search.made
-}
-
-fn points(plan: Plan) -> List<Int> { valuations(calendar(plan)).map(seen => seen.own) }
-
 fn agree_now(edit plan: Plan, stay: Stay) {
-  shown = calendar(plan)
+  shown = calendar_of(plan)
   agree(edit plan, stay, shown)
 }
 
-const anns = stay_of(0, days(7, 10, 19))
-
 test "an agreed stay counts in points and envy, and releasing it brings back the first plan" {
   var plan = one_fortnight()
-  expect points(plan) == [500, 500]
-  agree_now(edit plan, anns)
-  expect calendar(plan).stays == [anns, stay_of(1, days(7, 20, 23))]
-  expect valuations(calendar(plan)).map(it => (it.own, it.envied)) == [(714, []), (286, [0])]
-  release(edit plan, [anns])
+  expect own_points(calendar_of(plan)) == [500, 500]
+  agree_now(edit plan, anns_booking)
+  expect calendar_of(plan).stays == [anns_booking, stay_of(1, days(7, 20, 23))]
+  expect valuations(calendar_of(plan)).map(it => (it.own, it.envied)) == [(714, []), (286, [0])]
+  release(edit plan, [anns_booking])
   expect plan == one_fortnight()
 }
 
@@ -41,8 +32,8 @@ test "the household that has Easter agreed leaves the summer to the other" {
   }
 
   agree_now(edit plan, stay_of(0, days(3, 25, 28)))
-  expect calendar(plan).stays_of(1) == [stay_of(1, days(7, 10, 13))]
-  expect valuations(calendar(plan)).all(seen => seen.own == 500 and seen.envied == [])
+  expect calendar_of(plan).stays_of(1) == [stay_of(1, days(7, 10, 13))]
+  expect valuations(calendar_of(plan)).all(seen => seen.own == 500 and seen.envied == [])
 }
 
 test "a stay that breaks a rule is refused with its reason, and changes nothing" {
@@ -51,9 +42,9 @@ test "a stay that breaks a rule is refused with its reason, and changes nothing"
   plan.close(days(10, 5, 5))
   (before, august) = (copy plan, days(8, 1, 1).from)
   (stay, reason) = each(
-    (stay_of(1, days(7, 19, 21)), Objection.shares_a_night(anns)),
-    (stay_of(0, days(7, 20, 21)), Objection.back_to_back(anns)),
-    (stay_of(0, days(7, 8, 9)), Objection.back_to_back(anns)),
+    (stay_of(1, days(7, 19, 21)), Objection.shares_a_night(anns_booking)),
+    (stay_of(0, days(7, 20, 21)), Objection.back_to_back(anns_booking)),
+    (stay_of(0, days(7, 8, 9)), Objection.back_to_back(anns_booking)),
     (stay_of(1, days(7, 20, 20)), Objection.too_short),
     (stay_of(1, days(9, 1, 11)), Objection.too_long),
     (stay_of(1, Span.between(august - 1, august)), Objection.impossible_night(august)),
@@ -61,7 +52,7 @@ test "a stay that breaks a rule is refused with its reason, and changes nothing"
     (stay_of(1, Span.between(364, 365)), Objection.outside_the_year),
     (stay_of(1, Span.between(-1, 0)), Objection.outside_the_year),
     (Stay { household: 1, from: 5, to: 5 }, Objection.backward),
-    (anns, Objection.already_agreed),
+    (anns_booking, Objection.already_agreed),
   )
   expect objection_to(stay, plan) == reason
   expect agree_now(edit plan, stay) fails _
@@ -71,48 +62,49 @@ test "a stay that breaks a rule is refused with its reason, and changes nothing"
 test "nights that nobody painted can be agreed, and are worth nothing" {
   var plan = ann_has_booked()
   agree_now(edit plan, stay_of(1, days(12, 30, 31)))
-  expect calendar(plan).stays.has(stay_of(1, days(12, 30, 31))) and points(plan) == [714, 286]
+  expect calendar_of(plan).stays.has(stay_of(1, days(12, 30, 31)))
+    and own_points(calendar_of(plan)) == [714, 286]
 }
 
 test "going down the example's calendar and agreeing each stay moves none, even in a link" {
   set_time_limit(120s)
   var plan = example_plan(2027)
-  shown = calendar(plan)
+  shown = calendar_of(plan)
   expect shown.stays.size == 63
   for stay in shown.stays.sorted_by(it => it.from) {
     agree(edit plan, stay, shown)
     expect first_terms(plan) == shown.terms and read_link(write_link(plan)) == plan
   }
 
-  expect plan.agreed.size == 63 and calendar(plan).stays == shown.stays
+  expect plan.agreed.size == 63 and calendar_of(plan).stays == shown.stays
 }
 
 test "renaming, adding a household or painting what's already there moves no stay afterward" {
   var plan = example_plan(2027)
-  shown = calendar(plan)
+  shown = calendar_of(plan)
   agree(edit plan, stay_of(0, days(7, 5, 14)), shown)
   plan.rename_household(0, "Astrid")
   plan.add_household("Newcomers")
   plan.paint(0, [days(7, 5, 14)], :longed_for)
   plan.set_longest(10)
-  expect calendar(plan).stays == shown.stays
+  expect calendar_of(plan).stays == shown.stays
   plan.remove_household(4)
-  expect calendar(plan).stays == shown.stays
+  expect calendar_of(plan).stays == shown.stays
 }
 
 test "nor does painting a closed night, or closing one again" {
   var plan = example_plan(2027)
   plan.close(until_may())
-  shown = calendar(plan)
+  shown = calendar_of(plan)
   agree(edit plan, shown.stays_of(0)[2], shown)
   plan.paint(1, [days(3, 1, 31)], :longed_for)
   plan.close(days(4, 1, 30))
-  expect first_terms(plan) == shown.terms and calendar(plan).stays == shown.stays
+  expect first_terms(plan) == shown.terms and calendar_of(plan).stays == shown.stays
 }
 
 test "an agreed stay is on the calendar, even if a link wrongly says that the search will find it" {
   plan = Plan { ..ann_has_booked(), divided_around: some([]) }
-  expect calendar(plan).stays == calendar(ann_has_booked()).stays
+  expect calendar_of(plan).stays == calendar_of(ann_has_booked()).stays
 }
 
 // The wishes of a crowded holiday, at the start of a year.
@@ -130,7 +122,7 @@ fn crowded_plan(seed: Int) -> Plan {
 test "whatever a family does, agreed stays stay put, and agreeing one as shown moves nothing" {
   set_time_limit(120s)
   seed = each(0..60)
-  var rng = random.new(seed), plan = crowded_plan(seed), shown = calendar(plan)
+  var rng = random.new(seed), plan = crowded_plan(seed), shown = calendar_of(plan)
   for _ in 0..15 {
     (household, from) = (rng.below(plan.households.size), rng.below(25))
     stay = Stay { household, from, to: from + rng.between(1, 6) }
@@ -154,7 +146,7 @@ test "whatever a family does, agreed stays stay put, and agreeing one as shown m
     }
 
     expect read_link(write_link(plan)) == plan and json.decode<Plan>(json.encode(plan)) == plan
-    shown = calendar(plan)
+    shown = calendar_of(plan)
     expect is_for(shown, plan)
     for run in plan.closed {
       for night in run.from..run.to { expect shown.stay_on(night) is none }

@@ -5,21 +5,19 @@ import ../families {
 import ./division { Division, Lengths }
 import ./envy { valuations }
 import ./plans { BadDates, Plan }
-import ./sketches { drawn_year, settled }
-
-fn calendar(plan: Plan) -> Division { settled(plan.terms()).made }
+import ./sketches { calendar_of, drawn_year }
 
 // Each household's own points, and what's left free is worth to it.
-fn points(plan: Plan) -> List<(Int, Int)> {
-  valuations(calendar(plan)).map(seen => (seen.own, seen.free))
+fn own_and_free_points(plan: Plan) -> List<(Int, Int)> {
+  valuations(calendar_of(plan)).map(seen => (seen.own, seen.free))
 }
 
 test "closed nights go to nobody, and reopening them brings back the first plan" {
   var plan = one_fortnight()
   plan.close(days(7, 10, 13))
-  stays = calendar(plan).stays
+  stays = calendar_of(plan).stays
   expect stays.sum(it => it.nights()) == 10 and stays.all(it => it.from >= days(7, 14, 14).from)
-  expect points(plan) == [(500, 0), (500, 0)] and plan == partly_closed()
+  expect own_and_free_points(plan) == [(500, 0), (500, 0)] and plan == partly_closed()
   plan.reopen(days(7, 10, 13))
   expect plan == one_fortnight()
 }
@@ -27,20 +25,20 @@ test "closed nights go to nobody, and reopening them brings back the first plan"
 test "a household's points are spread over the open nights that it wants" {
   var plan = march_and_july()
   plan.paint(0, [days(7, 10, 13)], :longed_for)
-  expect points(plan) == [(625, 0), (750, 0)]
+  expect own_and_free_points(plan) == [(625, 0), (750, 0)]
   plan.close(until_may())
-  expect calendar(plan).stays.map(it => it.nights()) == [2, 2]
-  expect points(plan) == [(500, 0), (500, 0)]
+  expect calendar_of(plan).stays.map(it => it.nights()) == [2, 2]
+  expect own_and_free_points(plan) == [(500, 0), (500, 0)]
 }
 
 test "a stay may be filled out beside a closed night, but never with one" {
   var plan = Plan("The Hut", 2027, ["Ann"])
   plan.paint(0, [days(7, 10, 12)], :longed_for)
   plan.close(days(7, 11, 11))
-  expect calendar(plan).stays_of(0) == [stay_of(0, days(7, 9, 10)), stay_of(0, days(7, 12, 13))]
-  expect points(plan) == [(1000, 0)]
+  expect calendar_of(plan).stays_of(0) == [stay_of(0, days(7, 9, 10)), stay_of(0, days(7, 12, 13))]
+  expect own_and_free_points(plan) == [(1000, 0)]
   for day in [9, 13] { plan.close(days(7, day, day)) }
-  expect calendar(plan).stays == [] and points(plan) == [(0, 1000)]
+  expect calendar_of(plan).stays == [] and own_and_free_points(plan) == [(0, 1000)]
 }
 
 test "dates that are backward or outside the year are refused, and change nothing" {
@@ -92,7 +90,8 @@ test "closing nights gives the calendar that everyone's marking them impossible 
   var by_hand = copy plan
   for household in 0..3 { by_hand.paint(household, runs, :impossible) }
   for run in runs { plan.close(run) }
-  expect calendar(plan).stays == calendar(by_hand).stays and points(plan) == points(by_hand)
+  expect calendar_of(plan).stays == calendar_of(by_hand).stays
+    and own_and_free_points(plan) == own_and_free_points(by_hand)
 }
 
 test "closing releases an agreed stay only if one of its own nights is closed" {

@@ -1,66 +1,62 @@
 // A household is left out if it wants some night, and gets no night that it wants.
-import ./dates { Span, night_of }
+import ../families { days }
+import ./dates { Span }
 import ./division { Division, Lengths, Stay, StayLength, Terms }
 import ./envy { share_weight, valuations }
 import ./sketches {
-  agreeing, drawn_crowd, drawn_year, how_many_come, most_who_could_come, settled, terms_of,
-  with_drawn_stays,
+  agreeing, drawn_crowd, drawn_year, how_many_come, most_who_could_come, own_points, settled,
+  terms_of, with_drawn_stays,
 }
 import ./wishes { Wish }
-
-fn july(first: Int, last: Int) -> Span {
-  Span.between(night_of(2027, 7, first), night_of(2027, 7, last))
-}
 
 fn longing_for(span: Span, otherwise: Wish = :blank) -> List<Wish> {
   List.filled_by(365, night => if span.covers(night) { Wish.longed_for } else { otherwise })
 }
 
-fn calendar(wishes: List<List<Wish>>, shortest: StayLength, longest: StayLength) -> Division {
+fn divided_year(wishes: List<List<Wish>>, shortest: StayLength, longest: StayLength) -> Division {
   settled(Terms { nights: 365, lengths: Lengths { shortest, longest }, wishes }).made
 }
 
-fn ranked_points(made: Division) -> List<Int> { valuations(made).map(seen => seen.own).sorted() }
+fn ranked_points(made: Division) -> List<Int> { own_points(made).sorted() }
 
-fn spans(made: Division) -> List<Span> {
+fn nights_taken(made: Division) -> List<Span> {
   made.stays.map(stay => Span { from: stay.from, to: stay.to }).sorted_by(span => span.from)
 }
 
 test "four households share six nights, since the first stay can begin a night early" {
-  made = calendar(List.filled(4, longing_for(july(10, 15))), 2, 10)
-  expect spans(made) == [july(9, 10), july(11, 12), july(13, 14), july(15, 16)]
+  made = divided_year(List.filled(4, longing_for(days(7, 10, 15))), 2, 10)
+  expect nights_taken(made) == [days(7, 9, 10), days(7, 11, 12), days(7, 13, 14), days(7, 15, 16)]
   expect ranked_points(made) == [167, 167, 333, 333]
 }
 
 test "four households share three weeks in stays of a week, and the two at the ends do alike" {
-  made = calendar(List.filled(4, longing_for(july(10, 30))), 7, 14)
+  made = divided_year(List.filled(4, longing_for(days(7, 10, 30))), 7, 14)
   expect made.stays.map(stay => stay.nights()) == [7, 7, 7, 7]
   expect ranked_points(made) == [143, 190, 333, 333]
 }
 
 test "eight households share a fortnight in stays of two nights" {
-  made = calendar(List.filled(8, longing_for(july(10, 23))), 2, 2)
+  made = divided_year(List.filled(8, longing_for(days(7, 10, 23))), 2, 2)
   expect ranked_points(made) == [71, 71, 143, 143, 143, 143, 143, 143]
 }
 
 test "four households all come, though that takes another order" {
-  wanted = [july(18, 20), july(15, 20), july(13, 15), july(12, 20)]
-  expect not ranked_points(calendar(wanted.map(span => longing_for(span)), 3, 10)).has(0)
+  wanted = [days(7, 18, 20), days(7, 15, 20), days(7, 13, 15), days(7, 12, 20)]
+  expect not ranked_points(divided_year(wanted.map(span => longing_for(span)), 3, 10)).has(0)
 }
 
 test "a household that can't be served at all costs the others nothing" {
-  third_of_march = Span.between(night_of(2027, 3, 3), night_of(2027, 3, 3))
-  var wishes = List.filled(4, longing_for(july(10, 15)))
+  var wishes = List.filled(4, longing_for(days(7, 10, 15)))
   ed = each(0, 4)
-  wishes.insert(ed, longing_for(third_of_march, otherwise: :impossible))
-  made = calendar(wishes, 2, 10)
+  wishes.insert(ed, longing_for(days(3, 3, 3), otherwise: :impossible))
+  made = divided_year(wishes, 2, 10)
   expect made.stays_of(ed) == []
-  expect spans(made) == [july(9, 10), july(11, 12), july(13, 14), july(15, 16)]
+  expect nights_taken(made) == [days(7, 9, 10), days(7, 11, 12), days(7, 13, 14), days(7, 15, 16)]
   expect ranked_points(made) == [0, 167, 167, 333, 333]
 }
 
 test "nobody is fitted in by an impossible night, and whoever is left out envies the rest" {
-  made = calendar(List.filled(4, longing_for(july(10, 15), otherwise: :impossible)), 2, 10)
+  made = divided_year(List.filled(4, longing_for(days(7, 10, 15), otherwise: :impossible)), 2, 10)
   expect ranked_points(made) == [0, 333, 333, 333]
   expect valuations(made).filter(seen => seen.own == 0).map(seen => seen.envied.size) == [3]
 }
@@ -107,20 +103,20 @@ fn around(agreed: Span) -> Division {
   settled(Terms {
     nights: 365,
     lengths: Lengths { shortest: 2, longest: 10 },
-    wishes: List.filled(4, longing_for(july(10, 15))),
+    wishes: List.filled(4, longing_for(days(7, 10, 15))),
     agreed: [Stay { household: 0, from: agreed.from, to: agreed.to }],
   }).made
 }
 
 test "the others are fitted in on both sides of an agreed stay" {
-  made = around(july(11, 12))
-  expect spans(made) == [july(9, 10), july(11, 12), july(13, 14), july(15, 16)]
+  made = around(days(7, 11, 12))
+  expect nights_taken(made) == [days(7, 9, 10), days(7, 11, 12), days(7, 13, 14), days(7, 15, 16)]
   expect valuations(made)[0].own == 333 and ranked_points(made) == [167, 167, 333, 333]
 }
 
 test "an agreed stay isn't shortened, even to let a household in" {
-  made = around(july(11, 13))
-  expect spans(made) == [july(9, 10), july(11, 13), july(14, 15)]
+  made = around(days(7, 11, 13))
+  expect nights_taken(made) == [days(7, 9, 10), days(7, 11, 13), days(7, 14, 15)]
   expect valuations(made)[0].own == 500 and ranked_points(made) == [0, 167, 333, 500]
 }
 

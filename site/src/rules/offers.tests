@@ -4,13 +4,13 @@ import ./envy { share_weight }
 import ./fairness { moved, traded }
 import ./sketches { divided, drawn_crowd, settled, sketch_of, terms_of }
 
-fn spans(offered: [Offer]) -> List<(Int, Int)> {
+fn nights_offered(offered: [Offer]) -> List<(Int, Int)> {
   offered.map(offer => (offer.move.taken.from, offer.move.taken.to))
 }
 
 test "a blank night may fill out a stay, and an impossible one may not" {
   market = Market(Division(terms_of(["..Lx.w."])))
-  expect spans(market.offers_to(0)) == [(1, 3), (4, 6), (5, 7)]
+  expect nights_offered(market.offers_to(0)) == [(1, 3), (4, 6), (5, 7)]
 }
 
 test "two weekends don't bring the week between them" {

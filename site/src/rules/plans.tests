@@ -1,4 +1,4 @@
-import ../families { days, stay_of }
+import ../families { anns_booking, days, stay_of }
 
 fn two_households() -> Plan { Plan("Hut", 2028, ["Ann", " Bo "]) }
 
@@ -40,12 +40,11 @@ test "the shortest and longest stay push each other along" {
   expect plan.lengths == Lengths { shortest: 7, longest: 7 }
 }
 
-const anns = stay_of(0, days(7, 10, 19))
 const bos = stay_of(1, days(7, 20, 22))
 const cys = stay_of(2, days(11, 5, 6))
 
 fn three_agreed() -> Plan {
-  Plan { ..Plan("Hut", 2027, ["Ann", "Bo", "Cy"]), agreed: [anns, bos, cys] }
+  Plan { ..Plan("Hut", 2027, ["Ann", "Bo", "Cy"]), agreed: [anns_booking, bos, cys] }
 }
 
 test "painting releases a stay only if one of its own nights becomes impossible" {
@@ -54,17 +53,17 @@ test "painting releases a stay only if one of its own nights becomes impossible"
   plan.paint(painter, [days(7, day, day)], wish)
   expect plan.agreed == match (painter, day, wish) {
     (0, 10 | 19, :impossible) => [bos, cys]
-    (1, 20, :impossible) => [anns, cys]
-    else => [anns, bos, cys]
+    (1, 20, :impossible) => [anns_booking, cys]
+    else => [anns_booking, bos, cys]
   }
 }
 
 test "a house rule releases the stays of other lengths, even by pushing the other rule along" {
   var plan = three_agreed()
   plan.set_longest(14)
-  expect plan.agreed == [anns, bos, cys]
+  expect plan.agreed == [anns_booking, bos, cys]
   plan.set_shortest(3)
-  expect plan.agreed == [anns, bos]
+  expect plan.agreed == [anns_booking, bos]
   plan.set_longest(9)
   expect plan.agreed == [bos]
   plan.set_longest(2)
@@ -76,5 +75,5 @@ test "when a household is removed, the others keep their agreed stays" {
   plan.remove_household(1)
   plan.rename_household(1, "Cyrus")
   expect plan.agreed.map(stay => ("{plan.households[stay.household].name}", stay.from, stay.to))
-    == [("Ann", anns.from, anns.to), ("Cyrus", cys.from, cys.to)]
+    == [("Ann", anns_booking.from, anns_booking.to), ("Cyrus", cys.from, cys.to)]
 }

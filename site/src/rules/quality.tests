@@ -2,12 +2,10 @@
 // short stay for each household would keep them all.
 import ./division { Division, Lengths, Stay, StayLength, Terms }
 import ./envy { stay_weight, valuations }
-import ./sketches { drawn_year, settled, terms_of }
+import ./sketches { drawn_year, own_points, settled, terms_of }
 import ./wishes { total_weight }
 
-fn worst_points(made: Division) -> Int {
-  valuations(made).map(seen => seen.own).min() else panic("there's no household")
-}
+fn worst_points(made: Division) -> Int { own_points(made).min() else panic("there's no household") }
 
 // The most that the worst off could have, by trying every way to add stays from this night on.
 fn best_possible(made: Division, from: Int) -> Int {

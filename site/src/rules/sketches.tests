@@ -1,6 +1,9 @@
 // A short way to write wishes and divisions in tests, with a character for each night.
 import random
+import ./agreed { first_terms }
 import ./division { Division, Lengths, Stay, StayLength, Terms }
+import ./envy { valuations }
+import ./plans { Plan }
 import ./trading { Trading }
 import ./wishes { Wish }
 
@@ -66,6 +69,15 @@ pub fn settled(terms: Terms) -> Trading {
   while search.step() {}
   search
 }
+
+// Searches as the page does, which matters once a stay has been agreed as it was shown.
+pub fn calendar_of(plan: Plan) -> Division {
+  var search = Trading(first_terms(plan))
+  while search.step_toward(plan.terms()) {}
+  search.made
+}
+
+pub fn own_points(made: Division) -> List<Int> { valuations(made).map(seen => seen.own) }
 
 // A leap year of wishes that a seed decides, painted in strokes of up to `longest_stroke` nights.
 pub fn drawn_year(seed: Int, households: Int, longest_stroke: Int, lengths: Lengths) -> Terms {

@@ -3,7 +3,8 @@ import ./division { Lengths, StayLength }
 import ./example { example_plan }
 import ./plans { Plan }
 import ./sketches {
-  agreeing, drawn_crowd, drawn_summer, drawn_year, settled, sketch_of, terms_of, with_drawn_stays,
+  agreeing, drawn_crowd, drawn_summer, drawn_year, own_points, settled, sketch_of, terms_of,
+  with_drawn_stays,
 }
 import ./swaps
 import ./wishes { Wish }
@@ -25,12 +26,12 @@ test "a third household gets the middle of Easter, when the other two can move o
 // README.md gives this as its example of how ties are settled.
 test "of four households that want only Easter, the third gets the most and the fourth nothing" {
   made = settled(terms_of(List.filled(4, "..LLLL.."), longest: 10)).made
-  expect valuations(made).map(seen => seen.own) == [250, 250, 500, 0]
+  expect own_points(made) == [250, 250, 500, 0]
 }
 
 test "two households that stay for a week change over in the middle of Easter" {
   terms = terms_of(List.filled(2, "........LLLL........"), shortest: 7, longest: 7)
-  expect valuations(settled(terms).made).map(seen => seen.own) == [500, 500]
+  expect own_points(settled(terms).made) == [500, 500]
 }
 
 test "a night that's too few for a stay is filled out, but never with an impossible one" {
@@ -63,7 +64,7 @@ test "so do two of which one gains by the swap, and the other loses nothing" {
   made = settled(plan.terms()).made
   expect made.stays.sorted_by(it => it.from)
     == [stay_of(1, days(7, 9, 10)), stay_of(0, days(7, 11, 12))]
-  expect valuations(made).map(it => it.own) == [500, 714]
+  expect own_points(made) == [500, 714]
 }
 
 test "nothing is divided if nobody wants anything" { expect outcome(["....", "xx.."]) == "...." }
@@ -238,7 +239,7 @@ test "a household whose other stays are all agreed may push a row along, as if i
   year = holiday.pad_end(hopeless.size, '.')
   terms = terms_of(List.filled(4, year) + [hopeless], shortest: 7, longest: 14)
   agreed = ".".repeat(36) + "AAAAAAABBBBBBBCCCCCCCDDDDDDD".repeat(2) + "EEEEEEE"
-  points = valuations(settled(agreeing(terms, agreed)).made).map(seen => seen.own)
+  points = own_points(settled(agreeing(terms, agreed)).made)
   expect points.sorted() == [19, 143, 190, 333, 333]
 }
 
@@ -296,7 +297,7 @@ fn every_lot_is_kept(after: [Int], before: [Int]) -> Bool {
 test "a swap is a trade, so none is made after the last that's allowed" {
   unpicked = Division(three_in_july().terms())
   (trades, points) = each((298, [500, 500, 667]), (299, [500, 333, 333]))
-  expect valuations(after_trades(trades, unpicked).made).map(seen => seen.own) == points
+  expect own_points(after_trades(trades, unpicked).made) == points
 }
 
 // The figures are those of the page from before stays could be agreed.
