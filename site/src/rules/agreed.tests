@@ -79,7 +79,7 @@ test "going down the example's calendar and agreeing each stay moves none, even 
   expect plan.agreed.size == 63 and calendar_of(plan).stays == shown.stays
 }
 
-test "renaming, adding a household or painting what's already there moves no stay afterward" {
+test "renaming, adding a household or repainting alike moves no stay once one is agreed as shown" {
   var plan = example_plan(2027)
   shown = calendar_of(plan)
   agree(edit plan, stay_of(0, days(7, 5, 14)), shown)
@@ -92,7 +92,7 @@ test "renaming, adding a household or painting what's already there moves no sta
   expect calendar_of(plan).stays == shown.stays
 }
 
-test "nor does painting a closed night, or closing one again" {
+test "painting a closed night, or closing it again, moves no stay once one is agreed as shown" {
   var plan = example_plan(2027)
   plan.close(until_may())
   shown = calendar_of(plan)

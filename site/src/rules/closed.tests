@@ -41,7 +41,7 @@ test "a stay may be filled out beside a closed night, but never with one" {
   expect calendar_of(plan).stays == [] and own_and_free_points(plan) == [(0, 1000)]
 }
 
-test "dates that are backward or outside the year are refused, and change nothing" {
+test "closing dates that are backward or outside the year is refused, and changes nothing" {
   var plan = partly_closed()
   (nights, reason) = each(
     (Span { from: 5, to: 5 }, BadDates.backward),
@@ -58,7 +58,7 @@ type Night = Int where 0 <= it < 24
 type Length = Int where 1 <= it <= 5
 
 // The model has a character for each night, and "#" is a closed one.
-test "the runs are those of a model that closes one night at a time" (
+test "the closed runs are those of a model that closes one night at a time" (
   changes: List<(Night, Length, Bool)>,
 ) {
   var plan = Plan("The Hut", 2027, ["Ann"]), model = List.filled(28, u8('.'))

@@ -18,7 +18,7 @@ test "a trade that only changes who is worst off is refused" {
   expect after_taking("wwww", 0) is none
 }
 
-test "a fairer trade is still refused if it breaks a rule" {
+test "a fairer trade is refused if it breaks a rule" {
   expect after_taking("wwww", 1) is none
   expect after_taking("wwwx", 2) is none
 }

@@ -108,7 +108,7 @@ fn around(agreed: Span) -> Division {
   }).made
 }
 
-test "the others are fitted in on both sides of an agreed stay" {
+test "other households are fitted in on both sides of an agreed stay" {
   made = around(days(7, 11, 12))
   expect nights_taken(made) == [days(7, 9, 10), days(7, 11, 12), days(7, 13, 14), days(7, 15, 16)]
   expect valuations(made)[0].own == 333 and ranked_points(made) == [167, 167, 333, 333]

@@ -25,7 +25,7 @@ test "there are from one to eight households, and a color that's freed is used a
   expect plan.households.map(it => it.color) == [:slate, :lake]
 }
 
-test "painting changes only those nights of that household" {
+test "painting changes only the chosen nights of the chosen household" {
   var plan = two_households()
   plan.paint(1, [Span.between(3, 1)], :welcome)
   expect plan.households[1].wishes[..5] == [:blank, :welcome, :welcome, :welcome, :blank]

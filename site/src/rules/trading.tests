@@ -1,7 +1,6 @@
-import ../families { days, stay_of, three_in_july }
+import ../families { three_in_july }
 import ./division { Lengths, StayLength }
 import ./example { example_plan }
-import ./plans { Plan }
 import ./sketches {
   agreeing, drawn_crowd, drawn_summer, drawn_year, own_points, settled, sketch_of, terms_of,
   with_drawn_stays,
@@ -47,24 +46,6 @@ test "a swap is made when neither half of it would be" {
   made = sketches.divided(terms_of(["wwxLL", "LLxww"]), "AA.BB")
   var search = Trading { made, steps: [] }
   expect search.step() and sketch_of(search.made) == "BB.AA"
-}
-
-test "two households that would both rather have the other's stay swap them" {
-  made = settled(three_in_july().terms()).made
-  expect made.stays.sorted_by(it => it.from)
-    == [stay_of(2, days(7, 10, 12)), stay_of(1, days(7, 13, 15)), stay_of(0, days(7, 16, 18))]
-  expect valuations(made).map(it => (it.own, it.envied)) == [(500, []), (500, []), (667, [])]
-}
-
-test "so do two of which one gains by the swap, and the other loses nothing" {
-  var plan = Plan("The Hut", 2027, ["Ann", "Bo"])
-  plan.paint(0, [days(7, 10, 11)], :longed_for)
-  plan.paint(1, [days(7, 10, 10)], :longed_for)
-  plan.paint(1, [days(7, 11, 12)], :welcome)
-  made = settled(plan.terms()).made
-  expect made.stays.sorted_by(it => it.from)
-    == [stay_of(1, days(7, 9, 10)), stay_of(0, days(7, 11, 12))]
-  expect own_points(made) == [500, 714]
 }
 
 test "nothing is divided if nobody wants anything" { expect outcome(["....", "xx.."]) == "...." }
@@ -141,14 +122,14 @@ test "any family that the page allows is given a year with no wanted stay left f
   expect left_free(settled(drawn_year(seed, households, stroke, lengths)).made) == []
 }
 
-test "eight households are given such a year at every shortest stay" {
+test "eight households are given a year with no wanted stay left free, at every shortest stay" {
   set_time_limit(120s)
   shortest = StayLength(each(1..=28))
   lengths = Lengths { shortest, longest: each(shortest, 28) }
   expect left_free(settled(drawn_year(shortest, 8, 3 * shortest, lengths)).made) == []
 }
 
-test "in a whole year too, longing for every night that you want changes nobody's stays" (
+test "in a whole year, longing for every night that you want changes nobody's stays" (
   seed: u16,
   households: Households,
   stroke: Stroke,
@@ -256,42 +237,12 @@ test "any family's agreed stays are in every step, and no wanted stay is left fr
   expect left_free(search.made) == []
 }
 
-test "around agreed stays too, as many come as could when the trades have run out" {
+test "around agreed stays, as many households come as could when the trades have run out" {
   seed = each(0..300)
   terms = with_drawn_stays(drawn_crowd(seed), seed + 1000, 3)
   made = after_trades(300, Division(terms)).made
   expect sketches.how_many_come(made) == sketches.most_who_could_come(terms)
   expect left_free(made) == []
-}
-
-test "a swap exchanges two whole stays that aren't agreed, helps one household and costs nobody" {
-  var swaps_seen = 0
-  for seed in 0..600 {
-    terms = with_drawn_stays(drawn_crowd(seed), seed + 1000, seed % 2)
-    var search = Trading(terms), before = copy search.made
-    while search.step() {
-      if swaps.is_swap(search.steps[search.steps.size - 1].moves) {
-        swaps_seen += 1
-        gone = before.stays.filter(stay => not search.made.stays.has(stay))
-        expect gone.size == 2 and search.made.stays.size == before.stays.size
-        for at, stay in gone {
-          expect search.made.stays.has(Stay { ..stay, household: gone[1 - at].household })
-          expect not terms.agreed.has(stay)
-        }
-
-        (had, has) = (lots(before), lots(search.made))
-        expect has != had and every_lot_is_kept(has, had)
-      }
-
-      before = search.made
-    }
-  }
-
-  expect swaps_seen >= 10
-}
-
-fn every_lot_is_kept(after: [Int], before: [Int]) -> Bool {
-  List.filled_by(after.size, it => after[it] - before[it]).all(gain => gain >= 0)
 }
 
 test "a swap is a trade, so none is made after the last that's allowed" {

@@ -143,7 +143,7 @@ test "a saved plan that can't be read isn't passed over in silence" {
   expect tab.has_text(css("body"), unreadable)
 }
 
-test "nor is it when the plan of an earlier version shows in its place" {
+test "the page says that a saved plan can't be read, even if an earlier version's shows instead" {
   tab = open_with_text(:unsent, "null")
   tab.store(:local, "plan", json.encode(ann_and_bo()))
   tab.reload()

@@ -17,7 +17,7 @@ test "each household's stays are listed, from arrival to departure" {
     == ["Fri 26 Mar → Sun 28 Mar 2 nights", "Thu 30 Dec → Sat 1 Jan 2 nights"]
 }
 
-test "the planner colors just those nights, and names a stay in each month that it's in" {
+test "the planner colors just a stay's own nights, and names it in each month that it's in" {
   tab = open_calendar(ann_and_bo())
   expect tab.count(css(".planner-night")) == 365 and tab.count(css(".bar")) == 8
   for (month, day) in [(3, 26), (3, 27), (12, 30), (12, 31)] {

@@ -58,7 +58,7 @@ test "runs that touch or overlap become one, and each closing is one step of Und
   expect runs(tab) == ["22 Sep"]
 }
 
-test "dates that are backward, outside the year or missing are refused with the reason" {
+test "Close nights refuses dates that are backward, outside the year or missing, with the reason" {
   tab = open_calendar(partly_closed())
   tab.click("Close nights")
   for (first, last, expected) in [

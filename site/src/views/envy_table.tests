@@ -9,7 +9,7 @@ with test_tabs
 
 fn open_envy(plan: Plan) -> BrowserTab { open_sheet(plan, "Envy") }
 
-test "each row has one household's view of every share" {
+test "each row of the envy table has one household's view of every share" {
   tab = open_envy(ann_and_bo())
   expect tab.texts(css("th")) == ["In the eyes of", "Ann", "Bo", "Left free"]
   expect tab.texts(css(".color-lake > .worth")) == ["286 its own", "714 envied", "0"]
@@ -71,7 +71,7 @@ test "with eight households, every figure and all the envy are as counted night 
   expect tab.texts(css(".grudge")).map(line => "{line.cut(',').0}") == grudges
 }
 
-test "the arrow runs from the envious household, which is at the top, to the envied one" {
+test "an arrow of envy runs from the envious household, which is at the top, to the envied one" {
   tab = open_envy(ann_and_bo())
   (tail, head) = (tab.attribute(css(".arrow"), "y1"), tab.attribute(css(".arrow"), "y2"))
   expect tail?.to_float() == -74.0 and head?.to_float() == 74.0
@@ -101,14 +101,14 @@ test "a wish that no stay can reach is left free, and isn't envy" {
   expect tab.is_visible("No household would swap its share for another's.")
 }
 
-test "the table is printed with the calendar, and the controls aren't" {
+test "the envy table is printed with the calendar, and the controls aren't" {
   tab = open_calendar(ann_and_bo())
   expect tab.is_visible("House rules") and not tab.is_visible("Who envies whom")
   tab.set_printing(true)
   expect tab.is_visible("Who envies whom") and not tab.is_visible("House rules")
 }
 
-test "all the envy is printed too" {
+test "all the envy is printed with the calendar" {
   tab = open_calendar(five_cousins())
   tab.set_printing(true)
   expect tab.texts(css(".grudge")).size == 4 and tab.texts(css(".worth.envied")).size == 4

@@ -33,13 +33,13 @@ test "the click that ends the example's renaming paints just its own night" {
   expect saved_in(tab) == expected and not tab.is_visible("Start your own")
 }
 
-test "or it opens Calendar" {
+test "the click that ends the example's renaming can open Calendar" {
   tab = open_and_type_name()
   click_and_slip(tab, "Calendar")
   expect tab.texts(css(".sheet h2")) == ["Our hut, 2027"]
 }
 
-test "or it starts a plan from the banner itself" {
+test "the click that ends the example's renaming can start a plan from the banner itself" {
   tab = open_and_type_name()
   click_and_slip(tab, "Start your own")
   expect tab.is_visible("Start painting")

@@ -53,7 +53,7 @@ test "a family's first plan has stays of 2 to 10 nights, whatever was tried in t
   expect household_names(tab) == ["Ann"] and house_rules(tab) == "2 to 10"
 }
 
-test "the dialog says that the order of the names settles ties" {
+test "New plan says that the order of the names settles ties" {
   tab = open_with(ann_and_bo())
   tab.click("New plan")
   expect tab.has_text(css("dialog"), "The order of the names settles ties")

@@ -21,7 +21,7 @@ test "painting a night of an agreed stay impossible asks, and Cancel changes not
   expect saved_in(tab) == ann_has_booked() and tab.is_disabled("Undo")
 }
 
-test "going on paints the night and releases the stay, and one Undo brings back both" {
+test "Release and go on paints the night and releases the stay, and one Undo brings back both" {
   tab = open_with(ann_has_booked())
   paint_impossible(tab)
   tab.click("Release and go on")
@@ -48,7 +48,7 @@ test "a house rule asks about just the stays that it doesn't fit" {
   expect saved_in(tab) == plan and tab.is_disabled("Undo")
 }
 
-test "a change that fits asks nothing, and leaves the stay on the calendar" {
+test "a change that fits an agreed stay asks nothing, and leaves it on the calendar" {
   tab = open_with(ann_has_booked())
   match each("rule", "Bo's night", "erasing") {
     "rule" => tab.type("Longest stay", "14 nights")
@@ -88,7 +88,7 @@ test "a stay follows its household past a removal and a new name, and removing t
   expect tab.has_text(css("body"), "Removed Cyrus")
 }
 
-test "going on doesn't overwrite what another tab has saved while the question was open" {
+test "Release and go on doesn't overwrite what another tab has saved while the question was open" {
   tab = open_with(ann_has_booked())
   paint_impossible(tab)
   newer = Plan { ..ann_has_booked(), agreed: [stay_of(0, days(7, 11, 13))] }
@@ -97,7 +97,7 @@ test "going on doesn't overwrite what another tab has saved while the question w
   expect saved_in(tab) == newer and tab.has_text(css("body"), "changed in another tab")
 }
 
-test "a stroke from the keyboard asks too, and the focus comes back to the year" {
+test "a stroke from the keyboard asks about an agreed stay, and the focus comes back to the year" {
   tab = open_with(ann_has_booked())
   tab.click("Impossible")
   tab.focus(in_wishes(7, 9))
@@ -108,7 +108,7 @@ test "a stroke from the keyboard asks too, and the focus comes back to the year"
 }
 
 // If a tap painted as the finger lifted, its click would come after that.
-test "the tap that brings up the question doesn't answer it, wherever the night is" {
+test "the tap that asks about an agreed stay doesn't answer the question, wherever the night is" {
   set_time_limit(120s)
   tab = open_on_phone(ann_has_booked())
   tab.tap("Impossible")

@@ -14,7 +14,7 @@ fn one_easter() -> Plan {
 
 fn open_replay(plan: Plan) -> BrowserTab { open_sheet(plan, "Trades") }
 
-test "each step is told, with everyone's points after it" {
+test "each step in Trades is told, with everyone's points after it" {
   tab = open_replay(one_easter())
   expect tab.has_text(css(".summary"), "with 0 points. After 1 trade, the worst off has 500.")
   expect tab.texts(css(".story > *"))
@@ -32,7 +32,7 @@ test "a household that wants only closed nights isn't the worst off" {
   expect open_replay(plan).has_text(css(".summary"), "After 1 trade, the worst off has 500.")
 }
 
-test "the drawings show those stays and points" {
+test "the drawings in Trades show the step's stays, and everyone's points so far" {
   tab = open_replay(one_easter())
   expect tab.attribute(css(".color-lake polyline"), "points") == "0,270 215,0 430,135"
   expect tab.attribute(css(".color-pine polyline"), "points") == "0,270 215,270 430,135"
@@ -99,7 +99,7 @@ test "Play starts again from the first step, and can be paused" {
   expect tab.is_visible("Step 2 of 2: a trade") and tab.is_visible("Play")
 }
 
-test "a change of rules while it's playing shows the new division" {
+test "a change of rules while Trades is playing shows the new division" {
   tab = open_replay(ann_and_bo())
   tab.click("Play")
   tab.type("Shortest stay", "3 nights")
