@@ -1,9 +1,11 @@
 import json
+import tasks
 import test_tabs { BrowserTab, TabStorageArea, css, open_blank_tab, open_tab }
+import time
 import ../browsing {
-  cabin_field, count_longed_for, household_names, in_wishes, open_with, save_elsewhere,
+  cabin_field, count_longed_for, household_names, in_wishes, open_with, save_elsewhere, saved_in,
 }
-import ../families { ann_and_bo, ann_has_booked, night_at, one_fortnight }
+import ../families { ann_and_bo, ann_has_booked, days, night_at, one_fortnight }
 import ../rules/links { write_link }
 
 with test_tabs
@@ -177,4 +179,21 @@ test "a saved plan whose agreed stay breaks a rule isn't shown" {
   tab = open_with_text(:unsent, json.encode(ann_has_booked()).replace(booked, changed))
   expect tab.has_text(css("body"), unreadable) == is_broken
   expect tab.count(css(".night .agreed")) == if is_broken { 0 } else { 10 }
+}
+
+test "Undo goes back 200 steps, and no further" {
+  set_time_limit(120s)
+  var expected = Plan("The Hut", 2027, ["Ann"])
+  tab = open_with(expected)
+  for night in 0..201 { tab.click(css("#night-{night}")) }
+  expect count_longed_for(tab) == 201
+  for _ in 0..200 { tab.click("Undo") }
+  expected.paint(0, [days(1, 1, 1)], :longed_for)
+  expect saved_in(tab) == expected and tab.is_disabled("Undo")
+}
+
+test "from September on, the example is for the next year" {
+  (today, year) = each(("2027-08-31", 2027), ("2027-09-01", 2028))
+  _ = tasks.sleep((time.parse("{today}T12:00:00Z") else panic("that's a date")) - Clock.now())
+  expect open_tab("/").texts(css("h1")) == ["Loon Lake Cabin {year}"]
 }

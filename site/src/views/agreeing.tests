@@ -1,7 +1,7 @@
 import test_tabs { BrowserTab, css, open_blank_tab, open_tab }
 import ../browsing {
   agreed_dates, asked_about, in_planner, in_wishes, open_calendar, open_on_phone, save_elsewhere,
-  saved_in, stay_lists,
+  saved_in, stay_lines, stay_lists,
 }
 import ../families { ann_has_booked, days, one_fortnight, stay_of }
 import ../rules/dates { Span }
@@ -108,4 +108,18 @@ test "a leap year of one-night stays among eight households can all be agreed, s
   expect tab.count(css(".misfits li")) == 366
   for label in ["Cancel", "Release all"] { tab.click(label) }
   expect saved_in(tab) == plan
+}
+
+test "releasing one of two stays that were agreed as shown moves none, even after a reload" {
+  set_time_limit(120s)
+  tab = open_calendar(example_plan(2027))
+  before = stay_lists(tab)
+  for label in ["Agree Astrid & Jon, 5–14 Jul", "Agree Cousin Pim, 4–13 May"] { tab.click(label) }
+  tab.click("Release Astrid & Jon, 5–14 Jul")
+  tab.reload()
+  tab.press_in("Calendar", "enter")
+  expect stay_lists(tab) == before and stay_lines(tab).size == 63
+  expect agreed_dates(tab) == ["Tue 4 May → Fri 14 May"]
+  tab.click("Trades")
+  expect tab.texts(css(".agreements")) == ["1 stay was agreed afterward, which changed nothing."]
 }

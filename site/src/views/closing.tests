@@ -66,6 +66,7 @@ test "Close nights refuses dates that are backward, outside the year or missing,
     ("2027-12-30", "2028-01-02", "All of the nights have to be in 2027."),
     ("2027-10-20", "2027-10-19", "The last night can't be before the first."),
     ("2026-12-31", "2027-01-02", "All of the nights have to be in 2027."),
+    ("2028-01-05", "2027-12-30", "The last night can't be before the first."),
     ("2027-10-20", "", "Choose the first and the last night."),
   ] {
     submit_closing(tab, first, last)

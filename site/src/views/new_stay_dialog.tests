@@ -1,5 +1,5 @@
 import test_tabs { BrowserTab, css }
-import ../browsing { open_calendar, saved_in, standings, stay_lines, type_nights }
+import ../browsing { listed_dates, open_calendar, saved_in, standings, stay_lines, type_nights }
 import ../families { ann_has_booked, days, one_fortnight }
 import ../rules/example { example_plan }
 
@@ -55,6 +55,7 @@ test "a stay that breaks a rule is refused with its reason, and one that nobody 
     ("Bo", "2027-12-31", "2028-01-01", "All of a stay's nights have to be in 2027."),
     ("Bo", "2026-03-01", "2026-03-02", "All of a stay's nights have to be in 2027."),
     ("Bo", "2027-03-02", "2027-03-01", "The last night can't be before the first."),
+    ("Bo", "2028-01-05", "2027-12-30", "The last night can't be before the first."),
     ("Ann", "2027-07-10", "2027-07-19", "That stay is already agreed."),
     ("Bo", "2027-03-02", "", "Choose a household, and its first and last night."),
   ] {
@@ -74,4 +75,28 @@ test "typing the dates of a stay that the calendar shows moves no other" {
   tab.click("Agree a stay")
   submit_stay(tab, "Astrid & Jon", "2027-07-05", "2027-07-14")
   expect tab.is_visible("Release Astrid & Jon, 5–14 Jul") and stay_lines(tab) == before
+}
+
+test "with one stay agreed by its dates and one as shown, releasing either divides around the other" {
+  (released, dates, points) = each(
+    ("Bo, 20–23 Jul", "Sat 10 Jul → Tue 20 Jul, Tue 20 Jul → Sat 24 Jul", [714, 286]),
+    (
+      "Ann, 10–19 Jul",
+      "Tue 13 Jul → Tue 20 Jul, Sat 10 Jul → Tue 13 Jul, Tue 20 Jul → Sat 24 Jul",
+      [500, 500],
+    ),
+  )
+  tab = open_calendar(one_fortnight())
+  tab.click("Agree a stay")
+  submit_stay(tab, "Ann", "2027-07-10", "2027-07-19")
+  for label in ["Agree Bo, 20–23 Jul", "Trades"] { tab.click(label) }
+  around = "The year was divided around 1 agreed stay."
+  expect tab.texts(css(".agreements"))
+    == ["{around} 1 stay was agreed afterward, which changed nothing."]
+
+  for label in ["Calendar", "Release {released}"] { tab.click(label) }
+  expect listed_dates(tab).join(", ") == dates
+  tab.click("Trades")
+  expect tab.texts(css(".scores b")) == points.map(it => "{it}")
+  expect tab.texts(css(".agreements")) == [around]
 }

@@ -3,7 +3,7 @@ import ../browsing {
   asked_about, count_longed_for, household_names, in_wishes, open_on_phone, open_with,
   save_elsewhere, saved_in,
 }
-import ../families { ann_has_booked, days, stay_of }
+import ../families { ann_has_booked, anns_booking, days, stay_of }
 import ../rules/plans { Plan }
 
 with test_tabs
@@ -121,4 +121,14 @@ test "the tap that asks about an agreed stay doesn't answer the question, wherev
   expect tab.bounding_box(night).overlaps(button)
   tab.tap(night)
   expect asked_about(tab) == ["Ann, 10–19 Jul"] and saved_in(tab) == ann_has_booked()
+}
+
+test "canceling the question about an agreed stay leaves Redo as it was" {
+  tab = open_with(ann_has_booked())
+  for label in ["Easter", "Undo"] { tab.click(label) }
+  paint_impossible(tab)
+  for label in ["Cancel", "Redo"] { tab.click(label) }
+  var expected = ann_has_booked()
+  expected.paint(0, [days(3, 25, 28)], :longed_for)
+  expect saved_in(tab) == expected and expected.agreed == [anns_booking]
 }

@@ -227,3 +227,22 @@ test "nothing that the keyboard reaches below the brushes is hidden, in any size
     expect not is_focus_covered(tab)
   }
 }
+
+test "a right click paints nothing, and each click with Shift paints on from the one before" {
+  var plan = Plan("The Hut", 2027, ["Ann"])
+  plan.paint(0, [days(7, 15, 15)], :impossible)
+  tab = open_with(plan)
+  tab.right_click(in_wishes(7, 3))
+  expect saved_in(tab) == plan and tab.is_disabled("Undo")
+
+  // Unlike painting a month at once, this doesn't spare an impossible night.
+  tab.click(in_wishes(7, 20))
+  click_with_shift(tab, in_wishes(7, 10))
+  plan.paint(0, [days(7, 10, 20)], :longed_for)
+  expect saved_in(tab) == plan
+
+  tab.click("Welcome")
+  click_with_shift(tab, in_wishes(7, 8))
+  plan.paint(0, [days(7, 8, 10)], :welcome)
+  expect saved_in(tab) == plan
+}
