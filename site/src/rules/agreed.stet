@@ -1,17 +1,8 @@
-// Agreeing stays, and releasing them.
-//
-// The search is local, so if it began with one of its own stays in place, it would end somewhere
-// else. A stay that's agreed just as the calendar shows it is therefore kept from the search, which
-// is given what it was given before, and so ends on the same calendar, in any browser. At the next
-// change of wishes, house rules or closed nights, the year is divided around all the agreed stays.
+// Agreeing stays, and releasing them. as_shown.stet says when that leaves the other stays alone.
+import ./as_shown { first_terms }
 import ./closed { is_closed }
 import ./division { Division, Stay, Terms }
 import ./plans { Plan }
-
-// What the search for a plan's calendar begins with.
-pub fn first_terms(plan: Plan) -> Terms {
-  Terms { ..plan.terms(), agreed: plan.divided_around else plan.agreed }
-}
 
 // Whether a division is for a plan's wishes and house rules, has all its agreed stays, and was
 // divided around no others.
@@ -90,7 +81,7 @@ pub fn agree(edit plan: Plan, stay: Stay, shown: Division) {
   plan = Plan {
     ..plan,
     agreed: (plan.agreed + [stay]).sorted_by(it => it.from),
-    divided_around: if shown.stays.has(stay) { shown.terms.agreed } else { none },
+    divided_around: as_shown.after_agreeing([stay], shown),
   }
 }
 
@@ -104,7 +95,7 @@ pub fn agree_all(edit plan: Plan, shown: Division) {
   plan = Plan {
     ..plan,
     agreed: shown.stays.sorted_by(it => it.from),
-    divided_around: shown.terms.agreed,
+    divided_around: as_shown.after_agreeing(shown.stays, shown),
   }
 }
 
@@ -115,14 +106,11 @@ pub fn release(edit plan: Plan, stays: [Stay]) {
   // Nothing is left over from the stays that were once agreed.
   claim if plan.agreed.is_empty() { plan.divided_around is none }
 
-  agreed = plan.agreed.filter(stay => not stays.has(stay))
-  var divided_around = copy plan.divided_around
-  if divided_around is some(around)
-      and (around.size >= agreed.size or around.any(it => stays.has(it))) {
-    divided_around = none
+  plan = Plan {
+    ..plan,
+    agreed: plan.agreed.filter(stay => not stays.has(stay)),
+    divided_around: as_shown.after_releasing(stays, plan),
   }
-
-  plan = Plan { ..plan, agreed, divided_around }
 }
 
 // The agreed stays that a change to a plan has released. A household is known by its color, which

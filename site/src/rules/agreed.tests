@@ -1,9 +1,8 @@
 import json
 import random
-import ../families { ann_has_booked, anns_booking, days, one_fortnight, stay_of, until_may }
+import ../families { ann_has_booked, anns_booking, days, one_fortnight, stay_of }
 import ./dates { Span }
 import ./envy { valuations }
-import ./example { example_plan }
 import ./links { read_link, write_link }
 import ./sketches {
   calendar_of, drawn_crowd, own_points, how_many_come, most_who_could_come, sketch_of,
@@ -64,47 +63,6 @@ test "nights that nobody painted can be agreed, and are worth nothing" {
   agree_now(edit plan, stay_of(1, days(12, 30, 31)))
   expect calendar_of(plan).stays.has(stay_of(1, days(12, 30, 31)))
     and own_points(calendar_of(plan)) == [714, 286]
-}
-
-test "going down the example's calendar and agreeing each stay moves none, even in a link" {
-  set_time_limit(120s)
-  var plan = example_plan(2027)
-  shown = calendar_of(plan)
-  expect shown.stays.size == 63
-  for stay in shown.stays.sorted_by(it => it.from) {
-    agree(edit plan, stay, shown)
-    expect first_terms(plan) == shown.terms and read_link(write_link(plan)) == plan
-  }
-
-  expect plan.agreed.size == 63 and calendar_of(plan).stays == shown.stays
-}
-
-test "renaming, adding a household or repainting alike moves no stay once one is agreed as shown" {
-  var plan = example_plan(2027)
-  shown = calendar_of(plan)
-  agree(edit plan, stay_of(0, days(7, 5, 14)), shown)
-  plan.rename_household(0, "Astrid")
-  plan.add_household("Newcomers")
-  plan.paint(0, [days(7, 5, 14)], :longed_for)
-  plan.set_longest(10)
-  expect calendar_of(plan).stays == shown.stays
-  plan.remove_household(4)
-  expect calendar_of(plan).stays == shown.stays
-}
-
-test "painting a closed night, or closing it again, moves no stay once one is agreed as shown" {
-  var plan = example_plan(2027)
-  plan.close(until_may())
-  shown = calendar_of(plan)
-  agree(edit plan, shown.stays_of(0)[2], shown)
-  plan.paint(1, [days(3, 1, 31)], :longed_for)
-  plan.close(days(4, 1, 30))
-  expect first_terms(plan) == shown.terms and calendar_of(plan).stays == shown.stays
-}
-
-test "an agreed stay is on the calendar, even if a link wrongly says that the search will find it" {
-  plan = Plan { ..ann_has_booked(), divided_around: some([]) }
-  expect calendar_of(plan).stays == calendar_of(ann_has_booked()).stays
 }
 
 // The wishes of a crowded holiday, at the start of a year.

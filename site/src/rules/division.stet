@@ -54,6 +54,14 @@ pub fn keep_the_rules(stays: [Stay], lengths: Lengths, wishes: [List<Wish>]) -> 
   true
 }
 
+// Once a household is removed, those after it each move up one place, and their stays go with them.
+pub fn without_household(stays: [Stay], household: Int) -> List<Stay> {
+  stays.filter(stay => stay.household != household).map(stay => Stay {
+    ..stay,
+    household: stay.household - (if stay.household > household { 1 } else { 0 }),
+  })
+}
+
 pub fn Terms.allows(self, stay: Stay) -> Bool { stay.fits(@lengths, @wishes) }
 
 // Whether a stay could be added without disturbing any that's agreed.

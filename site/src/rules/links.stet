@@ -1,10 +1,11 @@
 // A whole plan as text for a link, which is how cousins pass their wishes round without a server.
 import codec
 import json { Json }
+import ./as_shown { has_only_agreed_stays }
 import ./closed { are_runs }
 import ./dates { Span, Year, nights_in }
 import ./division { Lengths, Stay, keep_the_rules }
-import ./plans { Color, Household, Name, Plan, are_distinct, is_open_for, is_part_of }
+import ./plans { Color, Household, Name, Plan, are_distinct, is_open_for }
 import ./wishes { Wish }
 
 data PackedHousehold { color: Color, name: Name, wishes: List<u8> }
@@ -116,7 +117,7 @@ fn unpacked_plan(sent: PackedPlan) -> Plan? {
   agreed = unpacked_stays(sent.agreed)
   if not keep_the_rules(agreed, sent.lengths, households.map(it => it.wishes)) { return none }
   divided_around = sent.divided_around.map(stays => unpacked_stays(stays))
-  if not is_part_of(divided_around, agreed) { return none }
+  if not has_only_agreed_stays(divided_around, agreed) { return none }
   if not are_runs(sent.closed, nights_in(sent.year)) { return none }
   if not agreed.all(stay => is_open_for(stay, sent.closed)) { return none }
   Plan {

@@ -1,9 +1,10 @@
 // All that a family has entered. The calendar isn't part of it, since that follows from the rest.
 import json { Json }
 import unicode
+import ./as_shown { has_only_agreed_stays }
 import ./closed { are_runs, counted, is_closed, joined }
 import ./dates { Span, Year, nights_in }
-import ./division { Lengths, Stay, StayLength, Terms, keep_the_rules }
+import ./division { Lengths, Stay, StayLength, Terms, keep_the_rules, without_household }
 import ./wishes { Wish }
 
 pub const longest_name = 30
@@ -23,8 +24,7 @@ pub fn Household.nights_painted(self) -> Int { @wishes.size - @count(:blank) }
 
 pub fn Household.wants_anything(self) -> Bool { @wishes.any(wish => wish.weight > 0) }
 
-// The agreed stays are in the order of the year. If some were agreed just as the calendar showed
-// them, `divided_around` has the others, which that calendar was divided around (see agreed.stet).
+// The agreed stays are in the order of the year. as_shown.stet explains `divided_around`.
 // The wishes are as they were painted, even on the nights that are `closed`.
 pub data Plan {
   cabin: Name,
@@ -39,7 +39,7 @@ pub data Plan {
     and are_distinct(households)
     and households.all(household => household.wishes.size == nights_in(year))
     and keep_the_rules(agreed, lengths, households.map(household => household.wishes))
-    and is_part_of(divided_around, agreed)
+    and has_only_agreed_stays(divided_around, agreed)
     and are_runs(closed, nights_in(year))
     and agreed.all(stay => is_open_for(stay, closed))
 
@@ -49,12 +49,6 @@ pub fn are_distinct(households: [Household]) -> Bool {
   households.all(
     a => households.count(b => a.color == b.color or is_same_name(a.name, b.name)) == 1
   )
-}
-
-// Whether each of `some_stays` is one of `stays`, and none is there twice.
-pub fn is_part_of(some_stays: List<Stay>?, stays: [Stay]) -> Bool {
-  part = some_stays else return true
-  part.all(stay => stays.has(stay) and part.count(it => it == stay) == 1)
 }
 
 // Whether none of a stay's nights is closed.
@@ -138,9 +132,7 @@ fn Plan.revise(
   wishes = households.map(it => it.wishes)
   agreed = @agreed.filter(stay => stay.fits(lengths, wishes) and is_open_for(stay, closed))
   var revised = Plan { ..self, lengths, households, closed, agreed, divided_around: none }
-
-  // A change that doesn't count, such as painting a closed night, leaves the calendar as it is.
-  if revised.terms() == @terms() { revised.divided_around = @divided_around }
+  revised.divided_around = as_shown.after_revising(self, revised.terms())
   self = revised
 }
 
@@ -189,16 +181,8 @@ pub fn Plan.remove_household(edit self, household: Int) {
     ..self,
     households,
     agreed: without_household(@agreed, household),
-    divided_around: @divided_around.map(stays => without_household(stays, household)),
+    divided_around: as_shown.after_removing(household, self),
   }
-}
-
-// The households after it each move up one place, and their stays go with them.
-fn without_household(stays: [Stay], household: Int) -> List<Stay> {
-  stays.filter(stay => stay.household != household).map(stay => Stay {
-    ..stay,
-    household: stay.household - (if stay.household > household { 1 } else { 0 }),
-  })
 }
 
 pub fn Plan.paint(edit self, household: Int, spans: [Span], wish: Wish) {

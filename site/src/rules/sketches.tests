@@ -1,6 +1,6 @@
 // A short way to write wishes and divisions in tests, with a character for each night.
 import random
-import ./agreed { first_terms }
+import ./as_shown { first_terms, step_toward }
 import ./division { Division, Lengths, Stay, StayLength, Terms }
 import ./envy { valuations }
 import ./plans { Plan }
@@ -73,7 +73,7 @@ pub fn settled(terms: Terms) -> Trading {
 // Searches as the page does, which matters once a stay has been agreed as it was shown.
 pub fn calendar_of(plan: Plan) -> Division {
   var search = Trading(first_terms(plan))
-  while search.step_toward(plan.terms()) {}
+  while step_toward(edit search, plan.terms()) {}
   search.made
 }
 

@@ -33,7 +33,7 @@ fn step_to(made: Division, take moves: List<Move>) -> Step {
   Step { moves, stays: made.stays, points: valuations(made).map(seen => seen.own) }
 }
 
-fn Trading.may_trade(self) -> Bool { @steps.count(it => it.is_trade()) < most_trades }
+pub fn Trading.may_trade(self) -> Bool { @steps.count(it => it.is_trade()) < most_trades }
 
 // Makes one pick or trade, and returns false if there's none that helps. That has to happen in the
 // end, since each division is fairer than all of those before it.
@@ -55,25 +55,6 @@ pub fn Trading.step(edit self) -> Bool {
   moves = next_moves(@made, @may_trade()) else return false
   @made = traded(@made, moves) else panic("the search proposed a trade that isn't allowed")
   @steps.push(step_to(@made, moves))
-  true
-}
-
-// A step of a search that may have begun with only some of the agreed stays in `terms`, and is
-// expected to arrive at the others. If it ends without them, it begins again with them all.
-pub fn Trading.step_toward(edit self, terms: Terms) -> Bool {
-  claim @made.terms == old @made.terms or @made.terms == terms
-  claim if not result { leaves_out_fewest(@made) }
-  claim if not result and @may_trade() { has_no_swap_left(@made) }
-  claim if not result {
-    every stay in terms.agreed { @made.stays.has(stay) }
-  }
-
-  // A search that has arrived at them all is never begun again.
-  claim if (old @made).has_all(terms.agreed) { @made.terms == old @made.terms }
-
-  if @step() { return true }
-  if @made.has_all(terms.agreed) { return false }
-  self = Trading(terms)
   true
 }
 

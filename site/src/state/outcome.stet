@@ -1,6 +1,6 @@
 // The division that follows from the plan. It's worked out again whenever the wishes or the rules
 // change, or the stays that it's divided around, a little at a time, so that painting stays smooth.
-import ../rules/agreed
+import ../rules/as_shown
 import ../rules/division { Division, Terms }
 import ../rules/envy { Valuation, valuations }
 import ../rules/trading { Step, Trading }
@@ -21,18 +21,15 @@ pub EveryFrame is Pace {
 }
 
 live terms = family.plan.terms()
-live first_terms = agreed.first_terms(family.plan)
+live first_terms = as_shown.first_terms(family.plan)
 
 var latest: Outcome? = none
 
 // This is none until it has caught up, so that nobody sees or prints a calendar for other wishes.
 pub live current: Outcome? = if @is_up_to_date { @latest } else { none }
 
-// Whether the search would end where it last did, as it would once a stay is agreed as it's shown.
 live is_up_to_date = @latest is some(found)
-  and found.first_terms == @first_terms
-  and (found.made.terms == @terms
-    or (found.made.terms == @first_terms and found.made.has_all(@terms.agreed)))
+  and as_shown.would_end_on(found.made, found.first_terms, @first_terms, @terms)
 
 task divide {
   restart on @terms, @first_terms
@@ -40,7 +37,7 @@ task divide {
   if @is_up_to_date { return }
   var search = Trading(@first_terms)
   var paused_at = Clock.monotonic()
-  while search.step_toward(@terms) {
+  while as_shown.step_toward(edit search, @terms) {
     if not Pace.should_pause(Clock.monotonic() - paused_at) { continue }
     await sleep(1ms)
     paused_at = Clock.monotonic()
