@@ -2,8 +2,11 @@ import widgets/shortcuts { Command }
 import widgets/tabs
 import widgets/toasts
 import widgets/tooltips
+import ./state/asking
 import ./state/family
 import ./state/outcome { EveryFrame, Pace }
+import ./state/painting
+import ./state/steps
 import ./views/calendar { Calendar }
 import ./views/easel { Easel }
 import ./views/envy_table { Envy }
@@ -25,7 +28,7 @@ table Sheet | label: Str {
 var sheet = Sheet.wishes
 
 fn paint_for(household: Int) {
-  family.choose(household)
+  painting.choose_painter(household)
   @sheet = :wishes
 }
 
@@ -41,8 +44,8 @@ var listener = shortcuts.Listener()
 fn press(event: KeyEvent) {
   shortcut = @listener.press(event, commands) else return
   match shortcut {
-    :undo => family.step_back()
-    :redo => family.step_forward()
+    :undo => steps.undo()
+    :redo => steps.redo()
   }
 }
 
@@ -66,7 +69,7 @@ view Page() {
       </main>
     </div>
     <LinkOpener/>
-    if family.proposal is some(proposal) { <ReleaseDialog proposal={proposal}/> }
+    if asking.proposal is some(proposal) { <ReleaseDialog proposal={proposal}/> }
     <toasts.ToastList/>
     <tooltips.Tooltips/>
   </div>
@@ -74,7 +77,7 @@ view Page() {
 
 view OpenSheet() {
   match (@sheet, outcome.current) {
-    (:wishes, _) => <Easel plan={family.plan} painter={family.chosen}/>
+    (:wishes, _) => <Easel plan={family.plan} painter={painting.painter}/>
     (_, none) => <p class="empty" role="status">
       <span class="spinner"></span>"Dividing the year…"
     </p>

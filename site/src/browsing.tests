@@ -37,6 +37,9 @@ pub fn saved_in(tab: BrowserTab) -> Plan { json.decode<Plan>(tab.stored(:unsent,
 
 pub const cabin_field = "The cabin's name"
 
+pub const try_again =
+  "The plan had been changed in another tab. This is the latest, so try that again."
+
 // The button that paints a night.
 pub fn in_wishes(month: Int, day: Int) -> Text { css("#night-{night_at(month, day)}") }
 

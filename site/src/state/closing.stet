@@ -1,8 +1,7 @@
 // Closing and reopening nights, each as one step.
 import ../rules/dates { Span }
-import ./family
+import ./changing { Attempt, change }
 
-// Returns false if this tab was behind.
-pub fn close(nights: Span) -> Bool { family.change(plan => plan.close(nights)) }
+pub fn close(nights: Span) -> Attempt { change(plan => plan.close(nights)) }
 
-pub fn reopen(run: Span) { family.change(plan => plan.reopen(run)) }
+pub fn reopen(run: Span) { change(plan => plan.reopen(run)) }

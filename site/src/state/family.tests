@@ -2,109 +2,10 @@ import json
 import tasks
 import test_tabs { BrowserTab, TabStorageArea, css, open_blank_tab, open_tab }
 import time
-import ../browsing {
-  cabin_field, count_longed_for, household_names, in_wishes, open_with, save_elsewhere, saved_in,
-}
-import ../families { ann_and_bo, ann_has_booked, days, night_at, one_fortnight }
-import ../rules/links { write_link }
+import ../browsing { count_longed_for, open_with }
+import ../families { ann_and_bo, ann_has_booked, night_at, one_fortnight }
 
 with test_tabs
-
-const behind = "The plan had been changed in another tab. This is the latest, so try that again."
-
-test "two tabs paint in turn, and neither loses the other's nights" {
-  first = open_with(Plan("The Hut", 2027, ["Ann"]))
-  second = open_tab("/")
-  first.click("Easter")
-  second.click("New Year")
-  first.click("Christmas")
-  expect count_longed_for(first) == 10 and count_longed_for(second) == 10
-}
-
-test "a link asks before it replaces work that this tab hadn't heard of" {
-  tab = open_tab("/")
-  save_elsewhere(tab, ann_and_bo(), is_heard: false)
-  tab.visit("/#plan={write_link(Plan("Seaview", 2028, ["Cy"]))}")
-  expect tab.is_visible("Your plan is for 2027, so the two can't be mixed.")
-  expect tab.stored(:unsent, "plan") == json.encode(ann_and_bo())
-}
-
-test "a tab that has fallen behind catches up, and doesn't save over the newer plan" {
-  tab = open_with(Plan("Old", 2027, ["Bo", "Ann"]))
-  for label in ["Christmas", "Midsummer", "Undo"] { tab.click(label) }
-  save_elsewhere(tab, ann_and_bo(), is_heard: false)
-  steps = each("New Year", "Undo", "Redo", "Edit Bo,Remove", "New plan,Start painting")
-  for label in steps.split(',') { tab.click(label) }
-  expect tab.stored(:unsent, "plan") == json.encode(ann_and_bo())
-  expect tab.texts(css("h1")) == ["The Hut 2027"] and tab.is_disabled("Undo")
-  expect tab.is_visible(behind) and not tab.has_text(css("body"), "Removed")
-}
-
-test "a dialog stays open while its tab catches up, and works at the second try" {
-  tab = open_with(Plan("Old", 2027, ["Bo", "Ann"]))
-  tab.click("Edit Bo")
-  save_elsewhere(tab, ann_and_bo(), is_heard: false)
-  for _ in 0..2 { tab.click("Remove") }
-  expect household_names(tab) == ["Ann"] and tab.has_text(css("body"), "Removed")
-}
-
-test "a tab that has fallen behind doesn't rename the newer plan until the second try" {
-  tab = open_with(Plan("Old", 2027, ["Bo", "Ann"]))
-  save_elsewhere(tab, ann_and_bo(), is_heard: false)
-  tab.type(cabin_field, "Seaview")
-  tab.press("enter")
-  expect tab.stored(:unsent, "plan") == json.encode(ann_and_bo())
-  expect tab.is_visible(behind) and tab.value(cabin_field) == "The Hut"
-  tab.type(cabin_field, "Seaview")
-  tab.press("enter")
-  expect tab.texts(css("h1")) == ["Seaview 2027"] and count_longed_for(tab) == 2
-}
-
-test "what another tab saves while a name is typed outlasts a refusal, and Undo" {
-  // The other tab has painted, and has kept the half-typed name or given its own.
-  (theirs, expected) = each(("Sea", "Old"), ("The Hut", "The Hut"))
-  typed = each("", "Seaview")
-  tab = open_with(Plan("Old", 2027, ["Ann", "Bo"]))
-  tab.type(cabin_field, "Sea")
-  save_elsewhere(tab, Plan { ..ann_and_bo(), cabin: Name(theirs) })
-  expect tab.value(cabin_field) == "Sea"
-  tab.type(cabin_field, typed)
-  tab.press("enter")
-  if typed != "" { tab.click("Undo") }
-  expect tab.texts(css("h1")) == ["{expected} 2027"] and count_longed_for(tab) == 2
-  expect tab.is_disabled("Undo")
-}
-
-test "a refused name leaves Redo as it was" {
-  tab = open_with(Plan("Hut", 2027, ["Ann"]))
-  for label in ["Easter", "Undo"] { tab.click(label) }
-  for left in ["Hu", ""] { tab.type(cabin_field, left) }
-  tab.press("enter")
-  tab.click("Redo")
-  expect tab.texts(css("h1")) == ["Hut 2027"] and count_longed_for(tab) == 4
-}
-
-test "a night that's tapped while a name is typed is a step of its own" {
-  tab = open_blank_tab()
-  tab.add_touch_screen()
-  tab.visit("/")
-  save_elsewhere(tab, Plan("Hut", 2027, ["Ann"]))
-  tab.type(cabin_field, "Seaview")
-  tab.tap(in_wishes(1, 4))
-  expect count_longed_for(tab) == 1
-  tab.click("Undo")
-  expect tab.texts(css("h1")) == ["Seaview 2027"] and count_longed_for(tab) == 0
-  tab.click("Undo")
-  expect tab.texts(css("h1")) == ["Hut 2027"] and tab.is_disabled("Undo")
-}
-
-test "the example's banner stays until its new name has been typed, so the field doesn't jump" {
-  tab = open_tab("/")
-  tab.type(cabin_field, "Seaview")
-  expect tab.is_visible("Start your own")
-  tab.press("enter")
-  expect not tab.is_visible("Start your own")
-}
 
 test "painting and Undo go on working when the browser can't save" {
   tab = open_with(Plan("The Hut", 2027, ["Ann"]))
@@ -179,17 +80,6 @@ test "a saved plan whose agreed stay breaks a rule isn't shown" {
   tab = open_with_text(:unsent, json.encode(ann_has_booked()).replace(booked, changed))
   expect tab.has_text(css("body"), unreadable) == is_broken
   expect tab.count(css(".night .agreed")) == if is_broken { 0 } else { 10 }
-}
-
-test "Undo goes back 200 steps, and no further" {
-  set_time_limit(120s)
-  var expected = Plan("The Hut", 2027, ["Ann"])
-  tab = open_with(expected)
-  for night in 0..201 { tab.click(css("#night-{night}")) }
-  expect count_longed_for(tab) == 201
-  for _ in 0..200 { tab.click("Undo") }
-  expected.paint(0, [days(1, 1, 1)], :longed_for)
-  expect saved_in(tab) == expected and tab.is_disabled("Undo")
 }
 
 test "from September on, the example is for the next year" {

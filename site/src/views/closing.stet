@@ -36,7 +36,7 @@ view ClosingDialog(year: Year, on.done, on.close) {
     }
 
     nights = Span { from: night_on(year, first_date), to: night_on(year, last_date) + 1 }
-    is_done = closing.close(nights) catch bad_dates {
+    attempt = closing.close(nights) catch bad_dates {
       @refusal = match bad_dates {
         :backward => backward_dates
         :outside_the_year => "All of the nights have to be in {year}."
@@ -45,7 +45,7 @@ view ClosingDialog(year: Year, on.done, on.close) {
       return
     }
 
-    if is_done { on.done() }
+    if attempt is :made | :asked { on.done() }
   }
 
   <dialog.Dialog aria-label="Close nights" on.close={on.close()}>

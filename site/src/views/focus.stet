@@ -1,6 +1,6 @@
 // Keeping the keyboard's place in Calendar.
 import page
-import ../state/family
+import ../state/asking
 import ../state/outcome
 
 // The calendar is taken away while the year is divided again, and the focus goes with it. This
@@ -9,7 +9,7 @@ pub action keep_place(ids: List<HtmlName>) {
   restart if running
 
   // A change that asks first isn't made until that's answered.
-  if family.proposal is not none { await until family.proposal is none }
+  if asking.proposal is not none { await until asking.proposal is none }
   if outcome.current is not none { return }
   await until outcome.current is not none
   await next_draw()

@@ -1,6 +1,7 @@
 // Adding, renaming and removing a household.
 import widgets/dialog
 import ../rules/plans { Name, Refusal }
+import ../state/changing
 import ../state/family
 
 // A household is known here by its name, since another tab may move it while the dialog is open.
@@ -15,9 +16,9 @@ pub view HouseholdDialog(subject: Subject, on.add: Int, on.close) {
   fn save() {
     name = @typed
     if @household is some(at) {
-      if not family.change(plan => plan.rename_household(at, name)) { return }
+      if changing.change(plan => plan.rename_household(at, name)) == :dropped { return }
     } else {
-      if not family.change(plan => plan.add_household(name)) { return }
+      if changing.change(plan => plan.add_household(name)) == :dropped { return }
       on.add(family.plan.households.size - 1)
     }
 
@@ -26,7 +27,8 @@ pub view HouseholdDialog(subject: Subject, on.add: Int, on.close) {
 
   fn remove(at: Int) {
     notice = "Removed {family.plan.households[at].name}. Undo brings them back."
-    if family.change(plan => plan.remove_household(at), notice: notice) { on.close() }
+    attempt = changing.change(plan => plan.remove_household(at), notice: notice)
+    if attempt is :made | :asked { on.close() }
   }
 
   <dialog.Dialog aria-label={@title} on.close={on.close()}>

@@ -6,7 +6,7 @@ import browser
 import unicode
 import widgets/toasts
 import ../rules/division { StayLength }
-import ../state/family
+import ../state/asking
 
 // A number that isn't finished. Another digit is added to it only if it was typed.
 data Draft { number: Int, is_typed: Bool }
@@ -62,7 +62,7 @@ pub view LengthField(label: Str, nights: StayLength, on.change: StayLength) {
       finish()
 
       // If the page asks, the focus has to come back here afterward.
-      if event.key == "Tab" and family.proposal is none { return }
+      if event.key == "Tab" and asking.proposal is none { return }
     } else {
       @may_be_open = true
       return

@@ -1,6 +1,9 @@
 // The top of the page, with what can be done to the plan as a whole.
 import icons { Icon }
 import ../state/family
+import ../state/first_visit
+import ../state/history
+import ../state/steps
 import ./new_plan_dialog { NewPlanDialog }
 import ./sharing { ShareDialog }
 
@@ -18,8 +21,8 @@ pub view Masthead(on.new_plan) {
         class="ghost icon"
         aria-label="Undo"
         data-tip="Undo"
-        disabled={not family.can_undo}
-        on.click={family.step_back()}
+        disabled={not history.can_undo}
+        on.click={steps.undo()}
       >
         <Icon name={icons.undo_2}/>
       </button>
@@ -27,8 +30,8 @@ pub view Masthead(on.new_plan) {
         class="ghost icon"
         aria-label="Redo"
         data-tip="Redo"
-        disabled={not family.can_redo}
-        on.click={family.step_forward()}
+        disabled={not history.can_redo}
+        on.click={steps.redo()}
       >
         <Icon name={icons.redo_2}/>
       </button>
@@ -51,7 +54,7 @@ type Notice = unreadable | example
 view Banner(on.start) {
   live wanted: Notice? = if family.is_unreadable {
     :unreadable
-  } else if family.is_example {
+  } else if first_visit.is_example {
     :example
   } else {
     none

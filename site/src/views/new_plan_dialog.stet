@@ -2,12 +2,19 @@
 import widgets/dialog
 import ../rules/dates { Year }
 import ../rules/plans { Plan, Refusal }
+import ../state/changing
 import ../state/family
+import ../state/first_visit
 
 pub view NewPlanDialog(on.start, on.close) {
-  var cabin = if family.is_example { "Our cabin" } else { "{family.plan.cabin}" }
-  var year: Year? = if family.is_example { family.plan.year } else { Year.of(family.plan.year + 1) }
-  var names = if family.is_example {
+  var cabin = if first_visit.is_example { "Our cabin" } else { "{family.plan.cabin}" }
+  var year: Year? = if first_visit.is_example {
+    family.plan.year
+  } else {
+    Year.of(family.plan.year + 1)
+  }
+
+  var names = if first_visit.is_example {
     ""
   } else {
     family.plan.households.map(it => "{it.name}").join("\n")
@@ -18,8 +25,8 @@ pub view NewPlanDialog(on.start, on.close) {
   fn start() {
     chosen_year = @year else return
     var fresh = Plan(@cabin, chosen_year, @names.lines().filter(line => not line.is_blank()))
-    if not family.is_example { fresh.lengths = family.plan.lengths }
-    if not family.replace_with(fresh) { return }
+    if not first_visit.is_example { fresh.lengths = family.plan.lengths }
+    if changing.replace_with(fresh) == :dropped { return }
     on.start()
     on.close()
   }
@@ -35,7 +42,7 @@ pub view NewPlanDialog(on.start, on.close) {
       <p class="muted">
         "The order of the names settles ties, so you may want to change it from year to year."
       </p>
-      if not family.is_untouched {
+      if not first_visit.is_untouched {
         <p class="muted">
           "This takes the place of your plan for {family.plan.year}. To keep that one too, first "
           "copy its link from Share."

@@ -7,12 +7,13 @@ import ../rules/division { Division, Stay }
 import ../rules/plans { Plan }
 import ../state/agreeing
 import ../state/family
+import ../state/painting
 import ./night_field { NightField, backward_dates }
 import ./wording { stay_nights }
 
 pub view NewStayDialog(plan: Plan, made: Division, on.agree, on.close) {
   // The household is kept by its color, since another tab may move it while the dialog is open.
-  var color = family.plan.households[family.chosen].color
+  var color = family.plan.households[painting.painter].color
   var first: Date? = none
   var last: Date? = none
   var refusal: Text? = none
@@ -33,12 +34,12 @@ pub view NewStayDialog(plan: Plan, made: Division, on.agree, on.close) {
       to: night_on(plan.year, last_date) + 1,
     }
 
-    is_agreed = agreeing.agree(stay, made) catch objection {
+    attempt = agreeing.agree(stay, made) catch objection {
       @refusal = reason(plan, stay, objection)
       return
     }
 
-    if is_agreed { on.agree() }
+    if attempt != :dropped { on.agree() }
   }
 
   <dialog.Dialog aria-label="Agree a stay" on.close={on.close()}>

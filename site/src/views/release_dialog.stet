@@ -1,15 +1,15 @@
 // Asking before a change releases agreed stays.
 import widgets/dialog
 import ../rules/agreed { released_by }
-import ../state/family { Proposal }
+import ../state/asking { Proposal }
 import ./wording { stay_name }
 
 pub view ReleaseDialog(proposal: Proposal) {
   live stays = released_by(proposal.before, proposal.after)
   live title = "Release {@stays.size.with_noun("agreed stay", "agreed stays")}?"
 
-  <dialog.AlertDialog aria-label={@title} on.close={family.drop_proposal()}>
-    <form on.submit={family.drop_proposal()}>
+  <dialog.AlertDialog aria-label={@title} on.close={asking.cancel()}>
+    <form on.submit={asking.cancel()}>
       <h2>{@title}</h2>
       <p>
         if @stays.size == 1 {
@@ -23,9 +23,7 @@ pub view ReleaseDialog(proposal: Proposal) {
       </ul>
       <footer>
         <button autofocus>"Cancel"</button>
-        <button type="button" class="danger" on.click={family.accept_proposal()}>
-          "Release and go on"
-        </button>
+        <button type="button" class="danger" on.click={asking.accept()}>"Release and go on"</button>
       </footer>
     </form>
   </dialog.AlertDialog>

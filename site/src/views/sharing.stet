@@ -8,7 +8,9 @@ import ../rules/links {
   agreed_only_in, have_same_closed_nights, news_in, read_link, take_wishes, write_link,
 }
 import ../rules/plans { Household, Plan }
+import ../state/changing
 import ../state/family
+import ../state/first_visit
 import ./wording { span_dates, stay_name }
 
 // The plan goes after the "#", which a browser never sends to the site.
@@ -59,14 +61,14 @@ pub view LinkOpener() {
 
     // Otherwise a reload would offer the same wishes again, after they'd been painted over.
     router.replace("#")
-    family.catch_up()
+    family.read_again()
     match plan {
       none => toasts.show(
         "That link is damaged or cut short. Ask for it again.",
         kind: :error,
         duration: 0s,
       )
-      some(whole) if family.is_untouched => family.replace_with(whole)
+      some(whole) if first_visit.is_untouched => changing.replace_with(whole)
       some(whole) if whole == family.plan =>
         toasts.show("That link has the plan that's already here.")
       some(whole) => @sent = whole
@@ -116,7 +118,7 @@ view ArrivalDialog(sent: Plan, on.close) {
       <ClosedApart sent={sent} here={family.plan}/>
       <AgreedApart sent={sent} here={family.plan}/>
       <footer>
-        <button type="button" on.click={if family.replace_with(sent) { on.close() }}>
+        <button type="button" on.click={if changing.replace_with(sent) == :made { on.close() }}>
           "Replace my whole plan"
         </button>
         <button class="primary" autofocus>"Done"</button>
@@ -162,7 +164,7 @@ view AgreedApart(sent: Plan, here: Plan) {
 
 view NewWishes(household: Household) {
   fn accept() {
-    family.change(plan => take_wishes(edit plan, household)) catch e {
+    changing.change(plan => take_wishes(edit plan, household)) catch e {
       toasts.show(e.message, kind: :error)
     }
   }

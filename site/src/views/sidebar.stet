@@ -3,8 +3,10 @@ import icons { Icon }
 import ../rules/division { Lengths }
 import ../rules/plans { Plan }
 import ../rules/wishes { full_points }
-import ../state/family
+import ../state/changing
 import ../state/outcome
+import ../state/painting
+import ../state/renaming
 import ./household_dialog { HouseholdDialog, Subject }
 import ./length_field { LengthField }
 import ./wording { names_of }
@@ -22,7 +24,7 @@ pub view Sidebar(plan: Plan, on.choose: Int) {
             class="plain household"
             aria-label="Paint for {household.name}"
             aria-describedby="standing-{at}"
-            aria-pressed={at == family.chosen}
+            aria-pressed={at == painting.painter}
             on.click={on.choose(at)}
           >
             <b><span class="dot"></span>{household.name}</b>
@@ -61,10 +63,10 @@ pub view Sidebar(plan: Plan, on.choose: Int) {
       <label>
         "The cabin's name"
         <input
-          value={family.cabin_as_typed}
-          on.input={family.type_cabin(value)}
-          on.change={family.finish_renaming()}
-          on.blur={family.finish_renaming()}
+          value={renaming.as_typed}
+          on.input={renaming.type_name(value)}
+          on.change={renaming.finish()}
+          on.blur={renaming.finish()}
         />
       </label>
     </div>
@@ -101,12 +103,12 @@ view HouseRules(lengths: Lengths) {
     <LengthField
       label="Shortest stay"
       nights={lengths.shortest}
-      on.change={family.change(plan => plan.set_shortest(value))}
+      on.change={changing.change(plan => plan.set_shortest(value))}
     />
     <LengthField
       label="Longest stay"
       nights={lengths.longest}
-      on.change={family.change(plan => plan.set_longest(value))}
+      on.change={changing.change(plan => plan.set_longest(value))}
     />
   </div>
 }

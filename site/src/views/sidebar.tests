@@ -1,7 +1,7 @@
 import test_tabs { BrowserTab, css, open_blank_tab, open_tab, wait }
 import ../browsing {
-  cabin_field, household_names, in_wishes, open_calendar, open_on_phone, open_with, save_elsewhere,
-  saved_in, standings, stay_lines,
+  household_names, in_wishes, open_calendar, open_on_phone, open_with, save_elsewhere, saved_in,
+  standings, stay_lines,
 }
 import ../families { ann_and_bo, days }
 
@@ -72,63 +72,6 @@ test "a rename finds its household after another tab has moved it, and Undo spar
   expect household_names(tab) == ["Bodil", "Cy"]
   tab.click("Undo")
   expect household_names(tab) == ["Bo", "Cy"] and tab.is_disabled("Undo")
-}
-
-test "the cabin can be renamed, but not to nothing" {
-  tab = open_with(ann_and_bo())
-  for name in ["Seaview", " "] {
-    tab.type(cabin_field, name)
-    tab.press("enter")
-  }
-
-  expect tab.texts(css("h1")) == ["Seaview 2027"]
-  expect tab.is_visible("A name needs from 1 to 30 characters.")
-}
-
-test "a cabin's name that's still being typed is there after a reload" {
-  tab = open_with(Plan("Hut", 2027, ["Ann"]))
-  tab.type(cabin_field, "Pine Lodge")
-  wait(1s)
-  tab.reload()
-  expect tab.value(cabin_field) == "Pine Lodge"
-}
-
-test "a cabin's name that's deleted letter by letter is refused, and stays as it was" {
-  tab = open_with(Plan("Hut", 2027, ["Ann"]))
-  for left in ["Hu", "H", ""] { tab.type(cabin_field, left) }
-  tab.press("enter")
-  expect tab.is_visible("A name needs from 1 to 30 characters.")
-  expect tab.texts(css("h1")) == ["Hut 2027"] and tab.is_disabled("Undo")
-  tab.reload()
-  expect tab.value(cabin_field) == "Hut"
-}
-
-type Ending = enter | click_away | reload | close
-
-test "however typing ends, the cabin has the last name typed, or the old one if that's refused" {
-  set_time_limit(120s)
-  (typed, name) =
-    each((" Pine Lodge ", "Pine Lodge"), ("Hut", "Hut"), (" ", "Hut"), ("x".repeat(31), "Hut"))
-  ending = each(Ending.enter, Ending.click_away, Ending.reload, Ending.close)
-  var tab = open_with(Plan("Hut", 2027, ["Ann"]))
-  for text in ["Seaview", typed] { tab.type(cabin_field, text) }
-  expect tab.value(cabin_field) == typed
-  match ending {
-    :enter => tab.press("enter")
-    :click_away => tab.click("Calendar")
-    :reload => tab.reload()
-    :close => {
-      tab.close()
-      tab = open_tab("/")
-    }
-  }
-
-  expect tab.texts(css("h1")) == ["{name} 2027"] and tab.value(cabin_field) == name
-
-  // All of that typing is one step of Undo, or none if it changed nothing.
-  if name != "Hut" and ending is :enter | :click_away { tab.click("Undo") }
-  expect tab.is_disabled("Undo")
-  expect ending is :reload | :close or tab.value(cabin_field) == "Hut"
 }
 
 // Eight households with long names all long for one week, so that some envy most of the others.

@@ -4,7 +4,7 @@ import page
 import ../rules/closed { is_closed }
 import ../rules/dates { Span, Year, date_of, holiday_on, months, nights_in, weekday_of, written }
 import ../rules/plans { Plan }
-import ../state/family
+import ../state/asking
 import ../state/outcome
 import ../state/painting
 
@@ -40,7 +40,7 @@ pub view YearGrid(plan: Plan, painter: Int) {
   // may it go on behind a question. It outlasts a house rule, which its own press may have
   // finished.
   task drop_stroke {
-    restart on plan.cabin, plan.year, plan.households, painter, family.proposal
+    restart on plan.cabin, plan.year, plan.households, painter, asking.proposal
 
     @stroke = none
   }
@@ -92,7 +92,7 @@ pub view YearGrid(plan: Plan, painter: Int) {
   fn press(night: Int, event: KeyEvent) {
     next = (night + (step_of(event.key) else return)).clamp(0, nights_in(plan.year) - 1)
     event.prevent_default()
-    if event.shift { painting.paint_between(night, next) } else { painting.choose(next) }
+    if event.shift { painting.paint_between(night, next) } else { painting.choose_night(next) }
     Window.focus("night-{next}")
   }
 
