@@ -3,7 +3,10 @@
 import json { Json }
 import ./wishes { Wish }
 
-pub type StayLength = Int where 1 <= it <= 28
+pub const fewest_nights = 1
+pub const most_nights = 28
+
+pub type StayLength = Int where fewest_nights <= it <= most_nights
 
 // What the family has agreed about the length of a stay.
 pub data Lengths { shortest: StayLength, longest: StayLength } where shortest <= longest

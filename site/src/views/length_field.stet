@@ -2,80 +2,103 @@
 //
 // A browser changes a closed list at every key, so typing 14 would choose 1 on the way, and the
 // arrows would choose all that they pass. This keeps those keys from it, and shows a draft instead.
+//
+// The field remembers two things: its draft, if it has one, and whether its list may be open.
+// `hear` says what each Input does to them. A picked draft also ends at the next click or key, or
+// after a moment, by `confirm_pick` or `hold_pick`.
 import browser
 import unicode
 import widgets/toasts
-import ../rules/division { StayLength }
+import ../rules/division { StayLength, fewest_nights, most_nights }
 import ../state/asking
 
-// A number that isn't finished. Another digit is added to it only if it was typed.
-data Draft { number: Int, is_typed: Bool }
+// A number that isn't finished. With no draft, the field shows the house rule.
+data Draft { number: Int, stage: Stage }
+
+type Stage =
+  | typing  // It waits for Enter or for leaving the field, and another digit is added to it.
+  | held    // It waits likewise, but a digit begins a new number.
+  | picked  // It came from the list, and is about to count, unless Escape comes first.
+
+type Input =
+  | digit(Int)
+  | backspace
+  | step_to(Int)  // An arrow, Home or the like.
+  | enter
+  | tab
+  | undo
+  | browsers_key  // Any key that the field leaves to the browser.
+  | escape_up
+  | mouse_down
+  | finger_down
+  | pick(Int)
+  | leave
+
+// No browser says whether a list is open. It matters only if Escape could close the list, so one
+// that a finger opened doesn't count.
+table may_be_open_after(input: Input, before: Bool) -> Bool {
+  :browsers_key or :mouse_down       | _ => true
+  :finger_down or :pick(_) or :leave | _ => false
+  _                                  | _ => before
+}
 
 pub view LengthField(label: Str, nights: StayLength, on.change: StayLength) {
   var draft: Draft? = none
+  var may_be_open = false
   live shown: Int = @draft?.number else nights
 
-  // Whether a key or a mouse may have opened the list, which Escape could then close.
-  var may_be_open = false
+  fn hear(input: Input) {
+    match input {
+      :digit(digit) => @draft = with_digit(@draft, digit)
+      :backspace => @draft = without_last_digit(@draft)
+      :step_to(number) => @draft = Draft { number: nearest_length(number), stage: :held }
+      :pick(number) => {
+        @draft = Draft { number, stage: :picked }
+        if @may_be_open { wait_for_escape() } else { finish() }
+      }
+      :enter | :tab | :leave => finish()
+      :undo | :escape_up => @draft = none
+      :browsers_key | :mouse_down | :finger_down => {}
+    }
+
+    @may_be_open = may_be_open_after(input, @may_be_open)
+  }
 
   fn finish() {
     finished = @draft.take() else return
     if StayLength.of(finished.number) is some(chosen) {
       on.change(chosen)
     } else {
-      toasts.show("A stay can be from 1 to 28 nights.", kind: :error)
+      toasts.show("A stay can be from {fewest_nights} to {most_nights} nights.", kind: :error)
     }
   }
 
-  // Chromium reports a change even when Escape closes the list. A real choice has a click right
-  // after it, which finishes it at once. The wait is for browsers that send none.
-  action choose(number: Int) {
+  // Chromium reports a pick even when Escape closes the list. A real one has a click right after
+  // it, which confirms it at once. The wait is for browsers that send none.
+  action wait_for_escape() {
     restart if running
 
-    @draft = Draft { number, is_typed: false }
-    if replace(edit @may_be_open, false) { await sleep(500ms) }
-    finish()
+    await sleep(500ms)
+    confirm_pick()
+  }
+
+  fn confirm_pick() {
+    if @draft?.stage == :picked { finish() }
+  }
+
+  // Escape gives up a draft only as the key comes up, and a pick mustn't count in the meantime.
+  fn hold_pick() {
+    if edit @draft is some(draft) and draft.stage == :picked { draft.stage = :held }
   }
 
   fn press(event: KeyEvent) {
-    if choose.running and event.key != "Escape" { finish() }
-    choose.stop()
-    is_command = event.ctrl or event.meta
-    typed = if @draft is some(draft) and draft.is_typed { draft.number } else { 0 }
-    if @draft is not none and is_command and event.key == "z" {
-      // Undo takes back a draft, and not the step before it.
-      @draft = none
-      event.stop_propagation()
-    } else if is_command or event.alt {
-      @may_be_open = true
-      return
-    } else if digit_of(event.key) is some(digit) {
-      // Three digits are already too many.
-      if typed < 100 {
-        @draft = Draft { number: 10 * typed + digit, is_typed: true }
-      }
-    } else if step_of(event.key) is some(step) {
-      @draft = Draft { number: (@shown + step).clamp(1, 28), is_typed: false }
-    } else if event.key == "Backspace" {
-      @draft = if typed < 10 { none } else { Draft { number: typed / 10, is_typed: true } }
-    } else if @draft is not none and event.key is "Enter" | "Tab" {
-      finish()
+    if event.key == "Escape" { hold_pick() } else { confirm_pick() }
+    input = meaning_of(event, @shown, @draft is not none)
+    hear(input)
 
-      // If the page asks, the focus has to come back here afterward.
-      if event.key == "Tab" and asking.proposal is none { return }
-    } else {
-      @may_be_open = true
-      return
-    }
-
-    event.prevent_default()
-  }
-
-  fn leave() {
-    // A look at another window doesn't leave the field.
-    if not document.has_focus() { return }
-    @may_be_open = false
-    finish()
+    // Undo takes back a draft, and not the step before it.
+    if input == :undo { event.stop_propagation() }
+    if not is_left_to_browser(input, asking.proposal is not none) { event.prevent_default() }
   }
 
   <label>
@@ -85,15 +108,16 @@ pub view LengthField(label: Str, nights: StayLength, on.change: StayLength) {
       tabindex="0"
       value={@shown}
       on.keydown={press(event)}
-      on.keyup.escape={@draft = none}
-      on.pointerdown={@may_be_open = not event.touch}
-      on.change={choose(value)}
-      on.click={if choose.running { finish() }}
-      on.blur={leave()}
+      on.keyup.escape={hear(:escape_up)}
+      on.pointerdown={hear(if event.touch { :finger_down } else { :mouse_down })}
+      on.change={hear(:pick(value))}
+      on.click={confirm_pick()}
+      // A look at another window doesn't leave the field.
+      on.blur={if document.has_focus() { hear(:leave) }}
     >
-      for choice in 1..=28 {
+      for choice in fewest_nights..=most_nights {
         // The draft has an option of its own, so that any choice from the open list is a change.
-        if @draft is not none and @shown.clamp(1, 28) == choice {
+        if @draft is not none and nearest_length(@shown) == choice {
           <option hidden value="{@shown}">{@shown.with_noun("night", "nights")}</option>
         }
         <option value="{choice}">{choice.with_noun("night", "nights")}</option>
@@ -102,18 +126,55 @@ pub view LengthField(label: Str, nights: StayLength, on.change: StayLength) {
   </label>
 }
 
+// Enter, Tab and Undo are the field's own only while it has a draft.
+fn meaning_of(event: KeyEvent, shown: Int, has_draft: Bool) -> Input {
+  if event.ctrl or event.meta {
+    return if has_draft and event.key == "z" { :undo } else { :browsers_key }
+  }
+
+  if event.alt { return :browsers_key }
+  if digit_of(event.key) is some(digit) { return :digit(digit) }
+  match event.key {
+    "Backspace" => :backspace
+    "ArrowUp" | "ArrowLeft" => :step_to(shown - 1)
+    "ArrowDown" | "ArrowRight" => :step_to(shown + 1)
+    "PageUp" => :step_to(shown - 3)
+    "PageDown" => :step_to(shown + 3)
+    "Home" => :step_to(fewest_nights)
+    "End" => :step_to(most_nights)
+    "Enter" if has_draft => :enter
+    "Tab" if has_draft => :tab
+    else => :browsers_key
+  }
+}
+
+// If Tab has made the page ask a question, the focus stays here, to come back here afterward.
+table is_left_to_browser(input: Input, is_asking: Bool) -> Bool {
+  :browsers_key | _     => true
+  :tab          | false => true
+  _             | _     => false
+}
+
 // A browser takes the digits of any script.
 fn digit_of(key_name: Str) -> Int? {
   if key_name.char_count() != 1 { return none }
   unicode.digit_value(try key_name.chars.first())
 }
 
-table step_of(key_name: Str) -> Int? {
-  "ArrowUp" or "ArrowLeft"    => -1
-  "ArrowDown" or "ArrowRight" => 1
-  "PageUp"                    => -3
-  "PageDown"                  => 3
-  "Home"                      => -1000
-  "End"                       => 1000
-  else                        => none
+fn typed_so_far(draft: Draft?) -> Int {
+  if draft is some(begun) and begun.stage == :typing { begun.number } else { 0 }
 }
+
+fn with_digit(draft: Draft?, digit: Int) -> Draft {
+  typed = typed_so_far(draft)
+
+  // Three digits are already too many.
+  Draft { number: if typed < 100 { 10 * typed + digit } else { typed }, stage: :typing }
+}
+
+fn without_last_digit(draft: Draft?) -> Draft? {
+  typed = typed_so_far(draft)
+  if typed < 10 { none } else { Draft { number: typed / 10, stage: :typing } }
+}
+
+fn nearest_length(number: Int) -> Int { number.clamp(fewest_nights, most_nights) }
