@@ -7,34 +7,14 @@ import ../rules/plans { Plan }
 import ../state/asking
 import ../state/outcome
 import ../state/painting
-
-// A stroke covers every night between its ends, as a selection of text does. It's only a preview
-// until the pointer is let go. The pointer came down at `x` and `y`.
-data Stroke { pointer: Int, is_finger: Bool, x: F64, y: F64, anchor: Int, tip: Int, is_drag: Bool }
-
-// Whether the pointer has set off on a drag, and not just slipped. Chromium lets a tap slip by 15
-// pixels, and a finger that sets off up or down is about to scroll.
-fn Stroke.sets_off(self, event: PointerEvent) -> Bool {
-  (across, down) = ((event.client_x - @x).abs(), (event.client_y - @y).abs())
-  if event.touch and down > across { return false }
-  across.hypot(down) >= if @is_finger { 16.0 } else { 4.0 }
-}
-
-// A finger that isn't dragged may only be stopping a scroll. The browser knows, and sends a click
-// if it was a tap.
-fn Stroke.needs_a_click(self) -> Bool { @is_finger and not @is_drag }
+import ./gesture { Gesture }
 
 pub view YearGrid(plan: Plan, painter: Int) {
-  var stroke: Stroke? = none
-  var lifted: Stroke? = none
+  var under_way = Gesture.idle
+  live wet = @under_way.preview()
 
   // The one night that the Tab key stops at.
   live cursor = painting.last_night else 0
-  live wet: Span? = if @stroke is some(stroke) and not stroke.needs_a_click() {
-    Span.between(stroke.anchor, stroke.tip)
-  } else {
-    none
-  }
 
   // A stroke that was begun on one calendar mustn't land on another, as it could after Undo. Nor
   // may it go on behind a question. It outlasts a house rule, which its own press may have
@@ -42,49 +22,28 @@ pub view YearGrid(plan: Plan, painter: Int) {
   task drop_stroke {
     restart on plan.cabin, plan.year, plan.households, painter, asking.proposal
 
-    @stroke = none
+    @under_way.give_up()
   }
 
   fn begin(night: Int, event: PointerEvent) {
     if event.button != 0 { return }
     anchor = if event.shift { painting.last_night else night } else { night }
-    @stroke = Stroke {
-      pointer: event.id,
-      // A pen scrolls the page as a finger does.
-      is_finger: event.touch or event.pen,
-      x: event.client_x,
-      y: event.client_y,
-      anchor,
-      tip: night,
-      is_drag: false,
-    }
-
-    @lifted = none
+    @under_way.press(event, anchor, night)
   }
 
   fn extend(event: PointerEvent) {
-    begun = @stroke else return
-    if begun.pointer != event.id { return }
-    if not begun.is_drag and not begun.sets_off(event) { return }
-    @stroke = Stroke { ..begun, tip: night_under(plan.year, event) else begun.tip, is_drag: true }
+    if @under_way.is_dragged_by(event) { @under_way.drag_to(night_under(plan.year, event)) }
   }
 
   fn finish(event: PointerEvent) {
-    begun = @stroke else return
-    if begun.pointer != event.id { return }
-    @stroke = none
-    if begun.needs_a_click() {
-      @lifted = begun
-    } else {
-      painting.paint_between(begun.anchor, begun.tip)
-    }
+    if @under_way.lift(event) is some(stroke) { painting.paint_between(stroke.anchor, stroke.tip) }
   }
 
   fn click(night: Int, event: PointerEvent) {
     // A click that no pointer made comes from the keyboard or a screen reader.
     if event.click_count == 0 {
       painting.paint_between(night, night)
-    } else if @lifted.take() is some(tap) and tap.tip == night {
+    } else if @under_way.click(night) is some(tap) {
       painting.paint_between(tap.anchor, tap.tip)
     }
   }
@@ -100,8 +59,8 @@ pub view YearGrid(plan: Plan, painter: Int) {
     class="year color-{plan.households.get(painter)?.color.name else "lake"}"
     on.pointermove={extend(event)}
     on.pointerup={finish(event)}
-    on.pointercancel={@stroke = none}
-    on.keydown.escape={@stroke = none}
+    on.pointercancel={@under_way.give_up()}
+    on.keydown.escape={@under_way.give_up()}
   >
     for index, month in months(plan.year) key index {
       <section>
@@ -115,6 +74,8 @@ pub view YearGrid(plan: Plan, painter: Int) {
               is_wet={@wet?.covers(night) else false}
               tabindex={if night == @cursor { 0 } else { -1 }}
               on.pointerdown={begin(night, event)}
+              // With this handler too, a night captures the pointer that comes down on it, so the
+              // year hears the moves and the lifting even outside its own edges.
               on.pointermove={}
               on.click={click(night, event)}
               on.keydown={press(night, event)}
