@@ -1,6 +1,7 @@
 // Agreeing stays, and releasing them. as_shown.stet says when that leaves the other stays alone.
 import ./as_shown { first_terms }
 import ./closed { is_closed }
+import ./dates { BadDates }
 import ./division { Division, Stay, Terms }
 import ./plans { Plan }
 
@@ -24,8 +25,7 @@ pub proof fn nobody_comes_while_closed(plan: Plan, made: Division) {
 
 // Why a stay can't be agreed. A case that has a stay names the agreed one that's in the way.
 pub type Objection =
-  | backward
-  | outside_the_year
+  | bad_dates(BadDates)
   | too_short
   | too_long
   | closed_night(Int)
@@ -39,8 +39,7 @@ fn objection_to(stay: Stay, plan: Plan) -> Objection? {
   claim (result is none) == plan.terms().has_room_for(stay)
 
   terms = plan.terms()
-  if stay.to <= stay.from { return :backward }
-  if stay.from < 0 or stay.to > terms.nights { return :outside_the_year }
+  if stay.span().fault_in(plan.year) is some(fault) { return :bad_dates(fault) }
   if stay.nights() < terms.lengths.shortest { return :too_short }
   if stay.nights() > terms.lengths.longest { return :too_long }
   if terms.wishes[stay.household][stay.from..stay.to].find(:impossible) is some(at) {

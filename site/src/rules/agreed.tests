@@ -48,9 +48,9 @@ test "a stay that breaks a rule is refused with its reason, and changes nothing"
     (stay_of(1, days(9, 1, 11)), Objection.too_long),
     (stay_of(1, Span.between(august - 1, august)), Objection.impossible_night(august)),
     (stay_of(1, days(10, 4, 5)), Objection.closed_night(days(10, 5, 5).from)),
-    (stay_of(1, Span.between(364, 365)), Objection.outside_the_year),
-    (stay_of(1, Span.between(-1, 0)), Objection.outside_the_year),
-    (Stay { household: 1, from: 5, to: 5 }, Objection.backward),
+    (stay_of(1, Span.between(364, 365)), Objection.bad_dates(:outside_the_year)),
+    (stay_of(1, Span.between(-1, 0)), Objection.bad_dates(:outside_the_year)),
+    (Stay { household: 1, from: 5, to: 5 }, Objection.bad_dates(:backward)),
     (anns_booking, Objection.already_agreed),
   )
   expect objection_to(stay, plan) == reason

@@ -2,9 +2,10 @@ import json
 import ../families {
   ann_has_booked, days, march_and_july, one_fortnight, partly_closed, stay_of, until_may,
 }
+import ./dates { BadDates }
 import ./division { Division, Lengths }
 import ./envy { valuations }
-import ./plans { BadDates, Plan }
+import ./plans { Plan }
 import ./sketches { calendar_of, drawn_year }
 
 // Each household's own points, and what's left free is worth to it.

@@ -14,6 +14,15 @@ pub fn Span.covers(self, night: Int) -> Bool { @from <= night < @to }
 // The nights from one to the other and both of them, whichever comes first.
 pub fn Span.between(a: Int, b: Int) -> Span { Span { from: min(a, b), to: max(a, b) + 1 } }
 
+// Why a first and a last night can't be used.
+pub type BadDates = backward | outside_the_year
+
+// Dates that are both backward and outside the year count as backward.
+pub fn Span.fault_in(self, year: Year) -> BadDates? {
+  if @to <= @from { return :backward }
+  if @from < 0 or @to > nights_in(year) { :outside_the_year } else { none }
+}
+
 pub fn nights_in(year: Year) -> Size {
   if year % 4 == 0 and (year % 100 != 0 or year % 400 == 0) { 366 } else { 365 }
 }

@@ -1,6 +1,7 @@
 // A division of the year into stays. Its claims are the cabin's rules, and no other file can write
 // its fields, so nothing that the page shows can break them.
 import json { Json }
+import ./dates { Span }
 import ./wishes { Wish }
 
 pub const fewest_nights = 1
@@ -21,6 +22,8 @@ pub data Stay { household: Int, from: Int, to: Int }
 pub Stay is Json
 
 pub fn Stay.nights(self) -> Int { @to - @from }
+
+pub fn Stay.span(self) -> Span { Span { from: @from, to: @to } }
 
 pub fn Stay.covers(self, night: Int) -> Bool { @from <= night < @to }
 

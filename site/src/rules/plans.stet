@@ -249,9 +249,6 @@ pub fn Plan.set_longest(edit self, nights: StayLength) {
   )
 }
 
-// Why some nights can't be closed.
-pub type BadDates = backward | outside_the_year
-
 pub fn Plan.close(edit self, nights: Span) {
   claim succeeds == (0 <= nights.from < nights.to <= nights_in(@year))
   claim if fails { identical(self, old self) }
@@ -271,8 +268,7 @@ pub fn Plan.close(edit self, nights: Span) {
     }
   }
 
-  if nights.to <= nights.from { fail BadDates.backward }
-  if nights.from < 0 or nights.to > nights_in(@year) { fail BadDates.outside_the_year }
+  if nights.fault_in(@year) is some(bad_dates) { fail bad_dates }
   @revise(@lengths, @households, joined(@closed, nights))
 }
 

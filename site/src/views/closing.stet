@@ -1,11 +1,9 @@
 // The controls in Calendar that close nights and reopen them.
-import time { Date }
-import widgets/dialog
-import ../rules/dates { Span, Year, night_on }
+import ../rules/dates { Span, Year }
 import ../rules/plans { Plan }
 import ../state/closing
 import ./focus
-import ./night_field { NightField, backward_dates }
+import ./nights_dialog { NightsDialog, reason_for }
 import ./wording { span_dates }
 
 pub view CloseButton(year: Year) {
@@ -25,44 +23,28 @@ pub view CloseButton(year: Year) {
 }
 
 view ClosingDialog(year: Year, on.done, on.close) {
-  var first: Date? = none
-  var last: Date? = none
-  var refusal: Text? = none
-
-  fn close_nights() {
-    (some(first_date), some(last_date)) = (@first, @last) else {
-      @refusal = "Choose the first and the last night."
-      return
-    }
-
-    nights = Span { from: night_on(year, first_date), to: night_on(year, last_date) + 1 }
+  fn close_nights(chosen: Span?) -> Text? {
+    nights = chosen else return "Choose the first and the last night."
     attempt = closing.close(nights) catch bad_dates {
-      @refusal = match bad_dates {
-        :backward => backward_dates
-        :outside_the_year => "All of the nights have to be in {year}."
-      }
-
-      return
+      return reason_for(bad_dates, year, "the nights")
     }
 
-    if attempt is :made | :asked { on.done() }
+    if attempt != :dropped { on.done() }
+    none
   }
 
-  <dialog.Dialog aria-label="Close nights" on.close={on.close()}>
-    <form novalidate on.submit={close_nights()}>
-      <h2>"Close nights"</h2>
-      <p class="muted">
-        "A closed night goes to nobody. Wishes on it are kept, and count again if it's reopened."
-      </p>
-      <NightField label="First night" year={year} date={edit @first} autofocus/>
-      <NightField label="Last night" year={year} date={edit @last}/>
-      if @refusal is some(why) { <p class="danger" role="alert">{why}</p> }
-      <footer>
-        <button type="button" on.click={on.close()}>"Cancel"</button>
-        <button class="primary">"Close these nights"</button>
-      </footer>
-    </form>
-  </dialog.Dialog>
+  <NightsDialog
+    title="Close nights"
+    button="Close these nights"
+    year={year}
+    autofocus
+    use_nights={chosen => close_nights(chosen)}
+    on.close={on.close()}
+  >
+    <p class="muted">
+      "A closed night goes to nobody. Wishes on it are kept, and count again if it's reopened."
+    </p>
+  </NightsDialog>
 }
 
 // On paper the crosses say the same, and the list would push the year onto a second sheet.

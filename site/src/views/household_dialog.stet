@@ -28,7 +28,7 @@ pub view HouseholdDialog(subject: Subject, on.add: Int, on.close) {
   fn remove(at: Int) {
     notice = "Removed {family.plan.households[at].name}. Undo brings them back."
     attempt = changing.change(plan => plan.remove_household(at), notice: notice)
-    if attempt is :made | :asked { on.close() }
+    if attempt != :dropped { on.close() }
   }
 
   <dialog.Dialog aria-label={@title} on.close={on.close()}>

@@ -1,76 +1,51 @@
 // Agreeing a stay by its dates, whether or not the calendar has it.
-import time { Date }
-import widgets/dialog
 import ../rules/agreed { Objection }
-import ../rules/dates { night_on, written }
+import ../rules/dates { Span, written }
 import ../rules/division { Division, Stay }
 import ../rules/plans { Plan }
 import ../state/agreeing
 import ../state/family
 import ../state/painting
-import ./night_field { NightField, backward_dates }
+import ./nights_dialog { NightsDialog, reason_for }
 import ./wording { stay_nights }
 
 pub view NewStayDialog(plan: Plan, made: Division, on.agree, on.close) {
   // The household is kept by its color, since another tab may move it while the dialog is open.
   var color = family.plan.households[painting.painter].color
-  var first: Date? = none
-  var last: Date? = none
-  var refusal: Text? = none
 
-  fn agree() {
-    (some(household), some(first_date), some(last_date)) = (
-      plan.households.find_where(it => it.color == @color),
-      @first,
-      @last,
-    ) else {
-      @refusal = "Choose a household, and its first and last night."
-      return
-    }
-
-    stay = Stay {
-      household,
-      from: night_on(plan.year, first_date),
-      to: night_on(plan.year, last_date) + 1,
-    }
-
-    attempt = agreeing.agree(stay, made) catch objection {
-      @refusal = reason(plan, stay, objection)
-      return
-    }
-
+  fn agree(chosen: Span?) -> Text? {
+    (some(household), some(nights)) = (plan.households.find_where(it => it.color == @color), chosen)
+      else return "Choose a household, and its first and last night."
+    stay = Stay { household, from: nights.from, to: nights.to }
+    attempt = agreeing.agree(stay, made) catch objection { return reason(plan, stay, objection) }
     if attempt != :dropped { on.agree() }
+    none
   }
 
-  <dialog.Dialog aria-label="Agree a stay" on.close={on.close()}>
-    <form novalidate on.submit={agree()}>
-      <h2>"Agree a stay"</h2>
-      <p class="muted">"Its nights needn't be painted. Stays that aren't agreed will make way."</p>
-      <label>
-        "Household"
-        <select autofocus value={edit @color}>
-          for household in plan.households {
-            <option value={household.color.name}>{household.name}</option>
-          }
-        </select>
-      </label>
-      <NightField label="First night" year={plan.year} date={edit @first}/>
-      <NightField label="Last night" year={plan.year} date={edit @last}/>
-      if @refusal is some(why) { <p class="danger" role="alert">{why}</p> }
-      <footer>
-        <button type="button" on.click={on.close()}>"Cancel"</button>
-        <button class="primary">"Agree"</button>
-      </footer>
-    </form>
-  </dialog.Dialog>
+  <NightsDialog
+    title="Agree a stay"
+    button="Agree"
+    year={plan.year}
+    use_nights={chosen => agree(chosen)}
+    on.close={on.close()}
+  >
+    <p class="muted">"Its nights needn't be painted. Stays that aren't agreed will make way."</p>
+    <label>
+      "Household"
+      <select autofocus value={edit @color}>
+        for household in plan.households {
+          <option value={household.color.name}>{household.name}</option>
+        }
+      </select>
+    </label>
+  </NightsDialog>
 }
 
 fn reason(plan: Plan, stay: Stay, objection: Objection) -> Text {
   name = plan.households[stay.household].name
   length = "That's {stay.nights().with_noun("night", "nights")}"
   match objection {
-    :backward => backward_dates
-    :outside_the_year => "All of a stay's nights have to be in {plan.year}."
+    :bad_dates(bad_dates) => reason_for(bad_dates, plan.year, "a stay's nights")
     :too_short => "{length}, and the shortest stay is {plan.lengths.shortest}."
     :too_long => "{length}, and the longest stay is {plan.lengths.longest}."
     :closed_night(night) => "The cabin is closed on {written(plan.year, night, "%-d %B")}."
