@@ -1,5 +1,6 @@
 // The nights on which the cabin is closed to everyone, which are kept as runs.
 import ./dates { Span }
+import ./division { Stay }
 import ./wishes { Wish }
 
 // Whether these are in a year of so many nights, in its order, with an open night between any two.
@@ -21,6 +22,20 @@ pub fn is_closed(runs: [Span], night: Int) -> Bool {
   claim result == any run in runs { run.from <= night < run.to }
 
   runs.any(run => run.covers(night))
+}
+
+// Whether none of a stay's nights is closed.
+pub fn is_open_for(stay: Stay, closed: [Span]) -> Bool {
+  claim if stay.from < stay.to and every run in closed { run.from < run.to } {
+    result == every night in stay.from..stay.to { not is_closed(closed, night) }
+  }
+
+  // If a run and the stay share any night, they share the later of their first ones.
+  proof if closed.first_where(it => stay.from < it.to and it.from < stay.to) is some(run) {
+    prove run.from >= run.to or stay.from >= stay.to or is_closed(closed, max(run.from, stay.from))
+  }
+
+  closed.all(run => run.to <= stay.from or stay.to <= run.from)
 }
 
 // The runs once `more` is closed too. Any that it touches or overlaps become one with it.

@@ -2,10 +2,10 @@
 import codec
 import json { Json }
 import ./as_shown { has_only_agreed_stays }
-import ./closed { are_runs }
+import ./closed { are_runs, is_open_for }
 import ./dates { Span, Year, nights_in }
 import ./division { Lengths, Stay, keep_the_rules }
-import ./plans { Color, Household, Name, Plan, are_distinct, is_open_for }
+import ./plans { Color, Household, Name, Plan, are_distinct }
 import ./wishes { Wish }
 
 data PackedHousehold { color: Color, name: Name, wishes: List<u8> }

@@ -2,7 +2,7 @@
 import json { Json }
 import unicode
 import ./as_shown { has_only_agreed_stays }
-import ./closed { are_runs, counted, is_closed, joined }
+import ./closed { are_runs, counted, is_closed, is_open_for, joined }
 import ./dates { Span, Year, nights_in }
 import ./division { Lengths, Stay, StayLength, Terms, keep_the_rules, without_household }
 import ./wishes { Wish }
@@ -49,20 +49,6 @@ pub fn are_distinct(households: [Household]) -> Bool {
   households.all(
     a => households.count(b => a.color == b.color or is_same_name(a.name, b.name)) == 1
   )
-}
-
-// Whether none of a stay's nights is closed.
-pub fn is_open_for(stay: Stay, closed: [Span]) -> Bool {
-  claim if stay.from < stay.to and every run in closed { run.from < run.to } {
-    result == every night in stay.from..stay.to { not is_closed(closed, night) }
-  }
-
-  // If a run and the stay share any night, they share the later of their first ones.
-  proof if closed.first_where(it => stay.from < it.to and it.from < stay.to) is some(run) {
-    prove run.from >= run.to or stay.from >= stay.to or is_closed(closed, max(run.from, stay.from))
-  }
-
-  closed.all(run => run.to <= stay.from or stay.to <= run.from)
 }
 
 fn is_same_name(a: Str, b: Str) -> Bool { unicode.name_key(a) == unicode.name_key(b) }

@@ -8,7 +8,7 @@ import ../state/agreeing
 import ../state/family
 import ./focus
 import ./new_stay_dialog { NewStayDialog }
-import ./wording { stay_dates, stay_name }
+import ./wording { arrival_to_departure, stay_name }
 
 fn toggle(stay: Stay, shown: Division) {
   if family.plan.agreed.has(stay) {
@@ -81,7 +81,7 @@ pub view StayDialog(plan: Plan, made: Division, stay: Stay, on.close) {
       }
     >
       <h2>{plan.households[stay.household].name}</h2>
-      <p>"{stay_dates(plan.year, stay)}, {stay.nights().with_noun("night", "nights")}"</p>
+      <p>"{arrival_to_departure(plan.year, stay)}, {stay.nights().with_noun("night", "nights")}"</p>
       <p class="muted">
         if is_agreed {
           "This stay is agreed. If you release it, it and other stays may move."

@@ -8,7 +8,7 @@ import ../rules/division { Division, Stay }
 import ../rules/plans { Plan }
 import ./agreeing { AgreeButtons, Padlock, StayDialog }
 import ./closing { CloseButton, ClosedRuns }
-import ./wording { holiday_sharing, short_names, span_dates, stay_dates }
+import ./wording { arrival_to_departure, first_to_last_night, holiday_sharing, short_names }
 
 // A month that starts on a Sunday needs six empty columns, and then one for each of its nights.
 const columns = 37
@@ -61,7 +61,7 @@ pub view Calendar(plan: Plan, made: Division) {
     for holiday in Holiday.all {
       span = holiday.span(plan.year)
       <div>
-        <dt>"{holiday.label} " <small>{span_dates(plan.year, span)}</small></dt>
+        <dt>"{holiday.label} " <small>{first_to_last_night(plan.year, span)}</small></dt>
         for line in holiday_sharing(plan, made, span) { <dd>{line}</dd> }
       </div>
     }
@@ -134,7 +134,7 @@ view Bar(plan: Plan, short: List<Text>, stay: Stay, night: Int, month: Span) {
     class="bar color-{household.color.name}"
     class.first={night == stay.from}
     class.last={night == stay.to - 1}
-    data-tip="{household.name}: {stay_dates(plan.year, stay)}{note}"
+    data-tip="{household.name}: {arrival_to_departure(plan.year, stay)}{note}"
   >
     if night == max(stay.from, month.from) {
       <span
@@ -163,7 +163,7 @@ view StayList(plan: Plan, made: Division, stays: List<Stay>) {
   <ul>
     for stay in stays key stay.from {
       <li class.agreed={plan.agreed.has(stay)}>
-        <span>"{stay_dates(plan.year, stay)} "</span>
+        <span>"{arrival_to_departure(plan.year, stay)} "</span>
         <small>{stay.nights().with_noun("night", "nights")}</small>
         <Padlock plan={plan} made={made} stay={stay}/>
       </li>

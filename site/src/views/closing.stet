@@ -4,7 +4,7 @@ import ../rules/plans { Plan }
 import ../state/closing
 import ./focus
 import ./nights_dialog { NightsDialog, reason_for }
-import ./wording { span_dates }
+import ./wording { first_to_last_night }
 
 pub view CloseButton(year: Year) {
   var is_asking = false
@@ -58,7 +58,7 @@ pub view ClosedRuns(plan: Plan) {
 
   <ul class="closed-runs no-print" aria-label="Closed nights">
     for run in plan.closed key run.from {
-      nights = span_dates(plan.year, run)
+      nights = first_to_last_night(plan.year, run)
       <li>
         <span>"Closed " <b>{nights}</b></span>
         <button class="small" aria-label="Reopen {nights}" on.click={reopen(run)}>"Reopen"</button>

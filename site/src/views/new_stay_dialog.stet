@@ -7,7 +7,7 @@ import ../state/agreeing
 import ../state/family
 import ../state/painting
 import ./nights_dialog { NightsDialog, reason_for }
-import ./wording { stay_nights }
+import ./wording { first_to_last_night }
 
 pub view NewStayDialog(plan: Plan, made: Division, on.agree, on.close) {
   // The household is kept by its color, since another tab may move it while the dialog is open.
@@ -51,8 +51,14 @@ fn reason(plan: Plan, stay: Stay, objection: Objection) -> Text {
     :closed_night(night) => "The cabin is closed on {written(plan.year, night, "%-d %B")}."
     :impossible_night(night) => "{name} marked {written(plan.year, night, "%-d %B")} impossible."
     :already_agreed => "That stay is already agreed."
-    :shares_a_night(other) => "That shares a night with {stay_nights(plan.year, other)}, which is agreed for {plan.households[other.household].name}."
-    :back_to_back(other) =>
-      "That's back to back with {stay_nights(plan.year, other)}, which is also agreed for {name}."
+    :shares_a_night(other) => {
+      holder = plan.households[other.household].name
+      nights = first_to_last_night(plan.year, other.span())
+      "That shares a night with {nights}, which is agreed for {holder}."
+    }
+    :back_to_back(other) => {
+      nights = first_to_last_night(plan.year, other.span())
+      "That's back to back with {nights}, which is also agreed for {name}."
+    }
   }
 }

@@ -7,7 +7,7 @@ import ../rules/swaps { is_swap }
 import ../rules/trading { Step }
 import ../rules/wishes { full_points }
 import ./replay_pictures { PointsChart, YearMap }
-import ./wording { names_of, stay_nights }
+import ./wording { first_to_last_night, names_of }
 
 pub view Replay(plan: Plan, steps: List<Step>) {
   <header class="sheet-header">
@@ -165,7 +165,7 @@ fn worst_points(plan: Plan, step: Step) -> Int {
 }
 
 fn went_to(plan: Plan, stay: Stay) -> Text {
-  "{stay_nights(plan.year, stay)} went to {plan.households[stay.household].name}"
+  "{first_to_last_night(plan.year, stay.span())} went to {plan.households[stay.household].name}"
 }
 
 fn told(plan: Plan, move: Move) -> Text {
@@ -185,7 +185,8 @@ fn told(plan: Plan, move: Move) -> Text {
   }
 
   for stay in move.moved_over() {
-    story.add(" {plan.households[stay.household].name} moved to {stay_nights(plan.year, stay)}.")
+    nights = first_to_last_night(plan.year, stay.span())
+    story.add(" {plan.households[stay.household].name} moved to {nights}.")
   }
 
   story

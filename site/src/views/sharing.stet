@@ -11,7 +11,7 @@ import ../rules/plans { Household, Plan }
 import ../state/changing
 import ../state/family
 import ../state/first_visit
-import ./wording { span_dates, stay_name }
+import ./wording { first_to_last_night, stay_name }
 
 // The plan goes after the "#", which a browser never sends to the site.
 const link_prefix = "plan="
@@ -144,7 +144,7 @@ view ClosedApart(sent: Plan, here: Plan) {
 
 fn closed_dates(plan: Plan) -> Text {
   if plan.closed.is_empty() { return "none" }
-  plan.closed.map(run => span_dates(plan.year, run)).join(", ")
+  plan.closed.map(run => first_to_last_night(plan.year, run)).join(", ")
 }
 
 view AgreedApart(sent: Plan, here: Plan) {

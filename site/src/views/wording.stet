@@ -5,26 +5,22 @@ import ../rules/dates { Span, Year, date_of, written }
 import ../rules/division { Division, Stay }
 import ../rules/plans { Plan }
 
-// The day that a household arrives and the day that it leaves.
-pub fn stay_dates(year: Year, stay: Stay) -> Text {
+// As in "Thu 25 Mar → Mon 29 Mar", which ends on the morning after the last night.
+pub fn arrival_to_departure(year: Year, stay: Stay) -> Text {
   "{written(year, stay.from, "%a %-d %b")} → {written(year, stay.to, "%a %-d %b")}"
 }
 
-// The first and last nights, as in "25–28 Mar".
-pub fn span_dates(year: Year, span: Span) -> Text {
+// As in "25–28 Mar".
+pub fn first_to_last_night(year: Year, span: Span) -> Text {
   last = written(year, span.to - 1, "%-d %b")
   if span.to == span.from + 1 { return last }
   is_one_month = date_of(year, span.from).month == date_of(year, span.to - 1).month
   written(year, span.from, if is_one_month { "%-d–" } else { "%-d %b – " }) + last
 }
 
-pub fn stay_nights(year: Year, stay: Stay) -> Text {
-  span_dates(year, Span { from: stay.from, to: stay.to })
-}
-
 // As in "Ann, 25–28 Mar".
 pub fn stay_name(plan: Plan, stay: Stay) -> Text {
-  "{plan.households[stay.household].name}, {stay_nights(plan.year, stay)}"
+  "{plan.households[stay.household].name}, {first_to_last_night(plan.year, stay.span())}"
 }
 
 // A line for each part of a holiday, which says who has it.
@@ -39,7 +35,7 @@ pub fn holiday_sharing(plan: Plan, made: Division, span: Span) -> List<Text> {
     vacant = if is_shut { "closed" } else { "free" }
     holder = if stay is some(held) { "{plan.households[held.household].name}" } else { vacant }
     note = if stay is some(held) and plan.agreed.has(held) { " (agreed)" } else { "" }
-    lines.push("{span_dates(plan.year, Span { from, to })}: {holder}{note}")
+    lines.push("{first_to_last_night(plan.year, Span { from, to })}: {holder}{note}")
     from = to
   }
 
