@@ -1,4 +1,5 @@
-// Choosing the next trade, which is one offer or two that go together, as in a swap.
+// Choosing a bargain, which is a trade of one offer, or of one and its answer from a household that
+// would lose by it.
 import ./division { Division }
 import ./envy { share_weight }
 import ./fairness { Move, is_fairer, lot_from, lots }

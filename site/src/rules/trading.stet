@@ -8,15 +8,26 @@ import ./fairness { Move, is_fairer, lots, traded }
 import ./offers { Market, Offer }
 import ./bargains { best_bargain }
 import ./room { make_room }
-import ./swaps { best_swap, has_no_swap_left }
+import ./swaps { best_swap, has_no_swap_left, is_swap }
 
 // Eight households that all want the summer can need over 200 trades. The limit is for wishes that
 // would go on for minutes, gaining crumbs.
 pub const most_trades = 300
 
-// The stays and each household's points are as they stood after the moves. A first step with no
-// moves has the agreed stays.
+// The stays and each household's points are as they stood after the moves.
 pub data Step { moves: List<Move>, stays: List<Stay>, points: List<Int> }
+
+pub type StepKind =
+  | agreed_stays  // They're set down first, with no moves.
+  | pick          // It takes nothing from anyone else.
+  | swap          // Two households exchange one whole stay each. It counts as a trade.
+  | other_trade
+
+pub fn Step.kind(self) -> StepKind {
+  if @moves.is_empty() { return :agreed_stays }
+  if is_swap(@moves) { return :swap }
+  if @is_trade() { :other_trade } else { :pick }
+}
 
 pub fn Step.is_trade(self) -> Bool { @moves.any(move => not move.is_pick()) }
 

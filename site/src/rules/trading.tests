@@ -5,7 +5,6 @@ import ./sketches {
   agreeing, drawn_crowd, drawn_summer, drawn_year, own_points, settled, sketch_of, terms_of,
   with_drawn_stays,
 }
-import ./swaps
 import ./wishes { Wish }
 
 fn outcome(sketches: [Str]) -> Text { sketch_of(settled(terms_of(sketches)).made) }
@@ -42,7 +41,7 @@ test "a stay that can't be split goes to the household that has nothing else" {
   expect outcome(["LLxww", "LLxxx"]) == "BB.AA"
 }
 
-test "a swap is made when neither half of it would be" {
+test "a bargain of two offers is made when neither would be made alone" {
   made = sketches.divided(terms_of(["wwxLL", "LLxww"]), "AA.BB")
   var search = Trading { made, steps: [] }
   expect search.step() and sketch_of(search.made) == "BB.AA"
@@ -266,7 +265,7 @@ test "with nothing agreed, every pick and trade before the first swap is as it a
 fn fingerprint(terms: Terms) -> Int {
   var sum = 0
   for step in settled(terms).steps {
-    if swaps.is_swap(step.moves) { break }
+    if step.kind() == :swap { break }
     for stay in step.stays {
       sum = (sum * 31 + stay.household + 8 * stay.from + 3000 * stay.to) % 1_000_000_007
     }

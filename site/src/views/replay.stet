@@ -3,7 +3,6 @@ import icons { Icon }
 import ../rules/division { Stay }
 import ../rules/fairness { Move }
 import ../rules/plans { Plan }
-import ../rules/swaps { is_swap }
 import ../rules/trading { Step }
 import ../rules/wishes { full_points }
 import ./replay_pictures { PointsChart, YearMap }
@@ -41,6 +40,7 @@ view Player(plan: Plan, steps: List<Step>) {
   }
 
   step = steps.get(@at) else return
+  (title, story) = caption(plan, step)
 
   // A stay that was agreed afterward is marked once it has reached its place for good.
   agreed = plan.agreed.filter(stay => steps[@at..].all(later => later.stays.has(stay)))
@@ -75,8 +75,8 @@ view Player(plan: Plan, steps: List<Step>) {
     </button>
   </div>
   <p class="story" role="status">
-    <small>"Step {@at + 1} of {steps.size}: {kind_of(step)}"</small>
-    <span>{story_of(plan, step)}</span>
+    <small>"Step {@at + 1} of {steps.size}: {title}"</small>
+    <span>{story}</span>
   </p>
   <div class="pictures">
     <YearMap plan={plan} step={step} agreed={agreed}/>
@@ -99,7 +99,7 @@ view Player(plan: Plan, steps: List<Step>) {
 
 fn summary(plan: Plan, steps: [Step]) -> Text {
   last = steps.last() else return "No stay fits anyone's wishes yet, so there's nothing to divide."
-  if last.moves.is_empty() {
+  if last.kind() == :agreed_stays {
     return "No other stay fits anyone's wishes around the agreed ones."
   }
 
@@ -114,7 +114,7 @@ fn summary(plan: Plan, steps: [Step]) -> Text {
 }
 
 fn agreements(plan: Plan, steps: [Step]) -> Text {
-  before = if steps.first() is some(first) and first.moves.is_empty() {
+  before = if steps.first() is some(first) and first.kind() == :agreed_stays {
     first.stays.size
   } else {
     0
@@ -135,24 +135,25 @@ fn agreements(plan: Plan, steps: [Step]) -> Text {
   sentences.join(" ")
 }
 
-fn kind_of(step: Step) -> Str {
-  if step.moves.is_empty() { return "what was agreed" }
-  if is_swap(step.moves) { return "a swap" }
-  if step.is_trade() { "a trade" } else { "a pick" }
+// What a step is called, and its story.
+fn caption(plan: Plan, step: Step) -> (Str, Text) {
+  match step.kind() {
+    :agreed_stays =>
+      ("what was agreed", "The agreed stays were set down first, and no trade can touch them.")
+    :pick => ("a pick", story_of_moves(plan, step.moves))
+    :swap => ("a swap", story_of_swap(plan, step.moves))
+    :other_trade => ("a trade", story_of_moves(plan, step.moves))
+  }
 }
 
-fn story_of(plan: Plan, step: Step) -> Text {
-  if step.moves.is_empty() {
-    return "The agreed stays were set down first, and no trade can touch them."
-  }
+fn story_of_moves(plan: Plan, moves: [Move]) -> Text {
+  moves.map(move => told(plan, move)).join(" ")
+}
 
-  if is_swap(step.moves) {
-    taken = step.moves.map(move => move.taken)
-    swappers = names_of(plan, taken.map(stay => stay.household))
-    return "{swappers} swapped stays. {taken.map(stay => went_to(plan, stay)).join(", and ")}."
-  }
-
-  step.moves.map(move => told(plan, move)).join(" ")
+fn story_of_swap(plan: Plan, moves: [Move]) -> Text {
+  taken = moves.map(move => move.taken)
+  swappers = names_of(plan, taken.map(stay => stay.household))
+  "{swappers} swapped stays. {taken.map(stay => went_to(plan, stay)).join(", and ")}."
 }
 
 fn worst_points(plan: Plan, step: Step) -> Int {
