@@ -25,14 +25,10 @@ pub fn change<E>(make_change: fn(edit Plan) fails E, notice: Text? = none) -> ig
   :made
 }
 
-// For a change by which someone has chosen which stays are to be agreed, so there's nothing to ask.
-pub fn change_unasked(make_change: fn(edit Plan)) -> ignorable Attempt {
+// For when someone has just chosen which stays are to be agreed, so that there's nothing to ask:
+// by releasing some, or by taking another plan with its own.
+pub fn save_unasked(next: Plan) -> ignorable Attempt {
   if steps.begin() == :was_behind { return :dropped }
-  var next = copy family.plan
-  make_change(edit next)
   steps.finish(next)
   :made
 }
-
-// Whoever chooses another plan has chosen its agreed stays.
-pub fn replace_with(other: Plan) -> ignorable Attempt { change_unasked(plan => plan = other) }

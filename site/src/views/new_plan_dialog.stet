@@ -26,7 +26,7 @@ pub view NewPlanDialog(on.start, on.close) {
     chosen_year = @year else return
     var fresh = Plan(@cabin, chosen_year, @names.lines().filter(line => not line.is_blank()))
     if not first_visit.is_example { fresh.lengths = family.plan.lengths }
-    if changing.replace_with(fresh) == :dropped { return }
+    if changing.save_unasked(fresh) == :dropped { return }
     on.start()
     on.close()
   }

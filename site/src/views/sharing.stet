@@ -68,7 +68,7 @@ pub view LinkOpener() {
         kind: :error,
         duration: 0s,
       )
-      some(whole) if first_visit.is_untouched => changing.replace_with(whole)
+      some(whole) if first_visit.is_untouched => changing.save_unasked(whole)
       some(whole) if whole == family.plan =>
         toasts.show("That link has the plan that's already here.")
       some(whole) => @sent = whole
@@ -118,7 +118,7 @@ view ArrivalDialog(sent: Plan, on.close) {
       <ClosedApart sent={sent} here={family.plan}/>
       <AgreedApart sent={sent} here={family.plan}/>
       <footer>
-        <button type="button" on.click={if changing.replace_with(sent) == :made { on.close() }}>
+        <button type="button" on.click={if changing.save_unasked(sent) == :made { on.close() }}>
           "Replace my whole plan"
         </button>
         <button class="primary" autofocus>"Done"</button>
