@@ -1,5 +1,4 @@
-// Opening the page and reading it back, for the page tests. families.tests has plans to open it
-// with.
+// Opening the page and reading it back, for the page tests. Their plans are in families.tests.
 import json
 import test_tabs { BoundingBox, BrowserTab, css, open_blank_tab, open_tab }
 import ./families { night_at }

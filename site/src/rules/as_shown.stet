@@ -9,7 +9,7 @@
 // stays. The four `after_` functions say what each change does to it. Renaming or adding a
 // household leaves it alone, since neither changes the calendar.
 //
-// It's only a hope that the search will arrive at the other agreed stays. `step_toward` makes sure.
+// The search may still end without one of the other agreed stays, which `step_toward` puts right.
 import ./division { Division, Stay, Terms, leaves_out_fewest, without_household }
 import ./plans { Plan }
 import ./swaps { has_no_swap_left }

@@ -3,7 +3,7 @@ import ../families {
   ann_has_booked, days, march_and_july, one_fortnight, partly_closed, stay_of, until_may,
 }
 import ./dates { BadDates }
-import ./division { Division, Lengths }
+import ./division { Lengths }
 import ./envy { valuations }
 import ./plans { Plan }
 import ./sketches { calendar_of, drawn_year }

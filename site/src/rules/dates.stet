@@ -1,6 +1,6 @@
 // The nights of a year, numbered from 0. A night has the date of its evening.
 import json { Json }
-import time { Date, Month }
+import time { Date }
 import zone
 
 pub type Year = Int where 2000 <= it <= 2999, "Choose a year from 2000 to 2999."

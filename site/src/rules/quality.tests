@@ -1,7 +1,7 @@
 // How good a division is, beside the best that there could be. No claim covers that, since one
 // short stay for each household would keep them all.
 import ./division { Division, Lengths, Stay, StayLength, Terms }
-import ./envy { stay_weight, valuations }
+import ./envy { stay_weight }
 import ./sketches { drawn_year, own_points, settled, terms_of }
 import ./wishes { total_weight }
 

@@ -108,13 +108,13 @@ test "longing for every night that you want changes nobody's stays" (
 }
 
 type Households = Int where 1 <= it <= 8
-type Stroke = Int where 1 <= it <= 90
+type StrokeLength = Int where 1 <= it <= 90
 
 // The search panics if it proposes a trade that's refused, so these look for that too.
 test "any family that the page allows is given a year with no wanted stay left free" (
   seed: u16,
   households: Households,
-  stroke: Stroke,
+  stroke: StrokeLength,
   lengths: Lengths,
 ) {
   set_time_limit(120s)
@@ -131,7 +131,7 @@ test "eight households are given a year with no wanted stay left free, at every 
 test "in a whole year, longing for every night that you want changes nobody's stays" (
   seed: u16,
   households: Households,
-  stroke: Stroke,
+  stroke: StrokeLength,
   lengths: Lengths,
 ) {
   set_time_limit(120s)
@@ -226,7 +226,7 @@ test "a household whose other stays are all agreed may push a row along, as if i
 test "any family's agreed stays are in every step, and no wanted stay is left free around them" (
   seed: u16,
   households: Households,
-  stroke: Stroke,
+  stroke: StrokeLength,
   lengths: Lengths,
 ) {
   set_time_limit(120s)

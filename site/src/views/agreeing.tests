@@ -1,4 +1,4 @@
-import test_tabs { BrowserTab, css, open_blank_tab, open_tab }
+import test_tabs { css, open_tab }
 import ../browsing {
   agreed_dates, asked_about, in_planner, in_wishes, open_calendar, open_on_phone, save_elsewhere,
   saved_in, stay_lines, stay_lists,

@@ -1,4 +1,4 @@
-import test_tabs { BrowserTab, css, open_tab }
+import test_tabs { css, open_tab }
 import ../browsing { count_longed_for, house_rules, household_names, open_with, standings }
 import ../families { ann_and_bo }
 

@@ -1,4 +1,4 @@
-import test_tabs { BrowserTab, css, open_blank_tab }
+import test_tabs { BrowserTab, css }
 import ../browsing {
   asked_about, count_longed_for, household_names, in_wishes, open_on_phone, open_with,
   save_elsewhere, saved_in,

@@ -1,4 +1,4 @@
-import test_tabs { BrowserTab, css, open_blank_tab, open_tab, wait }
+import test_tabs { BrowserTab, css }
 import ../browsing {
   household_names, in_wishes, open_calendar, open_on_phone, open_with, save_elsewhere, saved_in,
   standings, stay_lines,
